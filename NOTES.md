@@ -1,0 +1,19 @@
+# Notes
+
+## Open questions about the spec
+- **What are the two parts where there's no heat capacity?** They have to add up at each point, so
+  the reversing part is 0 there, and the whole heat flow is non-reversing.
+- **What if the period isn't a whole number of samples?** The run is refused. It isn't resampled,
+  even if several periods together would come to a whole number of samples.
+- **How small an amplitude is zero?** One that's written as 0.000000 K, since floating point
+  seldom gives an exact zero.
+
+## Rules that must always hold
+1. Every window spans a whole number of modulation periods, counted in samples.
+2. Every window lies wholly inside the run. Nothing is padded, and no window that fits is left out.
+3. At each point, the reversing and non-reversing parts add up to the total heat flow, to the last
+   digit that's written.
+4. No amplitude of heat flow or temperature is negative, infinite or not a number.
+5. A point whose temperature amplitude is zero gets no heat capacity.
+6. The heating ramp is never mistaken for modulation, and a sample never affects a point whose
+   window it isn't in.
