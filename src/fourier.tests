@@ -1,0 +1,125 @@
+// These tests call the real C code, in its sandbox.
+import math { tau }
+import random
+import sim
+import tasks
+
+type Period = Int where 4 <= it <= 40
+type Periods = Int where 1 <= it <= 5
+
+fn analyze(signal: [F64], period: Int, periods: Int) -> List<Frame> {
+  var window = SlidingWindow.open(period * periods, periods)
+  window.feed(signal, signal.map(value => -2.0 * value))
+}
+
+fn noise(size: Int, seed: u64) -> List<F64> {
+  var rng = random.new(seed)
+  List.filled_by(size, _ => 200.0 * rng.float() - 100.0)
+}
+
+fn Fit.is_near(self, other: Fit) -> Bool {
+  (@mean - other.mean).abs() < 1e-9
+    and (@slope - other.slope).abs() < 1e-9
+    and (@amplitude - other.amplitude).abs() < 1e-9
+}
+
+// The same fit from the textbook: the normal equations of one window, solved by elimination.
+fn plain_fit(samples: [F64], period: Int) -> Fit {
+  count = 4
+  var rows = List.filled(count, List.filled(count + 1, 0.0))
+  for at, value in samples {
+    u = F64(at) - F64(samples.size - 1) / 2.0
+    angle = tau * F64(at) / F64(period)
+    terms = [angle.sin(), angle.cos(), u, 1.0]
+    for i in 0..count {
+      for j in 0..count { rows[i][j] += terms[i] * terms[j] }
+      rows[i][count] += terms[i] * value
+    }
+  }
+
+  for pivot in 0..count {
+    for i in 0..count {
+      if i == pivot { continue }
+      factor = rows[i][pivot] / rows[pivot][pivot]
+      for j in 0..=count { rows[i][j] -= factor * rows[pivot][j] }
+    }
+  }
+
+  weights = List.filled_by(count, i => rows[i][count] / rows[i][i])
+  Fit {
+    mean: samples.sum() / F64(samples.size),
+    slope: weights[2],
+    amplitude: weights[0].hypot(weights[1]),
+  }
+}
+
+test "a sinusoid is told from the ramp that it rides on" (
+  period: Period,
+  periods: Periods,
+  slope: i8,
+  amplitude: u8,
+  phase: u8,
+) {
+  size = period * periods
+  signal = List.filled_by(3 * size, at => {
+    25.0 + F64(slope) * F64(at) + F64(amplitude) * (tau * F64(at) / F64(period) + F64(phase)).sin()
+  })
+
+  frames = analyze(signal, period, periods)
+  expect frames.size == 2 * size + 1
+  for first, frame in frames {
+    mean = 25.0 + F64(slope) * (F64(first) + F64(size - 1) / 2.0)
+    expect frame.temperature.is_near(Fit { mean, slope: F64(slope), amplitude: F64(amplitude) })
+  }
+}
+
+test "each frame is the plain fit of just the samples that it names" (
+  period: Period,
+  periods: Periods,
+  count: u8,
+  seed: u64,
+) {
+  size = period * periods
+  signal = noise(count, seed)
+  frames = analyze(signal, period, periods)
+  expect frames.size == max(signal.size - size + 1, 0)
+  for first, frame in frames {
+    expect (frame.first, frame.size) == (first, size)
+    samples = signal[first..first + size]
+    expect frame.temperature.is_near(plain_fit(samples, period))
+    expect frame.heat_flow.is_near(plain_fit(samples.map(value => -2.0 * value), period))
+  }
+}
+
+test "the frames don't depend on how the samples are batched" (batches: List<u8>, seed: u64) {
+  signal = noise(batches.sum(batch => Int(batch) % 30), seed)
+  var window = SlidingWindow.open(12, 2), frames = List<Frame>(), fed = 0
+  for batch in batches {
+    samples = signal[fed..fed + Int(batch) % 30]
+    frames.append(window.feed(samples, samples.map(value => -2.0 * value)))
+    fed += samples.size
+  }
+
+  expect frames == analyze(signal, 6, 2)
+}
+
+test "a spike leaves no trace in the windows that don't hold it" {
+  spike_at = each(0..40)
+  calm = noise(40, 1)
+  var spiked = copy calm
+  spiked[spike_at] = 1e12
+
+  expected = analyze(calm, 5, 2)
+  for first, frame in analyze(spiked, 5, 2) {
+    expect (frame == expected[first]) == not (first <= spike_at < first + 10)
+  }
+}
+
+test "an amplitude that's negative or not finite never gets past the port" {
+  sim.allow_panics(1)
+  good = Fit { mean: 0.0, slope: 0.0, amplitude: 0.0 }
+  bad = Fit { ..good, amplitude: each(-1e-300, F64.infinity(), F64.nan()) }
+  (temperature, heat_flow) = each((bad, good), (good, bad))
+  Fourier.feed.answer_next([Frame { first: 0, size: 4, temperature, heat_flow }])
+  expect tasks.isolated(() => analyze([0.0; 4], 4, 1)) fails tasks.StopReport { .. }
+}
