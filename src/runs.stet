@@ -1,0 +1,78 @@
+// Reads a run's samples from CSV.
+must only panic explicitly
+
+import csv
+
+// Up to this size, the Fourier sums can't overflow, and a mean can be written to six places.
+const max_reading = 1e12
+
+// How far a step in time may differ from the first step, as a share of it. That allows for rounded
+// times, but not for a missing sample.
+const step_tolerance = 0.25
+
+// Samples that are evenly spaced in time, in seconds, degrees and milliwatts.
+pub type Run {
+  pub readonly times: List<F64> = [],
+  pub readonly temperatures: List<F64> = [],
+  pub readonly heat_flows: List<F64> = [],
+}
+  claim @temperatures.size == @times.size and @heat_flows.size == @times.size
+
+pub type Column = time | temperature | heat_flow
+
+pub type Problem =
+  | missing_column(Column)
+  | bad_number(line: Int, Column)
+  | time_does_not_rise(line: Int)
+  | uneven_step(line: Int)
+
+pub Problem is Shown {
+  fn text(self) -> Text {
+    match self {
+      :missing_column(column) => "the first row has no column named {column}"
+      :bad_number(line, column) => "line {line}: {column} has to be a number from -1e12 to 1e12"
+      :time_does_not_rise(line) => "line {line}: the time isn't after the one before it"
+      :uneven_step(line) =>
+        "line {line}: the step in time differs from the first. Is a sample missing?"
+    }
+  }
+}
+
+pub fn Run.size(self) -> Size { @times.size }
+
+pub fn parse(text: Str) -> Run {
+  var rows = csv.named_reader(text, csv.guess_separator(text))
+  rows.rename_columns(name => name.trim().lower_ascii())
+  for column in Column.all {
+    if not rows.names.has(column.name) { fail Problem.missing_column(column) }
+  }
+
+  var run = Run {}
+  while rows.next() {
+    time = reading(rows, :time)
+    check_step(run.times, time, rows.line)
+    temperature = reading(rows, :temperature)
+    heat_flow = reading(rows, :heat_flow)
+    run.times.push(time)
+    run.temperatures.push(temperature)
+    run.heat_flows.push(heat_flow)
+  }
+
+  run
+}
+
+fn reading(rows: csv.Reader, column: Column) -> F64 {
+  cell = rows.get(column.name) else panic("every row has the header's columns")
+  if cell.trim().to_float() is some(value) and value.abs() <= max_reading { return value }
+  fail Problem.bad_number(rows.line, column)
+}
+
+fn check_step(earlier: [F64], time: F64, line: Int) {
+  previous = earlier.last() else return
+  step = time - previous
+  if step <= 0.0 { fail Problem.time_does_not_rise(line) }
+
+  [first, second, ..] = earlier else return
+  first_step = second - first
+  if (step - first_step).abs() > step_tolerance * first_step { fail Problem.uneven_step(line) }
+}

@@ -1,0 +1,46 @@
+const header = "time,temperature,heat_flow\n"
+
+fn at_times(times: [Str]) -> Run { parse(header + times.map(time => "{time},20,1\n").join("")) }
+
+test "columns are found by name, however they're typed and separated" {
+  text = "\u{feff} Heat_Flow |note|TIME|temperature\r\n-1.5|a|0| 20 \r\n\r\n2e-3||0.5|20.25\r\n"
+  run = parse(text.replace("|", each(",", ";", "\t")))
+  expect run.times == [0.0, 0.5]
+  expect run.temperatures == [20.0, 20.25]
+  expect run.heat_flows == [-1.5, 0.002]
+}
+
+test "every column is needed, and needed once" {
+  expect parse("") fails Problem.missing_column(:time)
+  expect parse("time,temperature\n0,1\n") fails Problem.missing_column(:heat_flow)
+  expect parse("time,Time,temperature,heat_flow\n") fails csv.ParseError {
+    kind: :duplicate_column,
+    ..,
+  }
+
+  expect parse("{header}0,1\n") fails csv.ParseError { line: 2, kind: :wrong_cell_count }
+}
+
+test "a reading has to be a number in range" {
+  cell = each("", "warm", "nan", "inf", "1e999", "-1.1e12", `"1,5"`)
+  expect parse("{header}{cell},20,1\n") fails Problem.bad_number(2, :time)
+  expect parse("{header}0,20,1\n1,{cell},1\n") fails Problem.bad_number(3, :temperature)
+  expect parse("{header}0,20,{cell}\n") fails Problem.bad_number(2, :heat_flow)
+  expect parse("{header}1e12,-1e12,1e12\n").size() == 1
+}
+
+test "times have to rise in even steps, though they may be rounded" {
+  expect at_times(["0", "0.33", "0.67", "1"]).size() == 4
+  expect at_times(["0", "0"]) fails Problem.time_does_not_rise(3)
+  expect at_times(["0", "1", "2", "1"]) fails Problem.time_does_not_rise(5)
+  expect at_times(["0", "1", "2", "4"]) fails Problem.uneven_step(5)
+  expect at_times(["0", "2", "3"]) fails Problem.uneven_step(4)
+}
+
+test "damaged input is read or refused, with no panic" (position: u16, new_byte: u8?) {
+  var input = copy "{header}0,20.5,-1\n1,\"21\",2e-3\r\n2,22,3\n".bytes
+  index = Int(position) % input.size
+  if new_byte is some(byte) { input[index] = byte } else { input.truncate(index) }
+  run = parse(input.utf8_lossy()) catch _ { return }
+  expect run.size() <= 3
+}
