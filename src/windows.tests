@@ -1,0 +1,45 @@
+fn even_times(count: Size, step: F64) -> List<F64> {
+  List.filled_by(count, at => 1000.0 + step * F64(at))
+}
+
+fn refusal(times: [F64], period: Seconds, periods: Periods) -> Problem? {
+  _ = choose(times, period, periods) catch problem { return problem }
+  none
+}
+
+test "a window is chosen just when it fits in the run" {
+  (count, samples, periods) = (each(0..26), each(4, 5, 12), each(1, 2, 5))
+  step = each(0.1, 1.0, 7.0)
+  window = choose(even_times(count, step), step * F64(samples), periods) catch problem {
+    expect periods * samples > count
+    expect problem
+      == if count < samples { :shorter_than_a_period } else { :too_long(count / samples) }
+    return
+  }
+
+  expect window.size == periods * samples and window.size <= count
+}
+
+test "a period has to be a whole number of samples, and at least four" {
+  times = even_times(2000, 1.0)
+  expect refusal(times, 60.5, 2) == :fractional_period(60.5)
+  expect refusal(times, 4.01, 1) == :fractional_period(4.01)
+  expect refusal(times, 600.3, 1) == :fractional_period(600.3)
+  expect refusal(times, 3.0, 2) == :too_few_samples(3.0)
+  expect refusal(times, 1e-300, 2) == :too_few_samples(1e-300)
+}
+
+test "rounded times and a clock that's slightly off are allowed" {
+  expect choose(even_times(600, 1.0 / 3.0).map(time => time.round_to(2)), 20.0, 2).size == 120
+  expect choose(even_times(2000, 0.10001), 60.0, 3).size == 1800
+}
+
+test "a sampling rate that's only right on average is refused" {
+  times = List.filled_by(41, at => F64(at) + 0.1 * F64((at - 20).abs()))
+  expect refusal(times, 10.0, 1) == :rate_drifts(2.0)
+}
+
+test "huge options are refused, and don't overflow" {
+  expect choose(even_times(100, 1.0), 10.0, Int.max_value()) fails :too_long(10)
+  expect choose(even_times(100, 1.0), 1e300, 1) fails :shorter_than_a_period
+}
