@@ -1,0 +1,97 @@
+// Splits one window's heat flow into its reversing and non-reversing parts.
+must only panic explicitly
+
+import math { tau }
+import ./fourier { Frame, is_amplitude }
+import ./windows { Window }
+
+// Results are rounded before the parts are subtracted, so that they add up as they're written.
+pub type Value = Decimal(6)
+
+// The sign that the instrument gives to heat that leaves the sample.
+pub type Exotherm = up | down
+
+pub data Settings { window: Window, exotherm: Exotherm }
+
+// The units are seconds, degrees, milliwatts and mJ/K.
+pub type Point {
+  pub readonly time: Value,
+  pub readonly temperature: Value,
+  pub readonly total: Value,
+  pub readonly reversing: Value,
+  pub readonly non_reversing: Value,
+  pub readonly heat_capacity: Value?,
+  pub readonly temperature_amplitude: Value,
+  pub readonly heat_flow_amplitude: Value,
+}
+  claim @reversing + @non_reversing == @total
+  claim @temperature_amplitude >= 0 and @heat_flow_amplitude >= 0
+  claim if @temperature_amplitude == 0 { @heat_capacity is none }
+  claim if @heat_capacity is none { @reversing == 0 }
+
+pub data TooLarge { time: F64 }
+
+pub TooLarge is Shown {
+  fn text(self) -> Text { "a result at {@time} s is too large to write" }
+}
+
+// `time` is the middle of the frame's window.
+pub fn split(frame: Frame, time: F64, settings: Settings) -> Point {
+  proved require is_amplitude(frame.temperature.amplitude)
+  proved require is_amplitude(frame.heat_flow.amplitude)
+  claim if succeeds {
+    (result.heat_capacity is none) == (result.temperature_amplitude == 0)
+  }
+
+  point_if_in_range(frame, time, settings) else fail TooLarge { time }
+}
+
+fn point_if_in_range(frame: Frame, time: F64, settings: Settings) -> Point? {
+  proved require is_amplitude(frame.temperature.amplitude)
+  proved require is_amplitude(frame.heat_flow.amplitude)
+
+  temperature_amplitude = try rounded(frame.temperature.amplitude)
+  var heat_capacity: Value? = none, reversing: Value = 0
+  if temperature_amplitude != 0 {
+    capacity = heat_capacity_of(frame, settings.window)
+    heat_capacity = try rounded(capacity)
+    reversing = try rounded(reversing_heat_flow(capacity, frame, settings))
+  }
+
+  total = try rounded(frame.heat_flow.mean)
+  Point {
+    time: try rounded(time),
+    temperature: try rounded(frame.temperature.mean),
+    total,
+    reversing,
+    non_reversing: try total.checked_sub(reversing),
+    heat_capacity,
+    temperature_amplitude,
+    heat_flow_amplitude: try rounded(frame.heat_flow.amplitude),
+  }
+}
+
+// The amplitude of the heat flow, over that of the heating rate.
+fn heat_capacity_of(frame: Frame, window: Window) -> F64 {
+  proved require frame.temperature.amplitude > 0.0
+
+  frame.heat_flow.amplitude / frame.temperature.amplitude * (window.period / tau)
+}
+
+// The heat flow that the heat capacity takes up at the underlying heating rate.
+fn reversing_heat_flow(heat_capacity: F64, frame: Frame, settings: Settings) -> F64 {
+  samples_per_second = F64(settings.window.samples_per_period) / settings.window.period
+  absorbed = heat_capacity * frame.temperature.slope * samples_per_second
+  match settings.exotherm {
+    :down => absorbed
+    :up => -absorbed
+  }
+}
+
+// Returns none if the number doesn't fit in a Value.
+fn rounded(number: F64) -> Value? {
+  claim if result is some(value) and number >= 0.0 { value >= 0 }
+  claim if result is some(value) and number == 0.0 { value == 0 }
+
+  Value.units(try (number * 1e6).round().to_int())
+}
