@@ -1,0 +1,46 @@
+// Slides one Fourier object over a whole run, and makes a point of each window.
+must only panic explicitly
+
+import ./fourier { Fourier, SlidingWindow }
+import ./points { Point, Settings }
+import ./runs { Run }
+
+// Samples go to C in batches, since a call costs far more than a sample does.
+const batch_size = 4096
+
+pub fn deconvolve(run: Run, settings: Settings) -> List<Point> {
+  proved require settings.window.size <= run.size()
+
+  spec window = settings.window
+
+  // One object serves the whole run, and its window is the whole periods that were chosen.
+  claim Fourier.open.calls.size == 1
+  claim before Fourier.open(size, periods) {
+    periods == window.periods and size == periods * window.samples_per_period
+  }
+
+  // Every point comes from whole periods inside the run, and every such window makes a point.
+  claim before points.split(frame, _, _) {
+    frame.size == window.periods * window.samples_per_period
+      and frame.first + frame.size <= run.size()
+  }
+
+  claim if succeeds { result.size == run.size() - window.size + 1 }
+
+  size = settings.window.size
+  var sliding = SlidingWindow.open(size, settings.window.periods), curve = List<Point>()
+  for start in 0..run.size() by batch_size {
+    end = min(start + batch_size, run.size())
+    for frame in sliding.feed(run.temperatures[start..end], run.heat_flows[start..end]) {
+      if frame.first != curve.size or frame.size != size or frame.first + size > end {
+        panic("each frame is the next window, and holds only samples that were fed")
+      }
+
+      middle = (run.times[frame.first] + run.times[frame.first + size - 1]) / 2.0
+      curve.push(points.split(frame, middle, settings))
+    }
+  }
+
+  if curve.size != run.size() - size + 1 { panic("every window gets a frame") }
+  curve
+}

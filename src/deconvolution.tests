@@ -1,0 +1,80 @@
+import sim
+import tasks
+import ./fourier { Fit, Frame }
+import ./points { Value }
+import ./specimens { Specimen }
+import ./windows
+
+type Period = Int where 4 <= it <= 30
+type Periods = Int where 1 <= it <= 4
+
+fn curve_of(specimen: Specimen, periods: windows.Periods) -> List<Point> {
+  run = runs.parse(specimen.csv())
+  window = windows.choose(run.times, specimen.period, periods)
+  deconvolve(run, Settings { window, exotherm: :down })
+}
+
+fn is_near(value: Value?, expected: F64) -> Bool {
+  value is some(known) and (F64(known) - expected).abs() <= 1e-6
+}
+
+test "a specimen's heat capacity and reaction are recovered, on heating or cooling" (
+  samples: Period,
+  periods: Periods,
+  extra_samples: u8,
+  rate: i8,
+  heat_capacity: u8,
+  reaction: i8,
+) {
+  size = samples * periods
+  specimen = Specimen {
+    count: size + Int(extra_samples),
+    step: 0.5,
+    period: 0.5 * F64(samples),
+    heating_rate: F64(rate) / 600.0,
+    heat_capacity: F64(heat_capacity),
+    reaction: F64(reaction),
+  }
+
+  curve = curve_of(specimen, periods)
+  expect curve.size == Int(extra_samples) + 1
+  for first, point in curve {
+    time = 0.5 * (F64(first) + F64(size - 1) / 2.0)
+    expect is_near(point.time, time)
+    expect is_near(point.temperature, 25.0 + specimen.heating_rate * time)
+    expect is_near(point.temperature_amplitude, 0.5)
+    expect is_near(point.heat_capacity, specimen.heat_capacity)
+    expect is_near(point.reversing, specimen.heat_capacity * specimen.heating_rate)
+    expect is_near(point.non_reversing, specimen.reaction)
+  }
+}
+
+test "the window carries on from one batch to the next" {
+  count = each(batch_size, batch_size + 1, 2 * batch_size + 7)
+  periods = each(1, 68)
+  curve = curve_of(Specimen { count, reaction: -3.0 }, periods)
+  expect curve.size == count - 60 * periods + 1
+  expect curve.all(point => point.heat_capacity == some(20) and point.non_reversing == -3)
+}
+
+test "a ramp with no modulation gets no heat capacity" {
+  curve = curve_of(Specimen { modulation: 0.0, heating_rate: each(0.0, 0.05, -7.0) }, each(1, 3))
+  expect curve.all(point => point.heat_capacity is none and point.non_reversing == point.total)
+}
+
+// The run has five samples, so its windows of four start at samples 0 and 1.
+test "frames that aren't the run's windows are never used" {
+  sim.allow_panics(1)
+  spans: List<(Size, Size)> =
+    each([(0, 4)], [(0, 4), (1, 3)], [(0, 4), (0, 4)], [(0, 4), (1, 4), (2, 4)])
+  fit = Fit { mean: 0.0, slope: 0.0, amplitude: 1.0 }
+  Fourier.feed.answer_next(spans.map(((first, size)) => Frame {
+    first,
+    size,
+    temperature: fit,
+    heat_flow: fit,
+  }))
+
+  specimen = Specimen { count: 5, period: 4.0 }
+  expect tasks.isolated(() => curve_of(specimen, 1)) fails tasks.StopReport { .. }
+}
