@@ -1,6 +1,4 @@
 // Slides one Fourier object over a whole run, and makes a point of each window.
-must only panic explicitly
-
 import ./fourier { Fourier, SlidingWindow }
 import ./points { Point, Settings }
 import ./runs { Run }
