@@ -5,6 +5,8 @@
   the reversing part is 0 there, and the whole heat flow is non-reversing.
 - **What if the period isn't a whole number of samples?** The run is refused. It isn't resampled,
   even if several periods together would come to a whole number of samples.
+- **May a window be a single period?** No. One period can't tell a trend from the modulation, and
+  fitting a line to it turned a reaction's peak into a false feature in the heat capacity.
 - **How small an amplitude is zero?** One that's written as 0.000000 K, since floating point
   seldom gives an exact zero.
 
@@ -15,5 +17,5 @@
    digit that's written.
 4. No amplitude of heat flow or temperature is negative, infinite or not a number.
 5. A point whose temperature amplitude is zero gets no heat capacity.
-6. The heating ramp is never mistaken for modulation, and a sample never affects a point whose
+6. A steady ramp is never mistaken for modulation, and a sample never affects a point whose
    window it isn't in.

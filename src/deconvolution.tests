@@ -5,8 +5,8 @@ import ./points { Value }
 import ./specimens { Specimen }
 import ./windows
 
-type Period = Int where 4 <= it <= 30
-type Periods = Int where 1 <= it <= 4
+type Period = Int where 3 <= it <= 30
+type Periods = Int where 2 <= it <= 4
 
 fn curve_of(specimen: Specimen, periods: windows.Periods) -> List<Point> {
   run = runs.parse(specimen.csv())
@@ -51,22 +51,40 @@ test "a specimen's heat capacity and reaction are recovered, on heating or cooli
 
 test "the window carries on from one batch to the next" {
   count = each(batch_size, batch_size + 1, 2 * batch_size + 7)
-  periods = each(1, 68)
+  periods = each(2, 68)
   curve = curve_of(Specimen { count, reaction: -3.0 }, periods)
   expect curve.size == count - 60 * periods + 1
   expect curve.all(point => point.heat_capacity == some(20) and point.non_reversing == -3)
 }
 
+// A reaction of 4 mW, which is four times the reversing heat flow, peaks over a few periods.
+test "a reaction's peak isn't mistaken for heat capacity, at any window length" {
+  specimen = Specimen { count: 1500 }
+  var text = "time,temperature,heat_flow\n"
+  for at in 0..specimen.count {
+    time = F64(at)
+    reaction = -4.0 * (-((time - 750.0) / 100.0).powi(2) / 2.0).exp()
+    text.add("{time},{specimen.temperature(time)},{specimen.heat_flow(time) + reaction}\n")
+  }
+
+  run = runs.parse(text)
+  (periods, tolerance) = each((2, 0.3), (5, 0.15), (8, 0.06))
+  window = windows.choose(run.times, specimen.period, periods)
+  for point in deconvolve(run, Settings { window, exotherm: :down }) {
+    expect point.heat_capacity is some(capacity) and (F64(capacity) - 20.0).abs() < tolerance
+  }
+}
+
 test "a ramp with no modulation gets no heat capacity" {
-  curve = curve_of(Specimen { modulation: 0.0, heating_rate: each(0.0, 0.05, -7.0) }, each(1, 3))
+  curve = curve_of(Specimen { modulation: 0.0, heating_rate: each(0.0, 0.05, -7.0) }, each(2, 3))
   expect curve.all(point => point.heat_capacity is none and point.non_reversing == point.total)
 }
 
-// The run has five samples, so its windows of four start at samples 0 and 1.
+// The run has nine samples, so its windows of eight start at samples 0 and 1.
 test "frames that aren't the run's windows are never used" {
   sim.allow_panics(1)
   spans: List<(Size, Size)> =
-    each([(0, 4)], [(0, 4), (1, 3)], [(0, 4), (0, 4)], [(0, 4), (1, 4), (2, 4)])
+    each([(0, 8)], [(0, 8), (1, 7)], [(0, 8), (0, 8)], [(0, 8), (1, 8), (2, 8)])
   fit = Fit { mean: 0.0, slope: 0.0, amplitude: 1.0 }
   Fourier.feed.answer_next(spans.map(((first, size)) => Frame {
     first,
@@ -75,6 +93,6 @@ test "frames that aren't the run's windows are never used" {
     heat_flow: fit,
   }))
 
-  specimen = Specimen { count: 5, period: 4.0 }
-  expect tasks.isolated(() => curve_of(specimen, 1)) fails tasks.StopReport { .. }
+  specimen = Specimen { count: 9, period: 4.0 }
+  expect tasks.isolated(() => curve_of(specimen, 2)) fails tasks.StopReport { .. }
 }

@@ -1,13 +1,9 @@
 // The C side of fourier.stet.
 // cc: -lm
 //
-// A plain Fourier sum would take part of the heating ramp for modulation. So each window is fitted,
-// by least squares, with a trend and a sinusoid together.
-//
-// The usual sliding transform subtracts each sample as it leaves the window, and its rounding
-// errors then stay for the rest of the run. This one never subtracts a sample. It cuts the run into
-// blocks as long as the window, so that a window is a tail of the previous block and a head of the
-// current one. That still takes constant time per sample, on average.
+// A plain Fourier sum would take part of a ramp or a peak for modulation. So each sample first has
+// the average of the period around it taken away, and the Fourier sum is of what's left. That
+// average needs half a period on each side, so the sum covers one period less than the window.
 #include <complex.h>
 #include <math.h>
 #include <stdlib.h>
@@ -15,113 +11,123 @@
 
 static const double tau = 6.283185307179586;
 
-// Sums over some samples x, at positions j. The current block starts at position 0.
-typedef struct {
-  double plain;           // of x
-  double linear;          // of x j
-  double complex turned;  // of x exp(i omega j)
-} Sums;
-
-typedef struct {
-  double *block;  // the samples of the current block
-  Sums head;      // the sums over those
-  Sums *tails;    // tails[k] covers the previous block from its sample k on, and has size + 1 items
-} Signal;
-
-struct SlidingWindow {
-  int64_t size;           // samples in a window, and in a block
-  int64_t period;         // samples in a period
-  int64_t fed;            // samples so far
-  double complex *turns;  // exp(i omega j), for one period
-  Signal temperature, heat_flow;
-
-  // What the fit needs to know of its own terms. u is a position, counted from a window's middle.
-  double complex to_middle;  // exp(i omega (size + 1) / 2)
-  double line_norm;          // the sum of u u
-  double line_overlap;       // the sum of u sin(omega u)
-};
-
 static void *allocate(int64_t count, size_t item_size) {
   void *memory = calloc(count, item_size);
   if (!memory) abort();
   return memory;
 }
 
-static Signal new_signal(int64_t size) {
-  return (Signal){.block = allocate(size, sizeof(double)), .tails = allocate(size + 1, sizeof(Sums))};
+// The sum of the latest `size` terms, in constant time per term on average.
+//
+// Subtracting each term as it leaves would keep its rounding error for the rest of the run. So the
+// terms are cut into blocks of `size`, and the sum is a tail of the previous block plus a head of
+// the current one.
+typedef struct {
+  int64_t size;
+  int64_t filled;       // terms in the current block
+  double complex head;  // their sum
+  // The first `filled` slots hold those terms. Each later one holds the sum of the previous block
+  // from there on, down to an extra slot that's always zero.
+  double complex *slots;
+} SlidingSum;
+
+static SlidingSum new_sum(int64_t size) {
+  return (SlidingSum){.size = size, .slots = allocate(size + 1, sizeof(double complex))};
+}
+
+static double complex total(const SlidingSum *sum) { return sum->slots[sum->filled] + sum->head; }
+
+static void add(SlidingSum *sum, double complex term) {
+  sum->slots[sum->filled++] = term;
+  sum->head += term;
+  if (sum->filled < sum->size) return;
+
+  for (int64_t k = sum->size - 1; k >= 0; k--) sum->slots[k] += sum->slots[k + 1];
+  sum->filled = 0;
+  sum->head = 0;
+}
+
+typedef struct {
+  double *recent;       // a ring of the latest period + 1 samples
+  SlidingSum period;    // of the samples in the latest period
+  SlidingSum window;    // of the samples in the window
+  SlidingSum rises;     // of each sample, less the one a period before it
+  SlidingSum harmonic;  // of each sample, less the average around it, times exp(i omega j)
+} Signal;
+
+struct SlidingWindow {
+  int64_t size;           // samples in a window
+  int64_t period;         // samples in a period
+  int64_t fed;            // samples so far
+  double complex *turns;  // exp(i omega j), for one period
+  double gain;            // the harmonic's magnitude for a sinusoid of amplitude 1
+  Signal temperature, heat_flow;
+};
+
+static Signal new_signal(int64_t size, int64_t period) {
+  return (Signal){
+      .recent = allocate(period + 1, sizeof(double)),
+      .period = new_sum(period),
+      .window = new_sum(size),
+      .rises = new_sum(size - period),
+      .harmonic = new_sum(size - period),
+  };
 }
 
 static void free_signal(Signal *signal) {
-  free(signal->block);
-  free(signal->tails);
+  free(signal->recent);
+  free(signal->period.slots);
+  free(signal->window.slots);
+  free(signal->rises.slots);
+  free(signal->harmonic.slots);
 }
 
-static Sums add(Sums a, Sums b) {
-  return (Sums){a.plain + b.plain, a.linear + b.linear, a.turned + b.turned};
+// The place of the sample that came `age` samples before the one that's being fed.
+static double *recent(const SlidingWindow *self, Signal *signal, int64_t age) {
+  int64_t ring_size = self->period + 1;
+  return &signal->recent[(self->fed + ring_size - age) % ring_size];
 }
 
-// A block is a whole number of periods, so every block starts at the same phase. The previous one
-// has the positions from -size to -1.
-static Sums sums_of_sample(const SlidingWindow *self, double x, int64_t position) {
-  return (Sums){x, x * position, x * self->turns[(position + self->size) % self->period]};
+// During the run's first period, this looks back at zeros. The terms that it makes from them have
+// left the sums by the time that the first window is full.
+static void push(const SlidingWindow *self, Signal *signal, double sample) {
+  int64_t period = self->period;
+  *recent(self, signal, 0) = sample;
+  add(&signal->period, sample);
+  add(&signal->window, sample);
+
+  double rise = sample - *recent(self, signal, period);
+  add(&signal->rises, rise);
+
+  // This average is of period + 1 samples, with the two at the ends counting half. Its middle is a
+  // sample if the period is even, and is otherwise between two.
+  double average = (creal(total(&signal->period)) - rise / 2) / period;
+  double middle = (*recent(self, signal, period / 2) + *recent(self, signal, (period + 1) / 2)) / 2;
+  add(&signal->harmonic, (middle - average) * self->turns[self->fed % period]);
 }
 
-// Stores a sample. If the current block is full, that first becomes the previous one.
-static void push(const SlidingWindow *self, Signal *signal, double x) {
-  int64_t position = self->fed % self->size;
-  if (position == 0) {
-    for (int64_t k = self->size - 1; k >= 0; k--) {
-      signal->tails[k] = add(signal->tails[k + 1], sums_of_sample(self, signal->block[k], k - self->size));
-    }
-    signal->head = (Sums){0};
-  }
-
-  signal->block[position] = x;
-  signal->head = add(signal->head, sums_of_sample(self, x, position));
-}
-
-// Fits the latest window.
 static Fit fit(const SlidingWindow *self, const Signal *signal) {
-  int64_t head_size = (self->fed - 1) % self->size + 1;
-  Sums sums = add(signal->tails[head_size], signal->head);
-
-  // Count the positions from the window's middle.
-  double middle = head_size - (self->size + 1) / 2.0;
-  double line = sums.linear - middle * sums.plain;
-  double complex wave = sums.turned * conj(self->turns[head_size % self->period]) * self->to_middle;
-
-  // Over whole periods, the level overlaps no other term. The line and the sine are odd about the
-  // middle and the cosine is even, so only those two have to be told apart.
-  double wave_norm = self->size / 2.0;
-  double line_share = self->line_overlap / self->line_norm;
-  double sine = (cimag(wave) - line_share * line) / (wave_norm - line_share * self->line_overlap);
-  double cosine = creal(wave) / wave_norm;
-
   return (Fit){
-      .mean = sums.plain / self->size,
-      .slope = line / self->line_norm - line_share * sine,
-      .amplitude = hypot(sine, cosine),
+      .mean = creal(total(&signal->window)) / self->size,
+      .slope = creal(total(&signal->rises)) / signal->rises.size / self->period,
+      .amplitude = cabs(total(&signal->harmonic)) / self->gain,
   };
 }
 
 static SlidingWindow *fourier_SlidingWindow_open(int64_t size, int64_t periods) {
   SlidingWindow *self = allocate(1, sizeof *self);
+  int64_t period = size / periods;
   self->size = size;
-  self->period = size / periods;
-  self->temperature = new_signal(size);
-  self->heat_flow = new_signal(size);
+  self->period = period;
+  self->temperature = new_signal(size, period);
+  self->heat_flow = new_signal(size, period);
 
-  double omega = tau / self->period;
-  self->turns = allocate(self->period, sizeof *self->turns);
-  for (int64_t j = 0; j < self->period; j++) self->turns[j] = cexp(I * omega * j);
+  double omega = tau / period;
+  self->turns = allocate(period, sizeof *self->turns);
+  for (int64_t j = 0; j < period; j++) self->turns[j] = cexp(I * omega * j);
 
-  self->to_middle = cexp(I * omega * (size + 1) / 2);
-  for (int64_t j = 0; j < size; j++) {
-    double u = j - (size - 1) / 2.0;
-    self->line_norm += u * u;
-    self->line_overlap += u * sin(omega * u);
-  }
-
+  // Taking the middle of two samples shrinks a sinusoid.
+  self->gain = (size - period) / 2.0 * (period % 2 == 0 ? 1 : cos(omega / 2));
   return self;
 }
 

@@ -3,15 +3,18 @@
 // What one signal does within one window.
 pub data Fit {
   mean: F64,
-  slope: F64,      // of the trend under the modulation, per sample, at the window's middle
+  slope: F64,      // of the trend under the modulation, per sample
   amplitude: F64,  // at the modulation's frequency, with the trend taken out
 }
 
 // The analysis of `size` samples, starting at sample number `first` of all that were fed.
 pub data Frame { first: Size, size: Size, temperature: Fit, heat_flow: Fit }
 
-// A one-period window is fitted with four unknowns: a level, a slope, a sine and a cosine.
-pub const min_samples_per_period = 4
+// Two samples can both land on a sinusoid's zeros.
+pub const min_samples_per_period = 3
+
+// It takes one period to find the trend, and another to measure the modulation around it.
+pub const min_periods = 2
 
 pub fn is_amplitude(value: F64) -> Bool { value.is_finite() and value >= 0.0 }
 
@@ -21,7 +24,7 @@ pub foreign type SlidingWindow
 pub port Fourier {
   // Opens a window of `size` samples, in which the modulation repeats `periods` times.
   SlidingWindow.open(size: Size, periods: Size) -> SlidingWindow
-    require periods >= 1, size % periods == 0, size / periods >= min_samples_per_period
+    require periods >= min_periods, size % periods == 0, size / periods >= min_samples_per_period
 
   // Slides the window over the next samples. Returns a frame for each one that ends a full window.
   SlidingWindow.feed(edit self, temperatures: [F64], heat_flows: [F64]) -> List<Frame>

@@ -4,8 +4,8 @@ import random
 import sim
 import tasks
 
-type Period = Int where 4 <= it <= 40
-type Periods = Int where 1 <= it <= 5
+type Period = Int where 3 <= it <= 40
+type Periods = Int where 2 <= it <= 5
 
 fn analyze(signal: [F64], period: Int, periods: Int) -> List<Frame> {
   var window = SlidingWindow.open(period * periods, periods)
@@ -23,33 +23,29 @@ fn Fit.is_near(self, other: Fit) -> Bool {
     and (@amplitude - other.amplitude).abs() < 1e-9
 }
 
-// The same fit from the textbook: the normal equations of one window, solved by elimination.
+// The same analysis of one window, with every sum written out.
 fn plain_fit(samples: [F64], period: Int) -> Fit {
-  count = 4
-  var rows = List.filled(count, List.filled(count + 1, 0.0))
-  for at, value in samples {
-    u = F64(at) - F64(samples.size - 1) / 2.0
+  count = samples.size - period
+  var sine = 0.0, cosine = 0.0
+  for at in 0..count {
+    around = samples[at..at + period + 1]
+    average = (around[1..].sum() + around[..period].sum()) / F64(2 * period)
+    middle = if period % 2 == 0 {
+      around[period / 2]
+    } else {
+      (around[period / 2] + around[period / 2 + 1]) / 2.0
+    }
+
     angle = tau * F64(at) / F64(period)
-    terms = [angle.sin(), angle.cos(), u, 1.0]
-    for i in 0..count {
-      for j in 0..count { rows[i][j] += terms[i] * terms[j] }
-      rows[i][count] += terms[i] * value
-    }
+    sine += (middle - average) * angle.sin()
+    cosine += (middle - average) * angle.cos()
   }
 
-  for pivot in 0..count {
-    for i in 0..count {
-      if i == pivot { continue }
-      factor = rows[i][pivot] / rows[pivot][pivot]
-      for j in 0..=count { rows[i][j] -= factor * rows[pivot][j] }
-    }
-  }
-
-  weights = List.filled_by(count, i => rows[i][count] / rows[i][i])
+  shrinkage = if period % 2 == 0 { 1.0 } else { (tau / F64(2 * period)).cos() }
   Fit {
     mean: samples.sum() / F64(samples.size),
-    slope: weights[2],
-    amplitude: weights[0].hypot(weights[1]),
+    slope: (samples[count..].sum() - samples[..period].sum()) / F64(period * count),
+    amplitude: 2.0 * sine.hypot(cosine) / F64(count) / shrinkage,
   }
 }
 
@@ -71,6 +67,21 @@ test "a sinusoid is told from the ramp that it rides on" (
     mean = 25.0 + F64(slope) * (F64(first) + F64(size - 1) / 2.0)
     expect frame.temperature.is_near(Fit { mean, slope: F64(slope), amplitude: F64(amplitude) })
   }
+}
+
+test "a bend in the trend and an overtone don't change the amplitude" (
+  period: Period,
+  periods: Periods,
+  bend: i8,
+) {
+  overtone = if period > 3 { 5.0 } else { 0.0 }  // Three samples can't tell it from the modulation.
+  signal = List.filled_by(2 * period * periods, at => {
+    angle = tau * F64(at) / F64(period)
+    F64(bend) * F64(at * at) / 1000.0 + angle.sin() + overtone * (2.0 * angle + 1.0).sin()
+  })
+
+  expect analyze(signal, period, periods)
+    .all(frame => frame.temperature.amplitude.is_near(1.0, 1e-9))
 }
 
 test "each frame is the plain fit of just the samples that it names" (
@@ -120,6 +131,6 @@ test "an amplitude that's negative or not finite never gets past the port" {
   good = Fit { mean: 0.0, slope: 0.0, amplitude: 0.0 }
   bad = Fit { ..good, amplitude: each(-1e-300, F64.infinity(), F64.nan()) }
   (temperature, heat_flow) = each((bad, good), (good, bad))
-  Fourier.feed.answer_next([Frame { first: 0, size: 4, temperature, heat_flow }])
-  expect tasks.isolated(() => analyze([0.0; 4], 4, 1)) fails tasks.StopReport { .. }
+  Fourier.feed.answer_next([Frame { first: 0, size: 8, temperature, heat_flow }])
+  expect tasks.isolated(() => analyze([0.0; 8], 4, 2)) fails tasks.StopReport { .. }
 }

@@ -13,7 +13,7 @@ data Options {
   file: cli.FileOrDash,  // CSV with the columns time (s), temperature (C or K) and heat_flow (mW)
   period: Seconds,       // the modulation's period
   exo: Exotherm,         // which way exotherms point in heat_flow
-  window: Periods = 2,   // the window's length
+  window: Periods = 2,   // the window's length, at least 2
 }
 
 Options is cli.Cli {

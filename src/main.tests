@@ -26,8 +26,8 @@ test "a run is deconvolved, with a window of two periods unless another is given
       "60.500000,28.025000,0.750000,1.000000,-0.250000,20.000000,0.500000,1.047198",
     ])
 
-    expect run_command("- -p 60 -w 1 --exo up", input: Specimen { count: 60 }.csv())
-      == printed(["29.500000,26.475000,1.000000,-1.000000,2.000000,20.000000,0.500000,1.047198"])
+    expect run_command("- -p 60 -w 3 --exo up", input: Specimen { count: 180 }.csv())
+      == printed(["89.500000,29.475000,1.000000,-1.000000,2.000000,20.000000,0.500000,1.047198"])
   })
 }
 
@@ -43,13 +43,13 @@ test "the printed rows keep the rules, whatever the samples" (
   samples: List<(i8, i16)>,
   is_exo_up: Bool,
 ) with scenarios {
-  var input = "time,temperature,heat_flow\n0,0,0\n1,0,0\n2,0,0\n3,0,0\n"
+  var input = "time,temperature,heat_flow\n0,0,0\n1,0,0\n2,0,0\n3,0,0\n4,0,0\n5,0,0\n"
   for at, (temperature, heat_flow) in samples {
-    input.add("{at + 4},{F64(temperature) / 3.0},{F64(heat_flow) / 7.0}\n")
+    input.add("{at + 6},{F64(temperature) / 3.0},{F64(heat_flow) / 7.0}\n")
   }
 
   with_tool(() => {
-    outcome = run_command("- -p 4 -w 1 --exo {if is_exo_up { "up" } else { "down" }}", input: input)
+    outcome = run_command("- -p 3 --exo {if is_exo_up { "up" } else { "down" }}", input: input)
     rows = outcome.stdout.lines()
     expect outcome.exit_code == 0 and rows.size == samples.size + 2
     for row in rows[1..] {
@@ -69,17 +69,17 @@ test "a run that can't be analyzed exits with 1, and prints no curve" with scena
     expect run_command("run.csv -p 30.5 --exo up")
       == refused("a period is 30.500 samples, and has to be a whole number")
     expect run_command("run.csv -p 2 --exo up")
-      == refused("a period is 2.000 samples, and has to be at least 4")
+      == refused("a period is 2.000 samples, and has to be at least 3")
 
     columns = "time,temperature,heat_flow\n"
-    piped = "- -p 4 -w 1 --exo up"
+    piped = "- -p 3 --exo up"
     expect run_command(piped, input: "") == refused("the first row has no column named time")
     expect run_command(piped, input: columns) == refused("the run is shorter than one period")
     expect run_command(piped, input: "{columns}0,hot,1\n")
       == refused("line 2: temperature has to be a number from -1e12 to 1e12")
     expect run_command(piped, input: "{columns}0,1,1\n1,1,1\n3,1,1\n")
       == refused("line 4: the step in time differs from the first. Is a sample missing?")
-    expect run_command(piped, input: "{columns}0,0,0\n1,0,0\n2,0,0\n3,0,0\n4,1e-5,1e12\n")
+    expect run_command(piped, input: "{columns}0,0,0\n1,0,0\n2,0,0\n3,1e-5,1e12\n4,0,0\n5,0,0\n")
       == refused("a result at 2.5 s is too large to write")
   })
 }
@@ -92,6 +92,7 @@ test "a wrong command line or a missing file exits with 2" with scenarios {
     "run.csv -p 0 --exo up",
     "run.csv -p nan --exo up",
     "run.csv -p 60 -w 0 --exo up",
+    "run.csv -p 60 -w 1 --exo up",
     "run.csv -p 60 -w 1.5 --exo up",
   )
 

@@ -1,7 +1,7 @@
 // Counts the modulation's period in samples, and chooses a window of whole periods.
 must only panic explicitly
 
-import ./fourier { min_samples_per_period }
+import ./fourier { min_periods, min_samples_per_period }
 
 // Clocks drift and times are rounded, so a period may miss a whole number of samples by a little:
 // by this share of itself on average, and by this many samples anywhere in the run.
@@ -9,7 +9,7 @@ const mean_tolerance = 0.001
 const sample_tolerance = 0.25
 
 pub type Seconds = F64 where it > 0.0 and it.is_finite(), "has to be above 0"
-pub type Periods = Int where it >= 1, "has to be at least 1"
+pub type Periods = Int where it >= min_periods, "has to be at least 2"
 
 pub type Window {
   pub readonly size: Size,  // in samples

@@ -8,7 +8,7 @@ fn refusal(times: [F64], period: Seconds, periods: Periods) -> Problem? {
 }
 
 test "a window is chosen just when it fits in the run" {
-  (count, samples, periods) = (each(0..26), each(4, 5, 12), each(1, 2, 5))
+  (count, samples, periods) = (each(0..26), each(3, 4, 5, 12), each(2, 3, 5))
   step = each(0.1, 1.0, 7.0)
   window = choose(even_times(count, step), step * F64(samples), periods) catch problem {
     expect periods * samples > count
@@ -20,12 +20,12 @@ test "a window is chosen just when it fits in the run" {
   expect window.size == periods * samples and window.size <= count
 }
 
-test "a period has to be a whole number of samples, and at least four" {
+test "a period has to be a whole number of samples, and at least three" {
   times = even_times(2000, 1.0)
   expect refusal(times, 60.5, 2) == :fractional_period(60.5)
-  expect refusal(times, 4.01, 1) == :fractional_period(4.01)
-  expect refusal(times, 600.3, 1) == :fractional_period(600.3)
-  expect refusal(times, 3.0, 2) == :too_few_samples(3.0)
+  expect refusal(times, 4.01, 2) == :fractional_period(4.01)
+  expect refusal(times, 600.3, 2) == :fractional_period(600.3)
+  expect refusal(times, 2.0, 2) == :too_few_samples(2.0)
   expect refusal(times, 1e-300, 2) == :too_few_samples(1e-300)
 }
 
@@ -36,10 +36,10 @@ test "rounded times and a clock that's slightly off are allowed" {
 
 test "a sampling rate that's only right on average is refused" {
   times = List.filled_by(41, at => F64(at) + 0.1 * F64((at - 20).abs()))
-  expect refusal(times, 10.0, 1) == :rate_drifts(2.0)
+  expect refusal(times, 10.0, 2) == :rate_drifts(2.0)
 }
 
 test "huge options are refused, and don't overflow" {
   expect choose(even_times(100, 1.0), 10.0, Int.max_value()) fails :too_long(10)
-  expect choose(even_times(100, 1.0), 1e300, 1) fails :shorter_than_a_period
+  expect choose(even_times(100, 1.0), 1e300, 2) fails :shorter_than_a_period
 }
