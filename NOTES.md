@@ -8,7 +8,8 @@
 - **May a window be a single period?** No. One period can't tell a trend from the modulation, and
   fitting a line to it turned a reaction's peak into a false feature in the heat capacity.
 - **How small an amplitude is zero?** One that's written as 0.000000 K, since floating point
-  seldom gives an exact zero.
+  seldom gives an exact zero. A real sensor's noise is above that, so `--noise-floor` can raise the
+  limit. It's 0 unless it's given.
 
 ## Rules that must always hold
 1. Every window spans a whole number of modulation periods, counted in samples.

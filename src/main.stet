@@ -3,7 +3,7 @@ import cli
 import io
 import system
 import ./deconvolution
-import ./points { Exotherm, Point, Settings }
+import ./points { Exotherm, NoiseFloor, Point, Settings }
 import ./report
 import ./runs
 import ./windows { Periods, Seconds }
@@ -11,9 +11,10 @@ import ./windows { Periods, Seconds }
 // Splits modulated heat flow into reversing and non-reversing parts.
 data Options {
   file: cli.FileOrDash,  // CSV with the columns time (s), temperature (C or K) and heat_flow (mW)
-  period: Seconds,       // the modulation's period
-  exo: Exotherm,         // which way exotherms point in heat_flow
-  window: Periods = 2,   // the window's length, at least 2
+  period: Seconds,  // the modulation's period
+  exo: Exotherm,  // which way exotherms point in heat_flow
+  window: Periods = 2,  // the window's length, at least 2
+  noise_floor: NoiseFloor = 0,  // give no heat capacity at temperature amplitudes up to this
 }
 
 Options is cli.Cli {
@@ -21,13 +22,15 @@ Options is cli.Cli {
   period as "-p --period SECONDS"
   exo as "--exo"
   window as "-w --window PERIODS"
+  noise_floor as "--noise-floor KELVIN"
 }
 
 fn analyze(input: [u8], options: Options) -> List<Point> {
   // Instruments may write a degree sign in an older encoding, in a column that isn't needed.
   run = runs.parse(input.utf8_lossy())
   window = windows.choose(run.times, options.period, options.window)
-  deconvolution.deconvolve(run, Settings { window, exotherm: options.exo })
+  settings = Settings { window, exotherm: options.exo, noise_floor: options.noise_floor }
+  deconvolution.deconvolve(run, settings)
 }
 
 fn print_curve(curve: [Point]) {

@@ -39,6 +39,14 @@ test "a point with no temperature amplitude has an empty heat capacity" with sce
   })
 }
 
+test "a noise floor keeps a trace of modulation from giving a heat capacity" with scenarios {
+  with_tool(() => {
+    input = Specimen { count: 120, modulation: 0.001 }.csv()
+    expect run_command("- -p 60 --exo down --noise-floor 0.005", input: input)
+      == printed(["59.500000,27.975000,1.000000,0.000000,1.000000,,0.001000,0.002094"])
+  })
+}
+
 test "the printed rows keep the rules, whatever the samples" (
   samples: List<(i8, i16)>,
   is_exo_up: Bool,
@@ -94,6 +102,7 @@ test "a wrong command line or a missing file exits with 2" with scenarios {
     "run.csv -p 60 -w 0 --exo up",
     "run.csv -p 60 -w 1 --exo up",
     "run.csv -p 60 -w 1.5 --exo up",
+    "run.csv -p 60 --exo up --noise-floor -1",
   )
 
   with_tool(() => {

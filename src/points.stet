@@ -11,7 +11,10 @@ pub type Value = Decimal(6)
 // The sign that the instrument gives to heat that leaves the sample.
 pub type Exotherm = up | down
 
-pub data Settings { window: Window, exotherm: Exotherm }
+pub type NoiseFloor = Value where it >= 0, "can't be negative"
+
+// A temperature amplitude up to `noise_floor` counts as no modulation.
+pub data Settings { window: Window, exotherm: Exotherm, noise_floor: NoiseFloor = 0 }
 
 // The units are seconds, degrees, milliwatts and mJ/K.
 pub type Point {
@@ -25,6 +28,7 @@ pub type Point {
   pub readonly heat_flow_amplitude: Value,
 }
   claim @reversing + @non_reversing == @total
+  claim if @heat_capacity is some(capacity) { capacity >= 0 }
   claim @temperature_amplitude >= 0 and @heat_flow_amplitude >= 0
   claim if @temperature_amplitude == 0 { @heat_capacity is none }
   claim if @heat_capacity is none { @reversing == 0 }
@@ -40,7 +44,7 @@ pub fn split(frame: Frame, time: F64, settings: Settings) -> Point {
   proved require is_amplitude(frame.temperature.amplitude)
   proved require is_amplitude(frame.heat_flow.amplitude)
   claim if succeeds {
-    (result.heat_capacity is none) == (result.temperature_amplitude == 0)
+    (result.heat_capacity is none) == (result.temperature_amplitude <= settings.noise_floor)
   }
 
   point_if_in_range(frame, time, settings) else fail TooLarge { time }
@@ -52,7 +56,7 @@ fn point_if_in_range(frame: Frame, time: F64, settings: Settings) -> Point? {
 
   temperature_amplitude = try rounded(frame.temperature.amplitude)
   var heat_capacity: Value? = none, reversing: Value = 0
-  if temperature_amplitude != 0 {
+  if temperature_amplitude > settings.noise_floor {
     capacity = heat_capacity_of(frame, settings.window)
     heat_capacity = try rounded(capacity)
     reversing = try rounded(reversing_heat_flow(capacity, frame, settings))

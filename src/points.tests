@@ -46,6 +46,13 @@ test "the smallest amplitude that's written still gives a heat capacity" {
   expect split(frame(1e-6, 1e-6), 0.0, settings()).heat_capacity == some(9.549297)
 }
 
+test "an amplitude has to be above the noise floor to give a heat capacity" {
+  noisy = Settings { ..settings(), noise_floor: 0.01 }
+  quiet = split(frame(0.01, 1.0), 0.0, noisy)
+  expect quiet.heat_capacity is none and quiet.temperature_amplitude == 0.01
+  expect split(frame(0.010001, 1.0), 0.0, noisy).heat_capacity is not none
+}
+
 test "a heat capacity that's too large to write is refused" {
   expect split(frame(1e-6, 1e12), 0.0, settings()) fails TooLarge { .. }
 }
