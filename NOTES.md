@@ -20,3 +20,12 @@
 5. A point whose temperature amplitude is zero gets no heat capacity.
 6. A steady ramp is never mistaken for modulation, and a sample never affects a point whose
    window it isn't in.
+
+## Other rules that a user would notice
+- Columns are found by name, in any order or case, and other columns are ignored.
+- A reading has to be from -1e12 to 1e12, with a decimal point and not a comma.
+- Each step in time has to be within a quarter of the first step, so a missing sample is refused.
+- A period counts as a whole number of samples if it's within 0.1% of one on average, and within a
+  quarter of a sample everywhere in the run.
+- Results are rounded to six places. One that's beyond about 9e12 refuses the whole run.
+- `--exo` has no default, because a wrong guess would give a plausible but wrong split.
