@@ -53,8 +53,7 @@ Where the temperature amplitude is zero, `heat_capacity` is empty and `reversing
 ## What's proved, checked and tested
 **Proved**
 - One C object is opened for the run. Its window is the number of periods that was asked for, counted
-  in samples, and is no longer than the run. Once the period is counted, a window that fits is never
-  refused.
+  in samples, and is no longer than the run. A window that fits is never refused as too long.
 - At every point, the reversing and non-reversing parts add up exactly to the total.
 - A point has no heat capacity just when its temperature amplitude, to six places, is zero or within
   the noise floor. The heat capacity is never found by dividing by a zero amplitude.
@@ -70,5 +69,6 @@ Where the temperature amplitude is zero, `heat_capacity` is empty and `reversing
 - The formulas for the heat capacity and the reversing part, against simulated runs with known
   answers. No real instrument's data was tried.
 - Reading the CSV, counting the samples in a period from the times, and printing the points.
+- That a sound run is accepted. The proofs are about the points that are made.
 
 A run is held in memory. Ten million samples take about 8 s and 1.2 GB.
