@@ -131,7 +131,7 @@ static SlidingWindow *fourier_SlidingWindow_open(int64_t size, int64_t periods) 
   return self;
 }
 
-static FrameList fourier_SlidingWindow_feed(SlidingWindow *self, F64Slice temperatures, F64Slice heat_flows) {
+static FrameList fourier_SlidingWindow_feed(SlidingWindow *self, F64List temperatures, F64List heat_flows) {
   FrameList frames = {0};
   for (size_t k = 0; k < temperatures.size; k++) {
     push(self, &self->temperature, temperatures.data[k]);

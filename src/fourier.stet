@@ -1,5 +1,10 @@
 // A sliding-window Fourier analysis of temperature and heat flow. fourier.c answers the port.
 
+// Up to this size, the Fourier sums can't overflow, and a mean can be written to six places.
+pub const max_reading = 1e12
+
+pub type Reading = F64 where it.abs() <= max_reading
+
 // What one signal does within one window.
 pub data Fit {
   mean: F64,
@@ -27,7 +32,7 @@ pub port Fourier {
     require periods >= min_periods, size % periods == 0, size / periods >= min_samples_per_period
 
   // Slides the window over the next samples. Returns a frame for each one that ends a full window.
-  SlidingWindow.feed(edit self, temperatures: [F64], heat_flows: [F64]) -> List<Frame>
+  SlidingWindow.feed(edit self, temperatures: [Reading], heat_flows: [Reading]) -> List<Frame>
     require temperatures.size == heat_flows.size
     guarded claim every frame in result {
       is_amplitude(frame.temperature.amplitude) and is_amplitude(frame.heat_flow.amplitude)

@@ -7,9 +7,14 @@ import tasks
 type Period = Int where 3 <= it <= 40
 type Periods = Int where 2 <= it <= 5
 
+// Feeds `signal` as the temperatures, and a multiple of it as the heat flows.
+fn feed_both(edit window: SlidingWindow, signal: [F64]) -> List<Frame> {
+  window.feed(signal.map(value => Reading(value)), signal.map(value => Reading(-0.5 * value)))
+}
+
 fn analyze(signal: [F64], period: Int, periods: Int) -> List<Frame> {
   var window = SlidingWindow.open(period * periods, periods)
-  window.feed(signal, signal.map(value => -2.0 * value))
+  feed_both(edit window, signal)
 }
 
 fn noise(size: Int, seed: u64) -> List<F64> {
@@ -98,7 +103,7 @@ test "each frame is the plain fit of just the samples that it names" (
     expect (frame.first, frame.size) == (first, size)
     samples = signal[first..first + size]
     expect frame.temperature.is_near(plain_fit(samples, period))
-    expect frame.heat_flow.is_near(plain_fit(samples.map(value => -2.0 * value), period))
+    expect frame.heat_flow.is_near(plain_fit(samples.map(value => -0.5 * value), period))
   }
 }
 
@@ -107,7 +112,7 @@ test "the frames don't depend on how the samples are batched" (batches: List<u8>
   var window = SlidingWindow.open(12, 2), frames = List<Frame>(), fed = 0
   for batch in batches {
     samples = signal[fed..fed + Int(batch) % 30]
-    frames.append(window.feed(samples, samples.map(value => -2.0 * value)))
+    frames.append(feed_both(edit window, samples))
     fed += samples.size
   }
 
@@ -123,6 +128,20 @@ test "a spike leaves no trace in the windows that don't hold it" {
   expected = analyze(calm, 5, 2)
   for first, frame in analyze(spiked, 5, 2) {
     expect (frame == expected[first]) == not (first <= spike_at < first + 10)
+  }
+}
+
+test "the largest readings give finite results, in any pattern" (
+  period: Period,
+  periods: Periods,
+  signs: List<Bool>,
+) {
+  pattern = signs.map(is_high => if is_high { max_reading } else { -max_reading }) + [max_reading]
+  signal = List.filled_by(2 * period * periods, at => pattern[at % pattern.size])
+  for frame in analyze(signal, period, periods) {
+    fit = frame.temperature
+    expect fit.mean.abs() <= max_reading and fit.slope.abs() <= max_reading
+    expect 0.0 <= fit.amplitude <= 8.0 * max_reading
   }
 }
 

@@ -2,9 +2,7 @@
 must only panic explicitly
 
 import csv
-
-// Up to this size, the Fourier sums can't overflow, and a mean can be written to six places.
-const max_reading = 1e12
+import ./fourier { Reading }
 
 // How far a step in time may differ from the first step, as a share of it. That allows for rounded
 // times, but not for a missing sample.
@@ -12,9 +10,9 @@ const step_tolerance = 0.25
 
 // Samples that are evenly spaced in time, in seconds, degrees and milliwatts.
 pub type Run {
-  pub readonly times: List<F64> = [],
-  pub readonly temperatures: List<F64> = [],
-  pub readonly heat_flows: List<F64> = [],
+  pub readonly times: List<Reading> = [],
+  pub readonly temperatures: List<Reading> = [],
+  pub readonly heat_flows: List<Reading> = [],
 }
   claim @temperatures.size == @times.size and @heat_flows.size == @times.size
 
@@ -61,9 +59,9 @@ pub fn parse(text: Str) -> Run {
   run
 }
 
-fn reading(rows: csv.Reader, column: Column) -> F64 {
+fn reading(rows: csv.Reader, column: Column) -> Reading {
   cell = rows.get(column.name) else panic("every row has the header's columns")
-  if cell.trim().to_float() is some(value) and value.abs() <= max_reading { return value }
+  if cell.trim().to_float() is some(number) and Reading.of(number) is some(value) { return value }
   fail Problem.bad_number(rows.line, column)
 }
 
