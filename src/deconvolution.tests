@@ -80,6 +80,48 @@ test "a ramp with no modulation gets no heat capacity" {
   expect curve.all(point => point.heat_capacity is none and point.non_reversing == point.total)
 }
 
+type Level = Int where -900_000_000_000 <= it <= 900_000_000_000
+
+fn ramp_curve(level: F64, rise: F64, samples: Size, periods: Periods) -> List<Point> {
+  var text = "time,temperature,heat_flow\n"
+  for at in 0..samples * (periods + 1) {
+    reading = level + rise * F64(at)
+    text.add("{at},{reading},{-reading}\n")
+  }
+
+  run = runs.parse(text)
+  deconvolve(run, Settings {
+    window: windows.choose(run.times, F64(samples), periods),
+    exotherm: :up,
+  })
+}
+
+fn has_no_modulation(point: Point) -> Bool {
+  point.heat_capacity is none
+    and point.temperature_amplitude == 0
+    and point.heat_flow_amplitude == 0
+}
+
+test "a steady ramp is never mistaken for modulation, whatever its level and rate" (
+  level: Level,
+  rise: i32,
+  samples: Period,
+  periods: Periods,
+) {
+  expect ramp_curve(F64(level) + 0.1, F64(rise) / 7.0, samples, periods).all(has_no_modulation)
+}
+
+// Rounding in the sums once gave these an amplitude, and so a heat capacity.
+test "rounding isn't mistaken for modulation, with large readings or long periods" {
+  (level, rise) = each((1e10, 0.137), (9e11, 0.137), (1e8 + 0.1, 0.0), (-1e11, 1e8 / 7.0))
+  expect ramp_curve(level, rise, each(3, 60, 3000), 2).all(has_no_modulation)
+}
+
+test "the smallest modulation that can be written still counts, in a furnace at 2000 degrees" {
+  specimen = Specimen { count: 12_000, step: 0.01, heating_rate: 2000.0 / 60.0, modulation: 1e-6 }
+  expect curve_of(specimen, 2).all(point => point.temperature_amplitude == 0.000001)
+}
+
 // The run has nine samples, so its windows of eight start at samples 0 and 1.
 test "frames that aren't the run's windows are never used" {
   sim.allow_panics(1)

@@ -5,6 +5,7 @@
 // the average of the period around it taken away, and the Fourier sum is of what's left. That
 // average needs half a period on each side, so the sum covers one period less than the window.
 #include <complex.h>
+#include <float.h>
 #include <math.h>
 #include <stdlib.h>
 #include "stet.h"
@@ -107,11 +108,15 @@ static void push(const SlidingWindow *self, Signal *signal, double sample) {
 }
 
 static Fit fit(const SlidingWindow *self, const Signal *signal) {
-  return (Fit){
-      .mean = creal(total(&signal->window)) / self->size,
-      .slope = creal(total(&signal->rises)) / signal->rises.size / self->period,
-      .amplitude = cabs(total(&signal->harmonic)) / self->gain,
-  };
+  double mean = creal(total(&signal->window)) / self->size;
+  double slope = creal(total(&signal->rises)) / signal->rises.size / self->period;
+  double amplitude = cabs(total(&signal->harmonic)) / self->gain;
+
+  // Each addition in a period's average may round, which leaves a little of even a steady ramp
+  // behind. An amplitude that's no more than that could account for isn't modulation.
+  double largest_on_trend = fabs(mean) + fabs(slope) * self->size / 2;
+  double rounding = 2 * (self->period + 4) * DBL_EPSILON * largest_on_trend;
+  return (Fit){.mean = mean, .slope = slope, .amplitude = amplitude <= rounding ? 0 : amplitude};
 }
 
 static SlidingWindow *fourier_SlidingWindow_open(int64_t size, int64_t periods) {
