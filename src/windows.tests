@@ -34,6 +34,23 @@ test "rounded times and a clock that's slightly off are allowed" {
   expect choose(even_times(2000, 0.10001), 60.0, 3).size == 1800
 }
 
+test "a period may miss a whole number of samples by 0.1%, up to a quarter of a sample" {
+  times = even_times(2000, 1.0)
+  (samples, allowed, too_far) = each((10, 0.0099, 0.0101), (600, 0.249, 0.251))
+  sign = each(1.0, -1.0)
+  expect choose(times, F64(samples) + sign * allowed, 2).samples_per_period == samples
+  expect choose(times, F64(samples) + sign * too_far, 2) fails :fractional_period(_)
+}
+
+test "one time that's off by over a quarter of a step is refused, wherever it is" {
+  at = each(1..39)
+  var times = even_times(40, 1.0)
+  times[at] += 0.24
+  expect choose(times, 10.0, 2).size == 20
+  times[at] += 0.02
+  expect choose(times, 10.0, 2) fails :rate_drifts(_)
+}
+
 test "a sampling rate that's only right on average is refused" {
   times = List.filled_by(41, at => F64(at) + 0.1 * F64((at - 20).abs()))
   expect refusal(times, 10.0, 2) == :rate_drifts(2.0)
