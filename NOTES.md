@@ -5,6 +5,10 @@
   the reversing part is 0 there, and the whole heat flow is non-reversing.
 - **What if the period isn't a whole number of samples?** The run is refused. It isn't resampled,
   even if several periods together would come to a whole number of samples.
+- **What if a period's small error adds up over a long window?** A window that's more than a tenth
+  of a period from a whole number, by the run's times, is refused, though it's whole when counted in
+  samples. Its later periods would cancel its earlier ones: with a period that was 0.09% off, a
+  window of 1113 periods measured a modulation of 0.5 K as 0.00005 K.
 - **May a window be a single period?** No. One period can't tell a trend from the modulation, and
   fitting a line to it turned a reaction's peak into a false feature in the heat capacity.
 - **How small an amplitude is zero?** One that's written as 0.000000 K, since floating point
@@ -12,7 +16,8 @@
   limit. It's 0 unless it's given.
 
 ## Rules that must always hold
-1. Every window spans a whole number of modulation periods, counted in samples.
+1. Every window spans a whole number of modulation periods, counted in samples. By the run's times,
+   it's within a tenth of a period of that number.
 2. Every window lies wholly inside the run. Nothing is padded, and no window that fits is left out.
 3. At each point, the reversing and non-reversing parts add up to the total heat flow, to the last
    digit that's written.

@@ -87,6 +87,12 @@ test "a run that can't be analyzed exits with 1, and prints no curve" with scena
       == refused("line 2: temperature has to be a number from -1e12 to 1e12")
     expect run_command(piped, input: "{columns}0,1,1\n1,1,1\n3,1,1\n")
       == refused("line 4: the step in time differs from the first. Is a sample missing?")
+    expect run_command("- -p 3.002 -w 200 --exo up", input: Specimen { count: 600 }.csv())
+      == refused(
+        "the window that starts at 0 s spans 199.867 periods, and has to span a whole number. "
+          + "Try a shorter one"
+      )
+
     expect run_command(piped, input: "{columns}0,0,0\n1,0,0\n2,0,0\n3,1e-5,1e12\n4,0,0\n5,0,0\n")
       == refused("a result at 2.5 s is too large to write")
   })

@@ -8,6 +8,10 @@ import ./fourier { min_periods, min_samples_per_period }
 const mean_tolerance = 0.001
 const sample_tolerance = 0.25
 
+// Those misses add up over a window, and its later periods then cancel its earlier ones. A slip of
+// this share of a period takes under 2% off an amplitude.
+const slip_tolerance = 0.1
+
 pub type Seconds = F64 where it > 0.0 and it.is_finite(), "has to be above 0"
 pub type Periods = Int where it >= min_periods, "has to be at least 2"
 
@@ -25,6 +29,7 @@ pub type Problem =
   | fractional_period(samples: F64)
   | rate_drifts(time: F64)
   | too_long(max_periods: Int)
+  | window_slips(time: F64, periods: F64)
 
 pub Problem is Shown {
   fn text(self) -> Text {
@@ -37,6 +42,9 @@ pub Problem is Shown {
       :rate_drifts(time) => "the sampling rate drifts in the period that starts at {time} s"
       :too_long(max_periods) =>
         "the window is longer than the run, which has {max_periods.with_noun("whole period")}"
+      :window_slips(time, periods) =>
+        "the window that starts at {time} s spans {periods.to_fixed(3)} periods, and has to span a "
+          + "whole number. Try a shorter one"
     }
   }
 }
@@ -59,6 +67,14 @@ pub spec fn is_period_of(times: [F64], period: F64, samples: Size) -> Bool {
     }
 }
 
+// Whether each window of `size` samples lasts `periods` periods, to within a tenth of one.
+pub spec fn spans_whole_periods(times: [F64], period: F64, periods: Int, size: Int) -> Bool {
+  1 <= size <= times.size and every first in 0..times.size - size + 1 {
+    duration = times[first + size - 1] - times[first] + step_of(times)
+    (duration / period - F64(periods)).abs() <= 0.1
+  }
+}
+
 // `times` are those of a run's samples.
 pub fn choose(times: [F64], period: Seconds, periods: Periods) -> Window {
   claim if succeeds { result.periods == periods and result.size <= times.size }
@@ -67,13 +83,21 @@ pub fn choose(times: [F64], period: Seconds, periods: Periods) -> Window {
     result.period == period and is_period_of(times, period, result.samples_per_period)
   }
 
-  // A window of a true period is accepted if it fits.
+  // However long a window is, the clock agrees with the count of its periods.
+  claim if succeeds { spans_whole_periods(times, period, periods, result.size) }
+
+  // Every such window that fits is accepted.
   claim every samples: Size {
-    if is_period_of(times, period, samples) { succeeds == (periods * samples <= times.size) }
+    if is_period_of(times, period, samples) {
+      succeeds == spans_whole_periods(times, period, periods, periods * samples)
+    }
   }
 
   // A window is only called too long if it is.
-  claim every count_samples returned samples { succeeds == (periods * samples <= times.size) }
+  claim every count_samples returned samples {
+    (fails :too_long(_)) == (periods * samples > times.size)
+  }
+
   claim if succeeds {
     last count_samples returned samples and samples == result.samples_per_period
   }
@@ -81,7 +105,28 @@ pub fn choose(times: [F64], period: Seconds, periods: Periods) -> Window {
   samples_per_period = count_samples(times, period)
   max_periods = times.size / samples_per_period
   if periods > max_periods { fail Problem.too_long(max_periods) }
-  Window { size: periods * samples_per_period, periods, samples_per_period, period }
+  window = Window { size: periods * samples_per_period, periods, samples_per_period, period }
+  check_slip(times, window)
+  window
+}
+
+fn check_slip(times: [F64], window: Window) {
+  require 2 <= window.size <= times.size
+  claim succeeds == spans_whole_periods(times, window.period, window.periods, window.size)
+
+  step = mean_step(times)
+  for first in 0..times.size - window.size + 1 {
+    spanned = (times[first + window.size - 1] - times[first] + step) / window.period
+    if not ((spanned - F64(window.periods)).abs() <= slip_tolerance) {
+      fail Problem.window_slips(times[first], spanned)
+    }
+  }
+}
+
+fn mean_step(times: [F64]) -> F64 {
+  require times.size >= 2
+
+  (times[times.size - 1] - times[0]) / F64(times.size - 1)
 }
 
 // Returns how many samples a period has, if that's the same whole number throughout the run.
@@ -97,7 +142,7 @@ fn count_samples(times: [F64], period: Seconds) -> Size {
   }
 
   if times.size < 2 { fail Problem.shorter_than_a_period }
-  step = (times[times.size - 1] - times[0]) / F64(times.size - 1)
+  step = mean_step(times)
   exact = period / step
   whole = exact.round().to_int(0, times.size) else fail Problem.shorter_than_a_period
   if whole < min_samples_per_period { fail Problem.too_few_samples(exact) }

@@ -56,6 +56,23 @@ test "a sampling rate that's only right on average is refused" {
   expect refusal(times, 10.0, 2) == :rate_drifts(2.0)
 }
 
+// With 1113 periods, this run's modulation of 0.5 K was once measured as 0.00005 K.
+test "a period that's slightly off is refused in a window that's long enough for it to matter" {
+  times = even_times(12_000, 1.0)
+  period = each(10.009, 9.991)
+  expect choose(times, period, 110).size == 1100
+  expect choose(times, period, each(112, 1113)) fails :window_slips(_, _)
+}
+
+test "a window that slips in just a part of the run is refused" {
+  // The clock gains 2.3% for five periods, and is right on average.
+  start = each(0, 470, 949)
+  ticks = List.filled_by(1000, at => F64(at) + 0.023 * F64((at - start).clamp(0, 50)))
+  times = ticks.map(tick => tick * 999.0 / ticks[999])
+  expect choose(times, 10.0, 4).size == 40
+  expect choose(times, 10.0, 5) fails :window_slips(_, _)
+}
+
 test "huge options are refused, and don't overflow" {
   expect choose(even_times(100, 1.0), 10.0, Int.max_value()) fails :too_long(10)
   expect choose(even_times(100, 1.0), 1e300, 2) fails :shorter_than_a_period
