@@ -39,10 +39,37 @@ pub TooLarge is Shown {
   fn text(self) -> Text { "a result at {@time} s is too large to write" }
 }
 
+// Whether `value` is `number` to six places, allowing for a float's own rounding.
+pub spec fn is_written_as(number: F64, value: Value) -> Bool {
+  (F64(value.units) / 1e6 - number).abs() <= 5.1e-7 + 1e-14 * number.abs()
+}
+
+// Whether `point` has the frame's averages and amplitudes, each in its own place.
+pub spec fn has_measurements(point: Point, frame: Frame) -> Bool {
+  is_written_as(frame.temperature.mean, point.temperature)
+    and is_written_as(frame.heat_flow.mean, point.total)
+    and is_written_as(frame.temperature.amplitude, point.temperature_amplitude)
+    and is_written_as(frame.heat_flow.amplitude, point.heat_flow_amplitude)
+}
+
+// A sample takes up heat as it warms, and gives it off as it cools, which is an exotherm.
+pub spec fn has_right_sign(reversing: Value, slope: F64, exotherm: Exotherm) -> Bool {
+  given_off = if exotherm == :up { reversing } else { -reversing }
+  (slope < 0.0 or given_off <= 0) and (slope > 0.0 or given_off >= 0)
+}
+
 // `time` is the middle of the frame's window.
 pub fn split(frame: Frame, time: F64, settings: Settings) -> Point {
   proved require is_amplitude(frame.temperature.amplitude)
   proved require is_amplitude(frame.heat_flow.amplitude)
+  claim if succeeds {
+    is_written_as(time, result.time) and has_measurements(result, frame)
+  }
+
+  claim if succeeds {
+    has_right_sign(result.reversing, frame.temperature.slope, settings.exotherm)
+  }
+
   claim if succeeds {
     (result.heat_capacity is none) == (result.temperature_amplitude <= settings.noise_floor)
   }
@@ -78,12 +105,18 @@ fn point_if_in_range(frame: Frame, time: F64, settings: Settings) -> Point? {
 // The amplitude of the heat flow, over that of the heating rate.
 fn heat_capacity_of(frame: Frame, window: Window) -> F64 {
   proved require frame.temperature.amplitude > 0.0
+  claim if frame.heat_flow.amplitude >= 0.0 { not (result < 0.0) }
 
   frame.heat_flow.amplitude / frame.temperature.amplitude * (window.period / tau)
 }
 
 // The heat flow that the heat capacity takes up at the underlying heating rate.
 fn reversing_heat_flow(heat_capacity: F64, frame: Frame, settings: Settings) -> F64 {
+  spec slope = frame.temperature.slope
+  spec taken_up = if settings.exotherm == :down { result } else { -result }
+  claim if heat_capacity >= 0.0 and not (slope < 0.0) { not (taken_up < 0.0) }
+  claim if heat_capacity >= 0.0 and not (slope > 0.0) { not (taken_up > 0.0) }
+
   samples_per_second = F64(settings.window.samples_per_period) / settings.window.period
   absorbed = heat_capacity * frame.temperature.slope * samples_per_second
   match settings.exotherm {
@@ -95,7 +128,10 @@ fn reversing_heat_flow(heat_capacity: F64, frame: Frame, settings: Settings) -> 
 // Returns none if the number doesn't fit in a Value.
 fn rounded(number: F64) -> Value? {
   claim if result is some(value) and number >= 0.0 { value >= 0 }
+  claim if result is some(value) and number <= 0.0 { value <= 0 }
   claim if result is some(value) and number == 0.0 { value == 0 }
+  claim if result is some(value) { number.abs() <= 1e13 and is_written_as(number, value) }
+  claim if number.abs() <= 9e12 { result is not none }
 
   Value.units(try (number * 1e6).round().to_int())
 }

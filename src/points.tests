@@ -36,6 +36,13 @@ test "the reversing part is negative on heating if exotherms point up" {
   expect point.reversing == -1 and point.non_reversing == 1.25 and point.heat_capacity == some(20)
 }
 
+test "the reversing part changes sign on cooling" {
+  heating = frame(0.5, tau / 6.0)
+  cooling = Frame { ..heating, temperature: Fit { ..heating.temperature, slope: -0.025 } }
+  expect split(cooling, 0.0, settings(:down)).reversing == -1
+  expect split(cooling, 0.0, settings(:up)).reversing == 1
+}
+
 test "with no temperature amplitude there's no heat capacity, and nothing reverses" {
   point = split(frame(each(0.0, 5e-324, 1e-14, 4.9e-7), each(0.0, 1.0)), 0.0, settings())
   expect point.heat_capacity is none and point.temperature_amplitude == 0
