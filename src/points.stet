@@ -58,10 +58,44 @@ pub spec fn has_right_sign(reversing: Value, slope: F64, exotherm: Exotherm) -> 
   (slope < 0.0 or given_off <= 0) and (slope > 0.0 or given_off >= 0)
 }
 
+// The heat capacity and the reversing part, as README.md defines them.
+pub spec fn defined_capacity(frame: Frame, window: Window) -> F64 {
+  frame.heat_flow.amplitude / frame.temperature.amplitude * (window.period / tau)
+}
+
+pub spec fn defined_reversing(frame: Frame, settings: Settings) -> F64 {
+  window = settings.window
+  per_sample = defined_capacity(frame, window) * frame.temperature.slope
+  per_second = per_sample * (F64(window.samples_per_period) / window.period)
+  if settings.exotherm == :up { -per_second } else { per_second }
+}
+
+pub spec fn follows_definitions(point: Point, frame: Frame, settings: Settings) -> Bool {
+  capacity = point.heat_capacity else return point.temperature_amplitude <= settings.noise_floor
+  point.temperature_amplitude > settings.noise_floor
+    and is_written_as(defined_capacity(frame, settings.window), capacity)
+    and is_written_as(defined_reversing(frame, settings), point.reversing)
+}
+
+// Whether each result is small enough to write. The total and the reversing part leave room for
+// their difference.
+spec fn is_in_range(frame: Frame, time: F64, settings: Settings) -> Bool {
+  time.abs() <= 9e12
+    and frame.temperature.mean.abs() <= 9e12
+    and frame.temperature.amplitude <= 9e12
+    and frame.heat_flow.amplitude <= 9e12
+    and frame.heat_flow.mean.abs() <= 2e12
+    and (frame.temperature.amplitude <= 4e-7
+      or defined_capacity(frame, settings.window).abs() <= 9e12
+        and defined_reversing(frame, settings).abs() <= 7e12)
+}
+
 // `time` is the middle of the frame's window.
 pub fn split(frame: Frame, time: F64, settings: Settings) -> Point {
   proved require is_amplitude(frame.temperature.amplitude)
   proved require is_amplitude(frame.heat_flow.amplitude)
+  claim if is_in_range(frame, time, settings) { succeeds }
+  claim if succeeds { follows_definitions(result, frame, settings) }
   claim if succeeds {
     is_written_as(time, result.time) and has_measurements(result, frame)
   }
@@ -132,6 +166,14 @@ fn rounded(number: F64) -> Value? {
   claim if result is some(value) and number == 0.0 { value == 0 }
   claim if result is some(value) { number.abs() <= 1e13 and is_written_as(number, value) }
   claim if number.abs() <= 9e12 { result is not none }
+  claim if result is some(value) and number.abs() <= 4e-7 { value == 0 }
+  claim if result is some(value) and number.abs() <= 2e12 {
+    -2_100_000_000_000 <= value <= 2_100_000_000_000
+  }
+
+  claim if result is some(value) and number.abs() <= 7e12 {
+    -7_100_000_000_000 <= value <= 7_100_000_000_000
+  }
 
   Value.units(try (number * 1e6).round().to_int())
 }
