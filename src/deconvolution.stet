@@ -1,10 +1,20 @@
 // Slides one Fourier object over a whole run, and makes a point of each window.
-import ./fourier { Fourier, SlidingWindow }
+import ./fourier { Fourier, Frame, SlidingWindow }
 import ./points { Point, Settings }
 import ./runs { Run }
 
 // Samples go to C in batches, since a call costs far more than a sample does.
 const batch_size = 4096
+
+// Whether `point` is for the frame's window, and has what C measured there.
+spec fn is_point_of(point: Point, frame: Frame, run: Run, settings: Settings) -> Bool {
+  last = frame.first + settings.window.size - 1
+  last < run.size()
+    and points.is_written_as((run.times[frame.first] + run.times[last]) / 2.0, point.time)
+    and points.has_measurements(point, frame)
+    and points.follows_definitions(point, frame, settings)
+    and points.has_right_sign(point.reversing, frame.temperature.slope, settings.exotherm)
+}
 
 pub fn deconvolve(run: Run, settings: Settings) -> List<Point> {
   proved require settings.window.size <= run.size()
@@ -17,6 +27,15 @@ pub fn deconvolve(run: Run, settings: Settings) -> List<Point> {
     periods == window.periods and size == periods * window.samples_per_period
   }
 
+  // C is fed the run's samples in order, with each signal in its own place.
+  claim before Fourier.feed(_, temperatures, heat_flows) {
+    start = Fourier.feed.calls.size * batch_size
+    end = min(start + batch_size, run.size())
+    start < end
+      and identical(temperatures, run.temperatures[start..end])
+      and identical(heat_flows, run.heat_flows[start..end])
+  }
+
   // Every point comes from whole periods inside the run, and every such window makes a point.
   claim before points.split(frame, _, _) {
     frame.size == window.periods * window.samples_per_period
@@ -24,6 +43,17 @@ pub fn deconvolve(run: Run, settings: Settings) -> List<Point> {
   }
 
   claim if succeeds { result.size == run.size() - window.size + 1 }
+
+  // The points are in their windows' order, and each is made from C's frame for that window.
+  claim if succeeds {
+    every first, point in result {
+      any Fourier.feed returned frames {
+        any frame in frames {
+          frame.first == first and is_point_of(point, frame, run, settings)
+        }
+      }
+    }
+  }
 
   size = settings.window.size
   var sliding = SlidingWindow.open(size, settings.window.periods), curve = List<Point>()

@@ -122,6 +122,26 @@ test "the smallest modulation that can be written still counts, in a furnace at 
   expect curve_of(specimen, 2).all(point => point.temperature_amplitude == 0.000001)
 }
 
+test "a sample only affects the points whose windows hold it" (
+  samples: Period,
+  periods: Periods,
+  position: u8,
+  spike: Level,
+) {
+  size = samples * periods
+  specimen = Specimen { count: 3 * size, period: F64(samples) }
+  at = Int(position) % specimen.count
+  var lines = specimen.csv().lines().map(line => Text(line))
+  lines[at + 1] = "{at},{spike},{-spike}"
+  run = runs.parse(lines.join("\n"))
+  window = windows.choose(run.times, specimen.period, periods)
+
+  calm = curve_of(specimen, periods)
+  for first, point in deconvolve(run, Settings { window, exotherm: :down }) {
+    expect (point == calm[first]) == not (first <= at < first + size)
+  }
+}
+
 // The run has nine samples, so its windows of eight start at samples 0 and 1.
 test "frames that aren't the run's windows are never used" {
   sim.allow_panics(1)
