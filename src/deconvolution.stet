@@ -1,4 +1,5 @@
 // Slides one Fourier object over a whole run, and makes a point of each window.
+import ./averages { are_means, is_mean }
 import ./fourier { Fourier, Frame, SlidingWindow }
 import ./points { Point, Settings }
 import ./runs { Run }
@@ -55,6 +56,14 @@ pub fn deconvolve(run: Run, settings: Settings) -> List<Point> {
     }
   }
 
+  // Whatever C does, each point has its own window's averages.
+  claim if succeeds {
+    every first, point in result {
+      is_mean(point.total, run.heat_flows[first..first + window.size])
+        and is_mean(point.temperature, run.temperatures[first..first + window.size])
+    }
+  }
+
   size = settings.window.size
   var sliding = SlidingWindow.open(size, settings.window.periods), curve = List<Point>()
   for start in 0..run.size() by batch_size {
@@ -70,5 +79,13 @@ pub fn deconvolve(run: Run, settings: Settings) -> List<Point> {
   }
 
   if curve.size != run.size() - size + 1 { panic("every window gets a frame") }
+  if not are_means(curve.map(point => point.total), run.heat_flows, size) {
+    panic("each total is its window's mean heat flow")
+  }
+
+  if not are_means(curve.map(point => point.temperature), run.temperatures, size) {
+    panic("each temperature is its window's mean")
+  }
+
   curve
 }

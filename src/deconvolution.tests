@@ -142,19 +142,60 @@ test "a sample only affects the points whose windows hold it" (
   }
 }
 
-// The run has nine samples, so its windows of eight start at samples 0 and 1.
+test "C's rounding never trips the check on its averages" (
+  levels: List<Level>,
+  scale: u8,
+  samples: Period,
+  periods: Periods,
+) {
+  pattern = levels.map(level => (F64(level) + 0.1) / F64(1 << (scale % 60))) + [0.0000005]
+  size = samples * periods
+  var text = "time,temperature,heat_flow\n"
+  for at in 0..3 * size { text.add("{at},25,{pattern[at % pattern.size]}\n") }
+
+  run = runs.parse(text)
+  window = windows.choose(run.times, F64(samples), periods)
+  expect deconvolve(run, Settings { window, exotherm: :down }).size == 2 * size + 1
+}
+
+// Nine samples at 25 degrees and 3 mW, so its windows of eight start at samples 0 and 1.
+const steady = Specimen { count: 9, period: 4.0, heating_rate: 0.0, modulation: 0.0, reaction: 3.0 }
+
+fn steady_frame(
+  first: Size,
+  size: Size = 8,
+  temperature: F64 = 25.0,
+  heat_flow: F64 = 3.0,
+) -> Frame {
+  fit = Fit { mean: 0.0, slope: 0.0, amplitude: 1.0 }
+  Frame {
+    first,
+    size,
+    temperature: Fit { ..fit, mean: temperature },
+    heat_flow: Fit { ..fit, mean: heat_flow },
+  }
+}
+
+// This shows that the next two tests stop for the reasons that they give.
+test "the right frames are used, wherever they come from" {
+  Fourier.feed.answer_next([steady_frame(0), steady_frame(1)])
+  expect curve_of(steady, 2).map(point => point.total) == [3, 3]
+}
+
 test "frames that aren't the run's windows are never used" {
   sim.allow_panics(1)
   spans: List<(Size, Size)> =
     each([(0, 8)], [(0, 8), (1, 7)], [(0, 8), (0, 8)], [(0, 8), (1, 8), (2, 8)])
-  fit = Fit { mean: 0.0, slope: 0.0, amplitude: 1.0 }
-  Fourier.feed.answer_next(spans.map(((first, size)) => Frame {
-    first,
-    size,
-    temperature: fit,
-    heat_flow: fit,
-  }))
+  Fourier.feed.answer_next(spans.map(((first, size)) => steady_frame(first, size)))
+  expect tasks.isolated(() => curve_of(steady, 2)) fails tasks.StopReport { .. }
+}
 
-  specimen = Specimen { count: 9, period: 4.0 }
-  expect tasks.isolated(() => curve_of(specimen, 2)) fails tasks.StopReport { .. }
+test "a frame whose average isn't its window's is never used" {
+  sim.allow_panics(1)
+  (temperature, heat_flow) = each((25.000003, 3.0), (25.0, 2.999997), (3.0, 25.0))
+  var frames: List<Frame> = [steady_frame(0), steady_frame(1)]
+  wrong = each(0, 1)
+  frames[wrong] = steady_frame(wrong, 8, temperature, heat_flow)
+  Fourier.feed.answer_next(frames)
+  expect tasks.isolated(() => curve_of(steady, 2)) fails tasks.StopReport { .. }
 }
