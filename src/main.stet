@@ -33,7 +33,14 @@ fn analyze(input: [u8], options: Options) -> List<Point> {
   deconvolution.deconvolve(run, settings)
 }
 
+// The header, and then a line for each point.
+spec fn csv_of(curve: [Point]) -> [u8] {
+  report.header + curve.flat_map(point => report.line_of(point) + ['\n'])
+}
+
 fn print_curve(curve: [Point]) {
+  claim if succeeds { io.printed() == csv_of(curve) }
+
   io.with_stdout(add => {
     add(report.header)
     for point in curve { add(report.row(point)) }
@@ -45,6 +52,12 @@ fn report_error(exit_code: u8, message: Str) -> u8 {
 }
 
 fn main() -> u8 {
+  // Success means that the whole curve was printed, and nothing else.
+  claim every analyze returned curve { result != 0 or io.printed() == csv_of(curve) }
+
+  // A run that's refused prints nothing.
+  claim if analyze failed _ { result == 1 and io.printed() == "" }
+
   options = cli.read<Options>("mdsc") catch e { return cli.report(e) }
   input = io.reader_or_stdin(options.file.path()).read_all() catch e {
     return report_error(2, "{e}")

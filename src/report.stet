@@ -1,13 +1,58 @@
 // Writes points as CSV.
 must only panic explicitly
 
-import ./points { Point }
+part proofs/report
+
+import ./points { Point, Value }
 
 pub const header = "time,temperature,total,reversing,non_reversing,heat_capacity,"
   + "temperature_amplitude,heat_flow_amplitude\n"
 
+spec fn text_of(value: Value?) -> [u8] {
+  if value is some(number) { fixed_point_text(number.units, 6) } else { [] }
+}
+
+spec fn next_cell(value: Value?) -> [u8] { [','] + text_of(value) }
+
+// A point's values, in the header's order.
+pub spec fn line_of(point: Point) -> [u8] {
+  text_of(point.time)
+    + next_cell(point.temperature)
+    + next_cell(point.total)
+    + next_cell(point.reversing)
+    + next_cell(point.non_reversing)
+    + next_cell(point.heat_capacity)
+    + next_cell(point.temperature_amplitude)
+    + next_cell(point.heat_flow_amplitude)
+}
+
 pub fn row(point: Point) -> Text {
+  claim result == line_of(point) + ['\n']
+
   heat_capacity = if point.heat_capacity is some(value) { value.text() } else { "" }
   "{point.time},{point.temperature},{point.total},{point.reversing},{point.non_reversing},"
     + "{heat_capacity},{point.temperature_amplitude},{point.heat_flow_amplitude}\n"
+}
+
+// The rules hold for someone who cuts a line at its commas, and reads the numbers.
+pub proof fn line_keeps_the_rules(point: Point) {
+  spec cells = line_of(point).parts(',')
+  claim cells.size == 8 and not line_of(point).has('\n')
+  claim Value.read(cells[2]) is some(total)
+    and Value.read(cells[3]) is some(reversing)
+    and Value.read(cells[4]) is some(non_reversing)
+    and reversing + non_reversing == total
+  claim Value.read(cells[6]) is some(amplitude)
+    and amplitude >= 0
+    and (amplitude > 0 or cells[5].is_empty())
+  claim Value.read(cells[7]) is some(amplitude) and amplitude >= 0
+  claim cells[5].is_empty() == (point.heat_capacity is none)
+
+  cells_of_line(point)
+  is_readable(point.total)
+  is_readable(point.reversing)
+  is_readable(point.non_reversing)
+  is_one_cell(point.heat_capacity)
+  is_readable(point.temperature_amplitude)
+  is_readable(point.heat_flow_amplitude)
 }
