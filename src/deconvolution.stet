@@ -3,6 +3,7 @@ import ./averages { are_means, is_mean }
 import ./fourier { Fourier, Frame, SlidingWindow }
 import ./points { Point, Settings }
 import ./runs { Run }
+import ./windows
 
 // Samples go to C in batches, since a call costs far more than a sample does.
 const batch_size = 4096
@@ -18,9 +19,12 @@ spec fn is_point_of(point: Point, frame: Frame, run: Run, settings: Settings) ->
 }
 
 pub fn deconvolve(run: Run, settings: Settings) -> List<Point> {
-  proved require settings.window.size <= run.size()
-
   spec window = settings.window
+
+  // The window was chosen for this run's times.
+  proved require window.size <= run.size()
+  proved require windows.is_period_of(run.times, window.period, window.samples_per_period)
+  proved require windows.spans_whole_periods(run.times, window.period, window.periods, window.size)
 
   // One object serves the whole run, and its window is the whole periods that were chosen.
   claim Fourier.open.calls.size == 1

@@ -3,7 +3,6 @@ import tasks
 import ./fourier { Fit, Frame }
 import ./points { Value }
 import ./specimens { Specimen }
-import ./windows
 
 type Period = Int where 3 <= it <= 30
 type Periods = Int where 2 <= it <= 4

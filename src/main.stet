@@ -26,6 +26,19 @@ Options is cli.Cli {
 }
 
 fn analyze(input: [u8], options: Options) -> List<Point> {
+  // The curve is that of the input's run, with the options that were given.
+  claim before deconvolution.deconvolve(run, settings) {
+    (any runs.parse(text) returned parsed { text == input.utf8_lossy() and identical(parsed, run) })
+      and settings.window.period == options.period
+      and settings.window.periods == options.window
+      and settings.exotherm == options.exo
+      and settings.noise_floor == options.noise_floor
+  }
+
+  claim if succeeds {
+    last deconvolution.deconvolve returned curve and result == curve
+  }
+
   // Instruments may write a degree sign in an older encoding, in a column that isn't needed.
   run = runs.parse(input.utf8_lossy())
   window = windows.choose(run.times, options.period, options.window)
@@ -52,7 +65,12 @@ fn report_error(exit_code: u8, message: Str) -> u8 {
 }
 
 fn main() -> u8 {
-  // Success means that the whole curve was printed, and nothing else.
+  claim before analyze(_, used) {
+    any cli.read<Options>(_, _, _, _, _) returned given { identical(given, used) }
+  }
+
+  // Success means that the whole curve was printed, and nothing else, unless it was asked for help.
+  claim if result == 0 { analyze returned _ or cli.read<Options> failed _ }
   claim every analyze returned curve { result != 0 or io.printed() == csv_of(curve) }
 
   // A run that's refused prints nothing.

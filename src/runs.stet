@@ -15,6 +15,17 @@ pub type Run {
   pub readonly heat_flows: List<Reading> = [],
 }
   claim @temperatures.size == @times.size and @heat_flows.size == @times.size
+  claim every at in 1..@times.size { is_even_step(@times, at) }
+
+// Whether the time rises to sample `at`, by the first step give or take a quarter of it. So no
+// sample is missing, repeated or out of order.
+spec fn is_even_step(times: [F64], at: Int) -> Bool {
+  require 1 <= at < times.size
+
+  step = times[at] - times[at - 1]
+  first_step = times[1] - times[0]
+  step > 0.0 and (at == 1 or (step - first_step).abs() <= 0.25 * first_step)
+}
 
 pub type Column = time | temperature | heat_flow
 
@@ -47,6 +58,8 @@ pub fn parse(text: Str) -> Run {
 
   var run = Run {}
   while rows.next() {
+    invariant every at in 1..run.times.size { is_even_step(run.times, at) }
+
     time = reading(rows, :time)
     check_step(run.times, time, rows.line)
     temperature = reading(rows, :temperature)
@@ -65,12 +78,16 @@ fn reading(rows: csv.Reader, column: Column) -> Reading {
   fail Problem.bad_number(rows.line, column)
 }
 
-fn check_step(earlier: [F64], time: F64, line: Int) {
+fn check_step(earlier: [Reading], time: Reading, line: Int) {
+  claim succeeds == (earlier.is_empty() or is_even_step(earlier + [time], earlier.size))
+
   previous = earlier.last() else return
   step = time - previous
-  if step <= 0.0 { fail Problem.time_does_not_rise(line) }
+  if not (step > 0.0) { fail Problem.time_does_not_rise(line) }
 
   [first, second, ..] = earlier else return
   first_step = second - first
-  if (step - first_step).abs() > step_tolerance * first_step { fail Problem.uneven_step(line) }
+  if not ((step - first_step).abs() <= step_tolerance * first_step) {
+    fail Problem.uneven_step(line)
+  }
 }
