@@ -3,6 +3,7 @@ import math { tau }
 import random
 import sim
 import tasks
+import ./plain { plain_fit }
 
 type Period = Int where 3 <= it <= 40
 type Periods = Int where 2 <= it <= 5
@@ -26,32 +27,6 @@ fn Fit.is_near(self, other: Fit) -> Bool {
   (@mean - other.mean).abs() < 1e-9
     and (@slope - other.slope).abs() < 1e-9
     and (@amplitude - other.amplitude).abs() < 1e-9
-}
-
-// The same analysis of one window, with every sum written out.
-fn plain_fit(samples: [F64], period: Int) -> Fit {
-  count = samples.size - period
-  var sine = 0.0, cosine = 0.0
-  for at in 0..count {
-    around = samples[at..at + period + 1]
-    average = (around[1..].sum() + around[..period].sum()) / F64(2 * period)
-    middle = if period % 2 == 0 {
-      around[period / 2]
-    } else {
-      (around[period / 2] + around[period / 2 + 1]) / 2.0
-    }
-
-    angle = tau * F64(at) / F64(period)
-    sine += (middle - average) * angle.sin()
-    cosine += (middle - average) * angle.cos()
-  }
-
-  shrinkage = if period % 2 == 0 { 1.0 } else { (tau / F64(2 * period)).cos() }
-  Fit {
-    mean: samples.sum() / F64(samples.size),
-    slope: (samples[count..].sum() - samples[..period].sum()) / F64(period * count),
-    amplitude: 2.0 * sine.hypot(cosine) / F64(count) / shrinkage,
-  }
 }
 
 test "a sinusoid is told from the ramp that it rides on" (

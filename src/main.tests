@@ -1,5 +1,7 @@
 // These tests run the real main, and the real C code, on a simulated machine.
+import random
 import server/scenarios { CommandResult, run_command, start_command }
+import ./plain { plain_row }
 import ./points { Value }
 import ./specimens { Specimen }
 
@@ -70,6 +72,48 @@ test "the printed rows keep the rules, whatever the samples" (
   })
 }
 
+type Period = Int where 3 <= it <= 12
+type FewPeriods = Int where 2 <= it <= 5
+
+test "every printed number is the plain version's, on a run of noise" (
+  samples: Period,
+  periods: FewPeriods,
+  is_exo_up: Bool,
+  seed: u64,
+) with scenarios {
+  var rng = random.new(seed)
+  size = samples * periods
+  count = size + rng.below(20)
+  step = 0.25 * F64(1 + rng.below(12))
+  times = List.filled_by(count, at => step * F64(at) - 7.0)
+  temperatures = List.filled_by(count, _ => 200.0 * rng.float())
+  heat_flows = List.filled_by(count, _ => 20.0 * rng.float() - 10.0)
+
+  // An instrument whose exotherms point up records the same heat flows with the other sign.
+  (exo, sign) = if is_exo_up { ("up", -1.0) } else { ("down", 1.0) }
+  signs = [1.0, 1.0, sign, sign, sign, 1.0, 1.0, 1.0]
+  var input = "heat_flow,time,temperature\n"
+  for at, time in times {
+    input.add("{sign * heat_flows[at]},{time},{temperatures[at]}\n")
+  }
+
+  with_tool(() => {
+    outcome = run_command("- -p {step * F64(samples)} -w {periods} --exo {exo}", input: input)
+    rows = outcome.stdout.lines()
+    expect outcome.exit_code == 0 and rows.size == count - size + 2
+    for first, row in rows[1..] {
+      end = first + size
+      expected =
+        plain_row(times[first..end], temperatures[first..end], heat_flows[first..end], samples)
+      cells = row.split(',').map(cell => cell.to_float())
+      expect cells.size == expected.size
+      for at, cell in cells {
+        expect cell is some(number) and (number - signs[at] * expected[at]).abs() <= 1.1e-6
+      }
+    }
+  })
+}
+
 test "a run that can't be analyzed exits with 1, and prints no curve" with scenarios {
   with_tool(() => {
     expect run_command("run.csv -p 60 -w 3 --exo up")
@@ -85,6 +129,10 @@ test "a run that can't be analyzed exits with 1, and prints no curve" with scena
     expect run_command(piped, input: columns) == refused("the run is shorter than one period")
     expect run_command(piped, input: "{columns}0,hot,1\n")
       == refused("line 2: temperature has to be a number from -1e12 to 1e12")
+    expect run_command(piped, input: "{columns}0,1,1\n0,1,1\n")
+      == refused("line 3: the time isn't after the one before it")
+    expect run_command(piped, input: "{columns}0,1,1\n1,1,1\n2.2,1,1\n3.4,1,1\n4.2,1,1\n5,1,1\n")
+      == refused("the sampling rate drifts in the period that starts at 0 s")
     expect run_command(piped, input: "{columns}0,1,1\n1,1,1\n3,1,1\n")
       == refused("line 4: the step in time differs from the first. Is a sample missing?")
     expect run_command("- -p 3.002 -w 200 --exo up", input: Specimen { count: 600 }.csv())

@@ -10,6 +10,16 @@ test "columns are found by name, however they're typed and separated" {
   expect run.heat_flows == [-1.5, 0.002]
 }
 
+test "every row is read, in order and to the last digit" (samples: List<(Reading, Reading)>) {
+  var text = "temperature,heat_flow,time\n"
+  for at, (temperature, heat_flow) in samples { text.add("{temperature},{heat_flow},{at}\n") }
+
+  run = parse(text)
+  expect run.times == List.filled_by(samples.size, at => Reading(F64(at)))
+  expect run.temperatures == samples.map(sample => sample.0)
+  expect run.heat_flows == samples.map(sample => sample.1)
+}
+
 test "every column is needed, and needed once" {
   expect parse("") fails Problem.missing_column(:time)
   expect parse("time,temperature\n0,1\n") fails Problem.missing_column(:heat_flow)
@@ -22,7 +32,7 @@ test "every column is needed, and needed once" {
 }
 
 test "a reading has to be a number in range" {
-  cell = each("", "warm", "nan", "inf", "1e999", "-1.1e12", `"1,5"`)
+  cell = each("", "warm", "nan", "inf", "1e999", "-1.1e12", "1000000000000.001", `"1,5"`)
   expect parse("{header}{cell},20,1\n") fails Problem.bad_number(2, :time)
   expect parse("{header}0,20,1\n1,{cell},1\n") fails Problem.bad_number(3, :temperature)
   expect parse("{header}0,20,{cell}\n") fails Problem.bad_number(2, :heat_flow)
