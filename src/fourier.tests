@@ -64,6 +64,14 @@ test "a bend in the trend and an overtone don't change the amplitude" (
     .all(frame => frame.temperature.amplitude.is_near(1.0, 1e-9))
 }
 
+// The rounding in a period's sum grows with its length, and with the readings and not their mean.
+test "a steady ramp has no amplitude at all, if it's level or passes through zero" {
+  period = each(3, 61, 3000, 20_000)
+  (middle, slope) = each((1e8 + 0.1, 0.0), (298.15, 0.0), (0.0, 1e8 / 7.0), (0.0, -0.001))
+  signal = List.filled_by(3 * period, at => middle + slope * (F64(at - period) + 0.5))
+  expect analyze(signal, period, 2).all(frame => frame.temperature.amplitude == 0.0)
+}
+
 test "each frame is the plain fit of just the samples that it names" (
   period: Period,
   periods: Periods,
