@@ -47,4 +47,8 @@ fn millionths(reading: Reading) -> Int {
   (reading * 1e6).round().to_int(-(1 << 60), 1 << 60) else never
 }
 
-fn magnitude_of(reading: Reading) -> Int { millionths(reading).abs() }
+fn magnitude_of(reading: Reading) -> Int {
+  claim result >= 0 and (result == millionths(reading) or result == -millionths(reading))
+
+  millionths(reading).abs()
+}

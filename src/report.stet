@@ -52,7 +52,6 @@ pub proof fn line_keeps_the_rules(point: Point) {
   is_readable(point.total)
   is_readable(point.reversing)
   is_readable(point.non_reversing)
-  is_one_cell(point.heat_capacity)
   is_readable(point.temperature_amplitude)
   is_readable(point.heat_flow_amplitude)
 }

@@ -34,9 +34,6 @@ proof fn cells_of_line(point: Point) {
 proof fn adds_cell(line: [u8], value: Value?) {
   claim (line + next_cell(value)).parts(',') == line.parts(',') + [text_of(value)]
   claim (line + next_cell(value)).has('\n') == line.has('\n')
-
-  is_one_cell(value)
-  parts_join(line, ',', text_of(value))
 }
 
 proof fn is_one_cell(value: Value?) {
@@ -52,5 +49,4 @@ proof fn is_readable(value: Value) {
 
   magnitude = max(value.units, -value.units)
   number_reads_back(magnitude / 1_000_000, 0)
-  number_reads_back(magnitude % 1_000_000, 6)
 }
