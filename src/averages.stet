@@ -13,17 +13,17 @@ pub spec fn is_mean(mean: Value, readings: [Reading]) -> Bool {
   -allowed <= readings.size * mean.units - sum <= allowed
 }
 
-// Whether each of `means` is the average of the `size` readings that start at its own position.
-pub fn are_means(means: [Value], readings: [Reading], size: Size) -> Bool {
-  require size >= 1, means.size == readings.size - size + 1
-  claim result == every first, mean in means { is_mean(mean, readings[first..first + size]) }
+// Whether each row's mean is the average of the `size` readings that start at the row's position.
+pub fn are_means<T>(rows: [T], readings: [Reading], size: Size, mean_of: fn(T) -> Value) -> Bool {
+  require size >= 1, rows.size == readings.size - size + 1
+  claim result == every first, row in rows { is_mean(mean_of(row), readings[first..first + size]) }
 
   var sum: i128 = 0, magnitude: i128 = 0
   for at, reading in readings {
     invariant sum == readings[max(at - size + 1, 0)..at].sum(each => millionths(each))
     invariant magnitude == readings[max(at - size + 1, 0)..at].sum(each => magnitude_of(each))
     invariant every first in 0..at - size + 1 {
-      is_mean(means[first], readings[first..first + size])
+      is_mean(mean_of(rows[first]), readings[first..first + size])
     }
 
     sum += millionths(reading)
@@ -32,7 +32,7 @@ pub fn are_means(means: [Value], readings: [Reading], size: Size) -> Bool {
     if first < 0 { continue }
 
     allowed = i128(size) * (2 + (magnitude >> 50))
-    if not (-allowed <= i128(size) * means[first].units - sum <= allowed) { return false }
+    if not (-allowed <= i128(size) * mean_of(rows[first]).units - sum <= allowed) { return false }
     sum -= millionths(readings[first])
     magnitude -= magnitude_of(readings[first])
   }

@@ -83,11 +83,11 @@ pub fn deconvolve(run: Run, settings: Settings) -> List<Point> {
   }
 
   if curve.size != run.size() - size + 1 { panic("every window gets a frame") }
-  if not are_means(curve.map(point => point.total), run.heat_flows, size) {
+  if not are_means(curve, run.heat_flows, size, point => point.total) {
     panic("each total is its window's mean heat flow")
   }
 
-  if not are_means(curve.map(point => point.temperature), run.temperatures, size) {
+  if not are_means(curve, run.temperatures, size, point => point.temperature) {
     panic("each temperature is its window's mean")
   }
 
