@@ -25,6 +25,8 @@
 5. A point whose temperature amplitude is zero gets no heat capacity.
 6. A steady ramp is never mistaken for modulation, and a sample never affects a point whose
    window it isn't in.
+7. A point's total is its window's mean heat flow. Its reversing part never has the wrong sign for
+   the heating rate and `--exo`.
 
 ## Other rules that a user would notice
 - Columns are found by name, in any order or case, and other columns are ignored.

@@ -31,7 +31,7 @@ That run has room for one window, so it prints one row:
 |-|-|
 | `-p`, `--period SECONDS` | The modulation's period. It has to be a whole number of samples, and at least 3. |
 | `--exo up` or `--exo down` | Which way exotherms point in the input. The output follows it. |
-| `-w`, `--window PERIODS` | The window's length: 2, which is the default, or more. Rerun with a longer one to see which features survive. |
+| `-w`, `--window PERIODS` | The window's length: 2, which is the default, or more. Rerun with a longer one to see which features survive. It's refused if a small error in the period adds up to over a tenth of a period across it. |
 | `--noise-floor KELVIN` | Give no heat capacity where the temperature amplitude is this or less. The default is 0. |
 
 It exits with 1 if the run can't be analyzed, and then prints no rows. It exits with 2 for a wrong
@@ -52,23 +52,46 @@ Where the temperature amplitude is zero, `heat_capacity` is empty and `reversing
 
 ## What's proved, checked and tested
 **Proved**
-- One C object is opened for the run. Its window is the number of periods that was asked for, counted
-  in samples, and is no longer than the run. A window that fits is never refused as too long.
-- At every point, the reversing and non-reversing parts add up exactly to the total.
-- A point has no heat capacity just when its temperature amplitude, to six places, is zero or within
-  the noise floor. The heat capacity is never found by dividing by a zero amplitude.
-- No heat capacity or amplitude is negative, given the check on amplitudes below.
+- **The run.** No reading that's kept, or given to C, is beyond 1e12. The times rise in even steps, so
+  no sample is missing, repeated or out of order.
+- **The period.** The count of samples in a period matches `--period` and the run's times: within
+  0.1% on average, and within a quarter of a sample everywhere.
+- **The window.** It's `--window` of those periods, and is no longer than the run. Wherever it slides,
+  the run's times put it within a tenth of a period of that length. A period and a window that meet
+  these conditions are never refused.
+- **The points.** One C object is opened, and is fed the run's temperatures and heat flows in order.
+  Each point has its window's middle time, and the averages and amplitudes that C gave for that
+  window, to six places.
+- **The split.** The heat capacity and the reversing part follow the formulas above, from C's
+  amplitudes and heating rate. The reversing part never has the wrong sign for that rate and `--exo`.
+  A point is only refused as too large if one of its results is beyond 2e12.
+- **No heat capacity.** A point has none just when its temperature amplitude, to six places, is zero
+  or within the noise floor. The heat capacity is never found by dividing by a zero amplitude.
+- **The output.** When it has analyzed a run and exits with 0, it has printed the header and a row for
+  each point, in order, and nothing else. A run that's refused prints no rows.
+- **Each printed row.** Its reversing and non-reversing parts add up exactly to its total. Its heat
+  capacity is empty if its temperature amplitude is zero. No heat capacity or amplitude is negative,
+  given the check on amplitudes below.
 
-**Checked on every run,** since nothing is proved about C. If a check fails, the program stops.
+**Checked on every run,** since nothing is proved about C. If a check fails, the program stops
+before it prints any rows.
 - Each amplitude that C returns is finite and not negative.
 - Each window that C reports is the chosen length and wholly inside the run, and none is skipped or
   repeated.
+- Each `total` and `temperature` is the average of its own window's readings, taken to six places.
+  It may be off by 0.000002, plus 1e-15 of the sum of those readings' magnitudes. This check is
+  proved to pass just when that holds.
 
 **Only tested**
-- The C code's arithmetic, and that it sums just the samples that it reports.
-- The formulas for the heat capacity and the reversing part, against simulated runs with known
+- C's amplitudes and heating rate, against a plain version. That includes that they stay finite for
+  readings up to 1e12, that a steady ramp has no amplitude, and that a sample affects only the
+  windows that hold it.
+- That C stays inside its buffers and frees them, where Valgrind is installed.
+- That the formulas recover a specimen's heat capacity and reaction, on simulated runs with known
   answers. No real instrument's data was tried.
-- Reading the CSV, counting the samples in a period from the times, and printing the points.
-- That a sound run is accepted. The proofs are about the points that are made.
+- Reading the command line and the file, that each CSV row becomes the sample that it spells, and the
+  header's names.
+- That a sound run gets through from start to end. The proofs don't say that the reader accepts it,
+  or that C passes the checks.
 
 A run is held in memory. Ten million samples take about 8 s and 1.2 GB.
