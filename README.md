@@ -64,7 +64,7 @@ Where the temperature amplitude is zero, `heat_capacity` is empty and `reversing
   window, to six places.
 - **The split.** The heat capacity and the reversing part follow the formulas above, from C's
   amplitudes and heating rate. The reversing part never has the wrong sign for that rate and `--exo`.
-  A point is only refused as too large if one of its results is beyond 2e12.
+  A point is never refused as too large if C's values and both formulas' results are within 2e12.
 - **No heat capacity.** A point has none just when its temperature amplitude, to six places, is zero
   or within the noise floor. The heat capacity is never found by dividing by a zero amplitude.
 - **The output.** When it has analyzed a run and exits with 0, it has printed the header and a row for
