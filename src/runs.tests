@@ -10,6 +10,20 @@ test "columns are found by name, however they're typed and separated" {
   expect run.heat_flows == [-1.5, 0.002]
 }
 
+test "columns that aren't needed may share a name" {
+  names = each("unit,unit", "dT,dt")
+  expect parse("time,temperature,heat_flow,{names}\n0,20,1,a,b\n").heat_flows == [1.0]
+}
+
+test "a column that isn't needed may hold the other separators" {
+  text = each(
+    "time\ttemperature\theat_flow\tpan, lid, gas, mass, lot\n0\t20\t1\tAl, Al, N2, 5 mg, 7\n",
+    "time,temperature,heat_flow,a|b|c|d|e\n0,20,1,1|2|3|4|5\n",
+  )
+
+  expect parse(text).heat_flows == [1.0]
+}
+
 test "every row is read, in order and to the last digit" (samples: List<(Reading, Reading)>) {
   var text = "temperature,heat_flow,time\n"
   for at, (temperature, heat_flow) in samples { text.add("{temperature},{heat_flow},{at}\n") }
