@@ -24,6 +24,40 @@ test "a column that isn't needed may hold the other separators" {
   expect parse(text).heat_flows == [1.0]
 }
 
+// A few of these make a name or a cell, so names repeat, and cells look like rows of their own.
+table Scrap  | text: Str {
+  letter     | "x"
+  capital    | "X"
+  space      | " "
+  quote      | "\""
+  line_break | "\n"
+  commas     | ", , , , ,"
+  semicolons | "; ; ; ; ;"
+  tabs       | "\t\t\t\t\t"
+  bars       | "| | | | |"
+}
+
+data OtherColumn { position: u8, name: List<Scrap>, cell: List<Scrap> }
+
+fn spelled(scraps: [Scrap]) -> Text { scraps.map(scrap => scrap.text).join("") }
+
+test "other columns never change the run, whatever they're named and hold" (
+  others: List<OtherColumn>,
+) {
+  var names: List<Text> = ["time", "temperature", "heat_flow"]
+  var cells: List<Text> = ["7", "20.5", "-1"]
+  for other in others {
+    at = Int(other.position) % (names.size + 1)
+    names.insert(at, spelled(other.name))
+    cells.insert(at, spelled(other.cell))
+  }
+
+  var writer = csv.Writer.for_programs(each(',', ';', '\t', '|'))
+  writer.write_row(names)
+  writer.write_row(cells)
+  expect parse(writer.take_text()) == Run { times: [7.0], temperatures: [20.5], heat_flows: [-1.0] }
+}
+
 test "every row is read, in order and to the last digit" (samples: List<(Reading, Reading)>) {
   var text = "temperature,heat_flow,time\n"
   for at, (temperature, heat_flow) in samples { text.add("{temperature},{heat_flow},{at}\n") }
