@@ -29,7 +29,8 @@
    the heating rate and `--exo`.
 
 ## Other rules that a user would notice
-- Columns are found by name, in any order or case, and other columns are ignored.
+- Columns are found by name, in any order or case, and other columns are ignored. But every row has
+  to be valid CSV, with as many cells as the header, and a needed column can't be named twice.
 - A reading has to be from -1e12 to 1e12, with a decimal point and not a comma.
 - Each step in time has to be within a quarter of the first step, so a missing sample is refused.
 - A period counts as a whole number of samples if it's within 0.1% of one on average, and within a

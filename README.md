@@ -7,7 +7,7 @@ Build it with `stet release -o out/mdsc`, which needs a C compiler. Keep the fol
 since the C half is beside the program.
 
 ## Running it
-The input is CSV, separated by commas, semicolons or tabs. It needs the columns `time` (s),
+The input is CSV, separated by commas, semicolons, tabs or bars. It needs the columns `time` (s),
 `temperature` (°C or K) and `heat_flow` (mW), with evenly spaced times. `-` reads standard input.
 
     out/mdsc - --period 4 --exo down <<END

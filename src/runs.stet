@@ -8,6 +8,8 @@ import ./fourier { Reading }
 // times, but not for a missing sample.
 const step_tolerance = 0.25
 
+const separators: List<csv.Separator> = [',', ';', '\t', '|']
+
 // Samples that are evenly spaced in time, in seconds, degrees and milliwatts.
 pub type Run {
   pub readonly times: List<Reading> = [],
@@ -50,20 +52,27 @@ pub Problem is Shown {
 pub fn Run.size(self) -> Size { @times.size }
 
 pub fn parse(text: Str) -> Run {
-  var rows = csv.named_reader(text, csv.guess_separator(text))
-  rows.rename_columns(name => name.trim().lower_ascii())
+  var rows = csv.reader(text, separator_of(text))
+  names = read_names(edit rows)
   for column in Column.all {
-    if not rows.names.has(column.name) { fail Problem.missing_column(column) }
+    if not names.has(column.name) { fail Problem.missing_column(column) }
+    if names.count(name => name == column.name) > 1 {
+      fail csv.ParseError { line: rows.line, kind: :duplicate_column }
+    }
   }
 
   var run = Run {}
   while rows.next() {
     invariant every at in 1..run.times.size { is_even_step(run.times, at) }
 
-    time = reading(rows, :time)
+    if rows.row.size != names.size {
+      fail csv.ParseError { line: rows.line, kind: :wrong_cell_count }
+    }
+
+    time = reading(rows, names, :time)
     check_step(run.times, time, rows.line)
-    temperature = reading(rows, :temperature)
-    heat_flow = reading(rows, :heat_flow)
+    temperature = reading(rows, names, :temperature)
+    heat_flow = reading(rows, names, :heat_flow)
     run.times.push(time)
     run.temperatures.push(temperature)
     run.heat_flows.push(heat_flow)
@@ -72,8 +81,27 @@ pub fn parse(text: Str) -> Run {
   run
 }
 
-fn reading(rows: csv.Reader, column: Column) -> Reading {
-  cell = rows.get(column.name) else panic("every row has the header's columns")
+// The separator that gives the header its columns, whatever else the rows hold. If none does, a
+// guess is enough to say what's wrong.
+fn separator_of(text: Str) -> csv.Separator {
+  for separator in separators {
+    var rows = csv.reader(text, separator)
+    names = read_names(edit rows) catch _ { continue }
+    if Column.all.all(column => names.has(column.name)) { return separator }
+  }
+
+  csv.guess_separator(text)
+}
+
+// csv.named_reader would refuse a repeated name, even of a column that isn't needed.
+fn read_names(edit rows: csv.Reader) -> List<Text> {
+  if rows.next() { rows.row.map(name => name.trim().lower_ascii()) } else { [] }
+}
+
+fn reading(rows: csv.Reader, names: [Text], column: Column) -> Reading {
+  require rows.row.size == names.size
+
+  cell = rows.row[names.find(column.name) else panic("the header has every column")]
   if cell.trim().to_float() is some(number) and Reading.of(number) is some(value) { return value }
   fail Problem.bad_number(rows.line, column)
 }

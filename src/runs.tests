@@ -77,6 +77,8 @@ test "every column is needed, and needed once" {
   }
 
   expect parse("{header}0,1\n") fails csv.ParseError { line: 2, kind: :wrong_cell_count }
+  expect parse("{header}0,20,5,1\n") fails csv.ParseError { line: 2, kind: :wrong_cell_count }
+  expect parse("time;heat_flow\n0;1\n") fails Problem.missing_column(:temperature)
 }
 
 test "a reading has to be a number in range" {
