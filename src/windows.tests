@@ -56,6 +56,12 @@ test "a sampling rate that's only right on average is refused" {
   expect refusal(times, 10.0, 2) == :rate_drifts(2.0)
 }
 
+// Each step is from 0.9 to 1.1 s, and each period is just 60 samples.
+test "samples that bunch up in the same part of every period are refused" {
+  times = List.filled_by(601, at => F64(at) + 0.1 * F64((at % 60 - 30).abs()))
+  expect choose(times, 60.0, 2) fails :rate_drifts(_)
+}
+
 // With 1113 periods, this run's modulation of 0.5 K was once measured as 0.00005 K.
 test "a period that's slightly off is refused in a window that's long enough for it to matter" {
   times = even_times(12_000, 1.0)
