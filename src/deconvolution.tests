@@ -116,6 +116,36 @@ test "rounding isn't mistaken for modulation, with large readings or long period
   expect ramp_curve(level, rise, each(3, 60, 3000), 2).all(has_no_modulation)
 }
 
+type Thousandths = Int where 0 <= it <= 100
+
+// The specimen's readings at these times, which needn't be even.
+fn run_at(times: [F64], specimen: Specimen) -> Run {
+  rows = times.map(time => "{time},{specimen.temperature(time)},{specimen.heat_flow(time)}\n")
+  runs.parse("time,temperature,heat_flow\n" + rows.join(""))
+}
+
+// Times a second apart on average, which lose `rate` on each step for half of each `cycle` samples,
+// and gain it back in the other half.
+fn wandering_times(count: Size, cycle: Int, rate: F64, phase: Int) -> List<F64> {
+  List.filled_by(count, at => F64(at) + rate * (F64((at + phase) % cycle) - F64(cycle) / 2.0).abs())
+}
+
+test "uneven times are refused before a ramp seems to swing by a quarter of a step's rise" (
+  samples: Period,
+  rate: Thousandths,
+  phase: u8,
+) {
+  ramp = Specimen { period: F64(samples), heating_rate: 1.0, modulation: 0.0 }
+  run = run_at(wandering_times(3 * samples + 1, samples, F64(rate) / 1000.0, phase), ramp)
+  window = windows.choose(run.times, ramp.period, 2) catch _ {
+    expect rate * samples >= 500
+    return
+  }
+
+  curve = deconvolve(run, Settings { window, exotherm: :down })
+  expect curve.all(point => point.temperature_amplitude <= 0.25)
+}
+
 test "the smallest modulation that can be written still counts, in a furnace at 2000 degrees" {
   specimen = Specimen { count: 12_000, step: 0.01, heating_rate: 2000.0 / 60.0, modulation: 1e-6 }
   expect curve_of(specimen, 2).all(point => point.temperature_amplitude == 0.000001)

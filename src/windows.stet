@@ -1,6 +1,7 @@
 // Counts the modulation's period in samples, and chooses a window of whole periods.
 must only panic explicitly
 
+import ./drift
 import ./fourier { min_periods, min_samples_per_period }
 
 // Clocks drift and times are rounded, so a period may miss a whole number of samples by a little:
@@ -55,16 +56,14 @@ spec fn step_of(times: [F64]) -> F64 {
 }
 
 // Whether `period` is `samples` steps of the run: to within 0.1% on average, and to within a
-// quarter of a step both on average and from any sample on.
+// quarter of a step both on average and over any period, or any part of one.
 pub spec fn is_period_of(times: [F64], period: F64, samples: Size) -> Bool {
   step = step_of(times)
   miss = (period / step - F64(samples)).abs()
   3 <= samples <= times.size
     and miss <= 0.001 * (period / step)
     and miss <= 0.25
-    and every first in 0..times.size - samples {
-      (times[first + samples] - times[first] - period).abs() <= 0.25 * step
-    }
+    and drift.keeps_time(times, period / F64(samples), samples, 0.25 * step)
 }
 
 // Whether each window of `size` samples lasts `periods` periods, to within a tenth of one.
