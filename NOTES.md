@@ -34,7 +34,8 @@
 - A reading has to be from -1e12 to 1e12, with a decimal point and not a comma.
 - Each step in time has to be within a quarter of the first step, so a missing sample is refused.
 - A period counts as a whole number of samples if it's within 0.1% of one on average, and within a
-  quarter of a sample everywhere in the run.
+  quarter of a sample everywhere in the run. So must each part of a period be, which refuses samples
+  that bunch up.
 - An amplitude that rounding could explain is 0. That's up to about 4e-16 of the readings for each
   sample in a period, which is far below the sixth place in any real run.
 - Results are rounded to six places. One that's beyond about 9e12 refuses the whole run.

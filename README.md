@@ -55,7 +55,7 @@ Where the temperature amplitude is zero, `heat_capacity` is empty and `reversing
 - **The run.** No reading that's kept, or given to C, is beyond 1e12. The times rise in even steps, so
   no sample is missing, repeated or out of order.
 - **The period.** The count of samples in a period matches `--period` and the run's times: within
-  0.1% on average, and within a quarter of a sample everywhere.
+  0.1% on average, and within a quarter of a sample over any period, or any part of one.
 - **The window.** It's `--window` of those periods, and is no longer than the run. Wherever it slides,
   the run's times put it within a tenth of a period of that length. A period and a window that meet
   these conditions are never refused.

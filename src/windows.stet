@@ -150,9 +150,8 @@ fn count_samples(times: [F64], period: Seconds) -> Size {
     fail Problem.fractional_period(exact)
   }
 
-  for first in 0..times.size - whole {
-    error = times[first + whole] - times[first] - period
-    if not (error.abs() <= sample_tolerance * step) { fail Problem.rate_drifts(times[first]) }
+  if drift.find_drift(times, period / F64(whole), whole, sample_tolerance * step) is some(first) {
+    fail Problem.rate_drifts(times[first])
   }
 
   whole
