@@ -79,6 +79,13 @@ test "a window that slips in just a part of the run is refused" {
   expect choose(times, 10.0, 5) fails :window_slips(_, _)
 }
 
+// The clock gains 2% for 50 periods and loses it in the next 50, so only the window's ends agree.
+test "a window that slips and then slips back is refused" {
+  times = List.filled_by(3001, at => F64(at) + 0.02 * F64((at % 1000 - 500).abs()))
+  expect choose(times, 10.0, 4).size == 40
+  expect refusal(times, 10.0, 100) is not none
+}
+
 test "huge options are refused, and don't overflow" {
   expect choose(even_times(100, 1.0), 10.0, Int.max_value()) fails :too_long(10)
   expect choose(even_times(100, 1.0), 1e300, 2) fails :shorter_than_a_period
