@@ -146,6 +146,28 @@ test "uneven times are refused before a ramp seems to swing by a quarter of a st
   expect curve.all(point => point.temperature_amplitude <= 0.25)
 }
 
+test "a window is refused before a wandering clock takes a tenth off its amplitude" (
+  samples: Period,
+  rate: Thousandths,
+  phase: u8,
+) {
+  periods = each(2, 10, 40)
+  size = samples * periods
+  specimen = Specimen { period: F64(samples), heating_rate: 0.0 }
+
+  // The clock is off by at most a fifth of a sample in each period, so the period itself is
+  // allowed.
+  error = F64(rate) / 500.0 / F64(samples)
+  run = run_at(wandering_times(2 * size + 1, size, error, phase), specimen)
+  window = windows.choose(run.times, specimen.period, periods) catch _ {
+    expect error * F64(size) / 2.0 >= 0.099 * specimen.period
+    return
+  }
+
+  curve = deconvolve(run, Settings { window, exotherm: :down })
+  expect curve.all(point => 0.45 <= point.temperature_amplitude <= 0.55)
+}
+
 test "the smallest modulation that can be written still counts, in a furnace at 2000 degrees" {
   specimen = Specimen { count: 12_000, step: 0.01, heating_rate: 2000.0 / 60.0, modulation: 1e-6 }
   expect curve_of(specimen, 2).all(point => point.temperature_amplitude == 0.000001)

@@ -66,8 +66,14 @@ pub spec fn is_period_of(times: [F64], period: F64, samples: Size) -> Bool {
     and drift.keeps_time(times, period / F64(samples), samples, 0.25 * step)
 }
 
-// Whether each window of `size` samples lasts `periods` periods, to within a tenth of one.
-pub spec fn spans_whole_periods(times: [F64], period: F64, periods: Int, size: Int) -> Bool {
+// Whether each window of `size` samples is `periods` periods to within a tenth of one, both from
+// end to end and between any two of its samples.
+pub spec fn spans_whole_periods(times: [F64], period: F64, periods: Periods, size: Int) -> Bool {
+  lasts_whole_periods(times, period, periods, size)
+    and drift.keeps_time(times, period / F64(size / periods), size - 1, 0.1 * period)
+}
+
+spec fn lasts_whole_periods(times: [F64], period: F64, periods: Int, size: Int) -> Bool {
   1 <= size <= times.size and every first in 0..times.size - size + 1 {
     duration = times[first + size - 1] - times[first] + step_of(times)
     (duration / period - F64(periods)).abs() <= 0.1
