@@ -7,8 +7,8 @@
   even if several periods together would come to a whole number of samples.
 - **What if a period's small error adds up over a long window?** A window that's more than a tenth
   of a period from a whole number, by the run's times, is refused, though it's whole when counted in
-  samples. Its later periods would cancel its earlier ones: with a period that was 0.09% off, a
-  window of 1113 periods measured a modulation of 0.5 K as 0.00005 K.
+  samples. So is one that slips that far and then slips back. Its periods would cancel each other:
+  with a period that's 0.09% off, 1113 of them would measure 0.5 K as 0.00005 K.
 - **May a window be a single period?** No. One period can't tell a trend from the modulation, and
   fitting a line to it turned a reaction's peak into a false feature in the heat capacity.
 - **How small an amplitude is zero?** One that's written as 0.000000 K, since floating point
@@ -17,7 +17,7 @@
 
 ## Rules that must always hold
 1. Every window spans a whole number of modulation periods, counted in samples. By the run's times,
-   it's within a tenth of a period of that number.
+   it's within a tenth of a period of that number, and no part of it is further out than that.
 2. Every window lies wholly inside the run. Nothing is padded, and no window that fits is left out.
 3. At each point, the reversing and non-reversing parts add up to the total heat flow, to the last
    digit that's written.

@@ -31,7 +31,7 @@ That run has room for one window, so it prints one row:
 |-|-|
 | `-p`, `--period SECONDS` | The modulation's period. It has to be a whole number of samples, and at least 3. |
 | `--exo up` or `--exo down` | Which way exotherms point in the input. The output follows it. |
-| `-w`, `--window PERIODS` | The window's length: 2, which is the default, or more. Rerun with a longer one to see which features survive. It's refused if a small error in the period adds up to over a tenth of a period across it. |
+| `-w`, `--window PERIODS` | The window's length: 2, which is the default, or more. Rerun with a longer one to see which features survive. It's refused if a small error in the period adds up to over a tenth of a period anywhere in it. |
 | `--noise-floor KELVIN` | Give no heat capacity where the temperature amplitude is this or less. The default is 0. |
 
 It exits with 1 if the run can't be analyzed, and then prints no rows. It exits with 2 for a wrong
@@ -57,8 +57,8 @@ Where the temperature amplitude is zero, `heat_capacity` is empty and `reversing
 - **The period.** The count of samples in a period matches `--period` and the run's times: within
   0.1% on average, and within a quarter of a sample over any period, or any part of one.
 - **The window.** It's `--window` of those periods, and is no longer than the run. Wherever it slides,
-  the run's times put it within a tenth of a period of that length. A period and a window that meet
-  these conditions are never refused.
+  the run's times put it, and each part of it, within a tenth of a period of its counted length. A
+  period and a window that meet these conditions are never refused.
 - **The points.** One C object is opened, and is fed the run's temperatures and heat flows in order.
   Each point has its window's middle time, and the averages and amplitudes that C gave for that
   window, to six places.

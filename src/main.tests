@@ -141,6 +141,10 @@ test "a run that can't be analyzed exits with 1, and prints no curve" with scena
           + "Try a shorter one"
       )
 
+    rows = List.filled_by(61, at => "{F64(at) + 0.05 * F64((at - 30).abs()) - 1.5},1,1\n")
+    expect run_command("- -p 3 -w 20 --exo up", input: columns + rows.join(""))
+      == refused("the sampling rate drifts too far within a window, after 0 s. Try a shorter one")
+
     expect run_command(piped, input: "{columns}0,0,0\n1,0,0\n2,0,0\n3,1e-5,1e12\n4,0,0\n5,0,0\n")
       == refused("a result at 2.5 s is too large to write")
   })

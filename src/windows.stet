@@ -31,6 +31,7 @@ pub type Problem =
   | rate_drifts(time: F64)
   | too_long(max_periods: Int)
   | window_slips(time: F64, periods: F64)
+  | window_wanders(time: F64)
 
 pub Problem is Shown {
   fn text(self) -> Text {
@@ -46,6 +47,8 @@ pub Problem is Shown {
       :window_slips(time, periods) =>
         "the window that starts at {time} s spans {periods.to_fixed(3)} periods, and has to span a "
           + "whole number. Try a shorter one"
+      :window_wanders(time) =>
+        "the sampling rate drifts too far within a window, after {time} s. Try a shorter one"
     }
   }
 }
@@ -125,6 +128,13 @@ fn check_slip(times: [F64], window: Window) {
     if not ((spanned - F64(window.periods)).abs() <= slip_tolerance) {
       fail Problem.window_slips(times[first], spanned)
     }
+  }
+
+  // A window can also slip and then slip back.
+  counted_step = window.period / F64(window.samples_per_period)
+  tolerance = slip_tolerance * window.period
+  if drift.find_drift(times, counted_step, window.size - 1, tolerance) is some(first) {
+    fail Problem.window_wanders(times[first])
   }
 }
 

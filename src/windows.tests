@@ -83,7 +83,7 @@ test "a window that slips in just a part of the run is refused" {
 test "a window that slips and then slips back is refused" {
   times = List.filled_by(3001, at => F64(at) + 0.02 * F64((at % 1000 - 500).abs()))
   expect choose(times, 10.0, 4).size == 40
-  expect refusal(times, 10.0, 100) is not none
+  expect choose(times, 10.0, 100) fails :window_wanders(_)
 }
 
 test "huge options are refused, and don't overflow" {
