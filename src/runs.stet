@@ -8,7 +8,8 @@ import ./fourier { Reading }
 // times, but not for a missing sample.
 const step_tolerance = 0.25
 
-const separators: List<csv.Separator> = [',', ';', '\t', '|']
+// A tab comes first, since the others would take the tabs around a name for padding.
+const separators: List<csv.Separator> = ['\t', ',', ';', '|']
 
 // Samples that are evenly spaced in time, in seconds, degrees and milliwatts.
 pub type Run {

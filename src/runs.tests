@@ -18,6 +18,7 @@ test "columns that aren't needed may share a name" {
 test "a column that isn't needed may hold the other separators" {
   text = each(
     "time\ttemperature\theat_flow\tpan, lid, gas, mass, lot\n0\t20\t1\tAl, Al, N2, 5 mg, 7\n",
+    "time\t,\ttemperature\t,\theat_flow\n0\t\t20\t\t1\n",
     "time,temperature,heat_flow,a|b|c|d|e\n0,20,1,1|2|3|4|5\n",
   )
 
