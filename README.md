@@ -75,7 +75,7 @@ Where the temperature amplitude is zero, `heat_capacity` is empty and `reversing
 
 **Checked on every run,** since nothing is proved about C. If a check fails, the program stops
 before it prints any rows.
-- Each amplitude that C returns is finite and not negative.
+- Each number that C returns is finite, and no amplitude is negative.
 - Each window that C reports is the chosen length and wholly inside the run, and none is skipped or
   repeated.
 - Each `total` and `temperature` is the average of its own window's readings, taken to six places.

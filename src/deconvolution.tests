@@ -250,3 +250,17 @@ test "a frame whose average isn't its window's is never used" {
   Fourier.feed.answer_next(frames)
   expect tasks.isolated(() => curve_of(steady, 2)) fails tasks.StopReport { .. }
 }
+
+test "a mean or a slope that isn't finite stops the program, and isn't blamed on the run" {
+  sim.allow_panics(1)
+  good = steady_frame(1)
+  value = each(F64.nan(), F64.infinity())
+  bad = each(
+    Frame { ..good, temperature: Fit { ..good.temperature, slope: value } },
+    Frame { ..good, temperature: Fit { ..good.temperature, mean: value } },
+    Frame { ..good, heat_flow: Fit { ..good.heat_flow, mean: value } },
+  )
+
+  Fourier.feed.answer_next([steady_frame(0), bad])
+  expect tasks.isolated(() => curve_of(steady, 2)) fails tasks.StopReport { .. }
+}

@@ -23,6 +23,8 @@ pub const min_periods = 2
 
 pub fn is_amplitude(value: F64) -> Bool { value.is_finite() and value >= 0.0 }
 
+fn has_finite_trend(fit: Fit) -> Bool { fit.mean.is_finite() and fit.slope.is_finite() }
+
 // The object in C, which remembers the latest window of samples. It's freed when it's dropped.
 pub foreign type SlidingWindow
 
@@ -36,5 +38,8 @@ pub port Fourier {
     require temperatures.size == heat_flows.size
     guarded claim every frame in result {
       is_amplitude(frame.temperature.amplitude) and is_amplitude(frame.heat_flow.amplitude)
+    }
+    guarded claim every frame in result {
+      has_finite_trend(frame.temperature) and has_finite_trend(frame.heat_flow)
     }
 }
