@@ -13,7 +13,16 @@
   fitting a line to it turned a reaction's peak into a false feature in the heat capacity.
 - **How small an amplitude is zero?** One that's written as 0.000000 K, since floating point
   seldom gives an exact zero. A real sensor's noise is above that, so `--noise-floor` can raise the
-  limit. It's 0 unless it's given.
+  limit. It's 0 unless it's given, so an unmodulated ramp that's recorded to 0.001 K can get heat
+  capacities that mean nothing, such as 0.1 to 17 mJ/K. The alternative is to require the option.
+- **Should slightly uneven times be corrected for?** They aren't, since samples are counted, and a
+  rounded time can't be told from a late sample. Within the limits below, samples that bunch up can
+  move a heat capacity by 1% (60 samples a period, 3 K/min), and give a ramp an amplitude of 0.005 K.
+  A rate that's 2% off for a while (10 samples a period) can put 17% of the reversing heat flow in
+  the non-reversing part. The alternatives are tighter limits, or resampling.
+- **Should `--period` be checked against the temperatures?** It's trusted. With 50 s given for a
+  modulation of 60 s, a heat capacity of 20 mJ/K is printed as 14 to 20. The alternative is to refuse
+  a run whose temperature mostly swings at another period.
 
 ## Rules that must always hold
 1. Every window spans a whole number of modulation periods, counted in samples. By the run's times,
@@ -23,8 +32,8 @@
    digit that's written.
 4. No amplitude of heat flow or temperature is negative, infinite or not a number.
 5. A point whose temperature amplitude is zero gets no heat capacity.
-6. A steady ramp is never mistaken for modulation, and a sample never affects a point whose
-   window it isn't in.
+6. Readings that rise by the same amount at each sample are never mistaken for modulation, and a
+   sample never affects a point whose window it isn't in.
 7. A point's total is its window's mean heat flow. Its reversing part never has the wrong sign for
    the heating rate and `--exo`.
 

@@ -35,7 +35,8 @@ That run has room for one window, so it prints one row:
 | `--noise-floor KELVIN` | Give no heat capacity where the temperature amplitude is this or less. The default is 0. |
 
 It exits with 1 if the run can't be analyzed, and then prints no rows. It exits with 2 for a wrong
-option or a file that can't be read, and with 3 if output was lost.
+option or a file that can't be read, with 3 if output was lost, and with 141 if its pipe was closed.
+101 means a fault in the program, such as a failed check on C.
 
 ## What it prints
 The window slides one sample at a time, and each row is for a window's middle. So the first and last
@@ -48,12 +49,17 @@ half window of a run get no rows.
 - `reversing` is the heat capacity times the window's measured heating rate, negated with
   `--exo up`. `non_reversing` is the rest of the total.
 
-Where the temperature amplitude is zero, `heat_capacity` is empty and `reversing` is 0.
+Where the temperature amplitude is zero, `heat_capacity` is empty and `reversing` is 0. Noise and
+rounded readings have an amplitude too, so give `--noise-floor` if part of a run isn't modulated.
+
+A sudden change in the heating rate disturbs the windows that hold it. Where a hold turns into a ramp
+of 3 K/min, with 0.5 K of modulation every 60 s, the heat capacity swings by about 25% with
+`--window 2`, and by 8% with `--window 4`.
 
 ## What's proved, checked and tested
 **Proved**
-- **The run.** No reading that's kept, or given to C, is beyond 1e12. The times rise in even steps, so
-  no sample is missing, repeated or out of order.
+- **The run.** No reading that's kept, or given to C, is beyond 1e12. Each step in time is within a
+  quarter of the first, so no sample is missing, repeated or out of order.
 - **The period.** The count of samples in a period matches `--period` and the run's times: within
   0.1% on average, and within a quarter of a sample over any period, or any part of one.
 - **The window.** It's `--window` of those periods, and is no longer than the run. Wherever it slides,
@@ -79,13 +85,14 @@ before it prints any rows.
 - Each window that C reports is the chosen length and wholly inside the run, and none is skipped or
   repeated.
 - Each `total` and `temperature` is the average of its own window's readings, taken to six places.
-  It may be off by 0.000002, plus 1e-15 of the sum of those readings' magnitudes. This check is
-  proved to pass just when that holds.
+  It may be off by 0.000002, plus a part in 2^50 of the sum of those readings' magnitudes. This check
+  is proved to pass just when that holds.
 
 **Only tested**
 - C's amplitudes and heating rate, against a plain version. That includes that they stay finite for
-  readings up to 1e12, that a steady ramp has no amplitude, and that a sample affects only the
-  windows that hold it.
+  readings up to 1e12, that an exact, evenly sampled ramp has no amplitude, and that a sample affects
+  only the windows that hold it.
+- How far the uneven times that are allowed can move an amplitude.
 - That C stays inside its buffers and frees them, where Valgrind is installed.
 - That the formulas recover a specimen's heat capacity and reaction, on simulated runs with known
   answers. No real instrument's data was tried.
