@@ -64,6 +64,7 @@ pub fn parse(text: Str) -> Run {
 
   var run = Run {}
   while rows.next() {
+    // check_step extends this to each new sample, before it's kept.
     invariant every at in 1..run.times.size { is_even_step(run.times, at) }
 
     if rows.row.size != names.size {
