@@ -49,6 +49,33 @@ test "a noise floor keeps a trace of modulation from giving a heat capacity" wit
   })
 }
 
+// A run with a sample each second.
+fn csv_from(temperatures: [F64], heat_flows: [F64]) -> Text {
+  var text = "time,temperature,heat_flow\n"
+  for at, temperature in temperatures { text.add("{at},{temperature},{heat_flows[at]}\n") }
+  text
+}
+
+test "a ramp that's recorded to 0.001 K gets no heat capacity, unless the floor is 0"
+    with scenarios {
+  input = csv_from(
+    [25.0, 25.033, 25.067, 25.1, 25.133, 25.167, 25.2, 25.233, 25.267],
+    [0.667, 0.665, 0.668, 0.666, 0.669, 0.667, 0.664, 0.668, 0.666],
+  )
+
+  with_tool(() => {
+    expect run_command("- -p 4 --exo down", input: input) == printed([
+      "3.500000,25.116625,0.666750,0.000000,0.666750,,0.000419,0.000839",
+      "4.500000,25.150000,0.666625,0.000000,0.666625,,0.000265,0.002431",
+    ])
+
+    expect run_command("- -p 4 --exo down --noise-floor 0", input: input) == printed([
+      "3.500000,25.116625,0.666750,0.042415,0.624335,1.273240,0.000419,0.000839",
+      "4.500000,25.150000,0.666625,0.194798,0.471827,5.836646,0.000265,0.002431",
+    ])
+  })
+}
+
 test "the printed rows keep the rules, whatever the samples" (
   samples: List<(i8, i16)>,
   is_exo_up: Bool,
