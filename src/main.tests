@@ -5,6 +5,9 @@ import ./plain { plain_row }
 import ./points { Value }
 import ./specimens { Specimen }
 
+type Period = Int where 3 <= it <= 12
+type FewPeriods = Int where 2 <= it <= 5
+
 fn with_tool(scene: fn()) {
   run = Specimen { count: 121, reaction: -0.25 }.csv()
   scenarios.run(main, autostart: false, files: [("run.csv", run.bytes)], scene)
@@ -76,6 +79,44 @@ test "a ramp that's recorded to 0.001 K gets no heat capacity, unless the floor 
   })
 }
 
+type Places = Int where 2 <= it <= 6
+
+// Runs five windows of a steady ramp, with its temperatures rounded to `places`.
+fn expect_no_modulation(level: F64, rise: F64, places: Places, samples: Int, periods: Int) {
+  size = samples * periods
+  var input = "time,temperature,heat_flow\n"
+  for at in 0..5 * size {
+    input.add("{at},{(level + rise * F64(at)).to_fixed(places)},{at % 7}\n")
+  }
+
+  with_tool(() => {
+    outcome = run_command("- -p {samples} -w {periods} --exo down", input: input)
+    rows = outcome.stdout.lines()
+    expect outcome.exit_code == 0 and rows.size == 4 * size + 2
+    for row in rows[1..] {
+      cells = row.split(',').list()
+      expect cells[5] == "" and cells[3] == "0.000000"
+    }
+  })
+}
+
+test "by default, a ramp that's rounded to 0.01 K or finer is accepted with no heat capacity" (
+  level: i32,
+  rise: i32,
+  places: Places,
+  samples: Period,
+  periods: FewPeriods,
+) with scenarios {
+  expect_no_modulation(F64(level) / 7.0, F64(rise) / 7001.0, places, samples, periods)
+}
+
+// Rounding makes a sawtooth, which looks most like modulation if it repeats about once a period.
+test "a ramp that gains about 0.01 K a period gets no heat capacity, at any level" with scenarios {
+  samples = each(3, 4, 60)
+  rise = each(0.01, -0.011) / F64(samples)
+  expect_no_modulation(each(25.004, 9e11), rise, 2, samples, 2)
+}
+
 test "the printed rows keep the rules, whatever the samples" (
   samples: List<(i8, i16)>,
   is_exo_up: Bool,
@@ -98,9 +139,6 @@ test "the printed rows keep the rules, whatever the samples" (
     }
   })
 }
-
-type Period = Int where 3 <= it <= 12
-type FewPeriods = Int where 2 <= it <= 5
 
 test "every printed number is the plain version's, on a run of noise" (
   samples: Period,
