@@ -11,10 +11,6 @@
   with a period that's 0.09% off, 1113 of them would measure 0.5 K as 0.00005 K.
 - **May a window be a single period?** No. One period can't tell a trend from the modulation, and
   fitting a line to it turned a reaction's peak into a false feature in the heat capacity.
-- **How small an amplitude is zero?** One that's written as 0.000000 K, since floating point
-  seldom gives an exact zero. A real sensor's noise is above that, so `--noise-floor` can raise the
-  limit. It's 0 unless it's given, so an unmodulated ramp that's recorded to 0.001 K can get heat
-  capacities that mean nothing, such as 0.1 to 17 mJ/K. The alternative is to require the option.
 - **Should slightly uneven times be corrected for?** They aren't, since samples are counted, and a
   rounded time can't be told from a late sample. Within the limits below, samples that bunch up can
   move a heat capacity by 1% (60 samples a period, 3 K/min), and give a ramp an amplitude of 0.005 K.
@@ -31,9 +27,11 @@
 3. At each point, the reversing and non-reversing parts add up to the total heat flow, to the last
    digit that's written.
 4. No amplitude of heat flow or temperature is negative, infinite or not a number.
-5. A point whose temperature amplitude is zero gets no heat capacity.
-6. Readings that rise by the same amount at each sample are never mistaken for modulation, and a
-   sample never affects a point whose window it isn't in.
+5. A point whose printed temperature amplitude is zero, or no more than the noise floor, gets no heat
+   capacity. The floor is 0.01 K unless it's given.
+6. An evenly sampled, steady ramp is never mistaken for modulation: with any floor if its readings are
+   exact, and with the default floor if they're rounded to 0.01 K or finer. A sample never affects a
+   point whose window it isn't in.
 7. A point's total is its window's mean heat flow. Its reversing part never has the wrong sign for
    the heating rate and `--exo`.
 

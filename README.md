@@ -32,7 +32,7 @@ That run has room for one window, so it prints one row:
 | `-p`, `--period SECONDS` | The modulation's period. It has to be a whole number of samples, and at least 3. |
 | `--exo up` or `--exo down` | Which way exotherms point in the input. The output follows it. |
 | `-w`, `--window PERIODS` | The window's length: 2, which is the default, or more. Rerun with a longer one to see which features survive. It's refused if a small error in the period adds up to over a tenth of a period anywhere in it. |
-| `--noise-floor KELVIN` | Give no heat capacity where the temperature amplitude is this or less. The default is 0. |
+| `--noise-floor KELVIN` | Give no heat capacity where the temperature amplitude is this or less. The default is 0.01. Any floor that's given replaces it, including 0. |
 
 It exits with 1 if the run can't be analyzed, and then prints no rows. It exits with 2 for a wrong
 option or a file that can't be read, with 3 if output was lost, and with 141 if its pipe was closed.
@@ -49,8 +49,10 @@ half window of a run get no rows.
 - `reversing` is the heat capacity times the window's measured heating rate, negated with
   `--exo up`. `non_reversing` is the rest of the total.
 
-Where the temperature amplitude is zero, `heat_capacity` is empty and `reversing` is 0. Noise and
-rounded readings have an amplitude too, so give `--noise-floor` if part of a run isn't modulated.
+Where the printed temperature amplitude is at or below the noise floor, `heat_capacity` is empty and
+`reversing` is 0. Both amplitudes are still printed. Noise and rounded readings have an amplitude too,
+and the default floor of 0.01 K covers a steady ramp that's rounded to 0.01 K or finer. Coarser or
+noisier readings need a higher floor, and a weaker modulation needs a lower one.
 
 A sudden change in the heating rate disturbs the windows that hold it. Where a hold turns into a ramp
 of 3 K/min, with 0.5 K of modulation every 60 s, the heat capacity swings by about 25% with
@@ -92,6 +94,8 @@ before it prints any rows.
 - C's amplitudes and heating rate, against a plain version. That includes that they stay finite for
   readings up to 1e12, that an exact, evenly sampled ramp has no amplitude, and that a sample affects
   only the windows that hold it.
+- That the default floor gives no heat capacity to an evenly sampled, steady ramp that's rounded to
+  0.01 K or finer.
 - How far the uneven times that are allowed can move an amplitude.
 - That C stays inside its buffers and frees them, where Valgrind is installed.
 - That the formulas recover a specimen's heat capacity and reaction, on simulated runs with known

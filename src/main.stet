@@ -8,13 +8,17 @@ import ./report
 import ./runs
 import ./windows { Periods, Seconds }
 
+// Rounding a steady ramp to 0.01 K can give it an amplitude of up to 0.008 K.
+const default_noise_floor: NoiseFloor = 0.01
+
 // Splits modulated heat flow into reversing and non-reversing parts.
 data Options {
   file: cli.FileOrDash,  // CSV with the columns time (s), temperature (C or K) and heat_flow (mW)
-  period: Seconds,  // the modulation's period
-  exo: Exotherm,  // which way exotherms point in heat_flow
-  window: Periods = 2,  // the window's length, at least 2
-  noise_floor: NoiseFloor = 0,  // give no heat capacity at temperature amplitudes up to this
+  period: Seconds,       // the modulation's period
+  exo: Exotherm,         // which way exotherms point in heat_flow
+  window: Periods = 2,   // the window's length, at least 2
+  // give no heat capacity at temperature amplitudes up to this
+  noise_floor: NoiseFloor = default_noise_floor,
 }
 
 Options is cli.Cli {

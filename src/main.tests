@@ -49,6 +49,10 @@ test "a noise floor keeps a trace of modulation from giving a heat capacity" wit
     input = Specimen { count: 120, modulation: 0.001 }.csv()
     expect run_command("- -p 60 --exo down --noise-floor 0.005", input: input)
       == printed(["59.500000,27.975000,1.000000,0.000000,1.000000,,0.001000,0.002094"])
+
+    stronger = Specimen { count: 120, modulation: 0.02 }.csv()
+    expect run_command("- -p 60 --exo down --noise-floor 0.05", input: stronger)
+      == printed(["59.500000,27.975000,1.000000,0.000000,1.000000,,0.020000,0.041888"])
   })
 }
 
@@ -76,6 +80,25 @@ test "a ramp that's recorded to 0.001 K gets no heat capacity, unless the floor 
       "3.500000,25.116625,0.666750,0.042415,0.624335,1.273240,0.000419,0.000839",
       "4.500000,25.150000,0.666625,0.194798,0.471827,5.836646,0.000265,0.002431",
     ])
+  })
+}
+
+test "an amplitude has to be above the floor, which is 0.01 K unless it's given" with scenarios {
+  input = csv_from(
+    [25.0, 25.11, 25.2, 25.29, 25.4, 25.51, 25.6, 25.69],
+    [2.3, 2.0, 1.7, 2.0, 2.3, 2.0, 1.7, 2.0],
+  )
+
+  with_tool(() => {
+    expect run_command("- -p 4 --exo down", input: input)
+      == printed(["3.500000,25.350000,2.000000,0.000000,2.000000,,0.010000,0.300000"])
+    expect run_command("- -p 4 --exo down --noise-floor 0.009999", input: input)
+      == printed(["3.500000,25.350000,2.000000,1.909859,0.090141,19.098593,0.010000,0.300000"])
+    expect run_command(
+      "- -p 60 --exo down",
+      input: Specimen { count: 120, modulation: 0.010001 }.csv(),
+    ) == printed(["59.500000,27.975000,1.000000,1.000000,0.000000,20.000000,0.010001,0.020946"])
+    expect run_command("--help").stdout.contains("up to this (0.010000 by default)")
   })
 }
 
@@ -210,7 +233,8 @@ test "a run that can't be analyzed exits with 1, and prints no curve" with scena
     expect run_command("- -p 3 -w 20 --exo up", input: columns + rows.join(""))
       == refused("the sampling rate drifts too far within a window, after 0 s. Try a shorter one")
 
-    expect run_command(piped, input: "{columns}0,0,0\n1,0,0\n2,0,0\n3,1e-5,1e12\n4,0,0\n5,0,0\n")
+    spike = "{columns}0,0,0\n1,0,0\n2,0,0\n3,1e-5,1e12\n4,0,0\n5,0,0\n"
+    expect run_command("{piped} --noise-floor 0", input: spike)
       == refused("a result at 2.5 s is too large to write")
   })
 }
