@@ -202,6 +202,78 @@ test "every printed number is the plain version's, on a run of noise" (
   })
 }
 
+fn refused_for(period: F64) -> CommandResult {
+  refused(
+    "the temperature doesn't repeat every {period} s. Check --period, or raise --noise-floor if much "
+      + "of the run is unmodulated noise"
+  )
+}
+
+// A ramp of 0.5 K/s, which is modulated every 6 s.
+fn six_second_run(count: Size) -> Text {
+  swing = [0.0, 1.0, 1.0, 0.0, -1.0, -1.0]
+  flow = [3.4, 2.2, -0.2, -1.4, -0.2, 2.2]
+  csv_from(
+    List.filled_by(count, at => 20.0 + 0.5 * F64(at) + swing[at % 6]),
+    List.filled_by(count, at => flow[at % 6]),
+  )
+}
+
+test "a run is refused if its temperature doesn't repeat at the period" with scenarios {
+  with_tool(() => {
+    expect run_command("- -p 5 --exo down", input: six_second_run(15)) == refused_for(5.0)
+    for period in [50.0, 90.0] {
+      expect run_command("- -p {period} --exo down", input: Specimen {}.csv())
+        == refused_for(period)
+    }
+  })
+}
+
+test "the same run is accepted with its own period" with scenarios {
+  rows = List.filled_by(7, at => {
+    "{at + 5}.500000,{(22.75 + 0.5 * F64(at)).to_fixed(6)},"
+      + "1.000000,0.992392,0.007608,1.984784,1.154701,2.400000\n"
+  })
+
+  with_tool(() => {
+    expect run_command("- -p 6 --exo down", input: six_second_run(18))
+      == CommandResult { stdout: header + rows.join("") }
+  })
+}
+
+test "a run that's too short for a pair isn't checked against the period" with scenarios {
+  with_tool(() => {
+    expect run_command("- -p 5 --exo down", input: six_second_run(14)) == printed([
+      "4.500000,22.450000,1.000000,1.040696,-0.040696,2.081391,0.837771,2.191234",
+      "5.500000,22.850000,0.640000,0.797380,-0.157380,1.476630,1.004520,1.863975",
+      "6.500000,23.150000,0.640000,0.797380,-0.157380,1.476630,1.004520,1.863975",
+      "7.500000,23.550000,1.000000,1.040696,-0.040696,2.081391,0.837771,2.191234",
+      "8.500000,24.150000,1.360000,0.679250,0.680750,1.476630,1.004520,1.863975",
+    ])
+  })
+}
+
+test "one shifted pair in two is accepted, and two in three are refused" with scenarios {
+  temperatures = [
+    20.0, 22.0, 22.0, 22.0, 24.0, 26.0, 26.0, 26.0, 28.0, 30.0, 30.0, 30.0, 40.0, 42.0,
+  ]
+  heat_flows = List.filled_by(14, at => [3.0, 1.0, -1.0, 1.0][at % 4])
+  with_tool(() => {
+    expect run_command("- -p 4 --exo down", input: csv_from(temperatures[..13], heat_flows))
+      == printed([
+        "3.500000,23.500000,1.000000,1.273240,-0.273240,1.273240,1.000000,2.000000",
+        "4.500000,24.500000,1.000000,1.273240,-0.273240,1.273240,1.000000,2.000000",
+        "5.500000,25.500000,1.000000,1.273240,-0.273240,1.273240,1.000000,2.000000",
+        "6.500000,26.500000,1.000000,1.273240,-0.273240,1.273240,1.000000,2.000000",
+        "7.500000,27.500000,1.000000,1.273240,-0.273240,1.273240,1.000000,2.000000",
+        "8.500000,29.500000,1.000000,1.708230,-0.708230,1.138820,1.118034,2.000000",
+      ])
+
+    expect run_command("- -p 4 --exo down", input: csv_from(temperatures, heat_flows))
+      == refused_for(4.0)
+  })
+}
+
 test "a run that can't be analyzed exits with 1, and prints no curve" with scenarios {
   with_tool(() => {
     expect run_command("run.csv -p 60 -w 3 --exo up")
