@@ -224,6 +224,7 @@ fn steady_frame(
     size,
     temperature: Fit { ..fit, mean: temperature },
     heat_flow: Fit { ..fit, mean: heat_flow },
+    phase: 0.0,
   }
 }
 

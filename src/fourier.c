@@ -119,6 +119,9 @@ static Fit fit(const SlidingWindow *self, const Signal *signal) {
   return (Fit){.mean = mean, .slope = slope, .amplitude = amplitude <= rounding ? 0 : amplitude};
 }
 
+// Each term of the harmonic is turned half a period after its own time, which negates the sum.
+static double phase(const Signal *signal) { return carg(-total(&signal->harmonic)) / tau; }
+
 static SlidingWindow *fourier_SlidingWindow_open(int64_t size, int64_t periods) {
   SlidingWindow *self = allocate(1, sizeof *self);
   int64_t period = size / periods;
@@ -149,6 +152,7 @@ static FrameList fourier_SlidingWindow_feed(SlidingWindow *self, F64List tempera
         .size = self->size,
         .temperature = fit(self, &self->temperature),
         .heat_flow = fit(self, &self->heat_flow),
+        .phase = phase(&self->temperature),
     };
     stet_push(&frames, frame);
   }

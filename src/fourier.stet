@@ -12,8 +12,17 @@ pub data Fit {
   amplitude: F64,  // at the modulation's frequency, with the trend taken out
 }
 
+// When a sinusoid peaks, in cycles after the first sample that was fed, less any whole cycles.
+pub type Phase = F64 where it.abs() <= 0.5
+
 // The analysis of `size` samples, starting at sample number `first` of all that were fed.
-pub data Frame { first: Size, size: Size, temperature: Fit, heat_flow: Fit }
+pub data Frame {
+  first: Size,
+  size: Size,
+  temperature: Fit,
+  heat_flow: Fit,
+  phase: Phase,  // of the sinusoid that has the temperature's amplitude
+}
 
 // Two samples can both land on a sinusoid's zeros.
 pub const min_samples_per_period = 3

@@ -3,7 +3,7 @@ import math { tau }
 import random
 import sim
 import tasks
-import ./plain { plain_fit }
+import ./plain { cycles_apart, plain_fit, plain_phase }
 
 type Period = Int where 3 <= it <= 40
 type Periods = Int where 2 <= it <= 5
@@ -49,6 +49,20 @@ test "a sinusoid is told from the ramp that it rides on" (
   }
 }
 
+test "every window gives the time at which a sinusoid on a ramp peaks" (
+  period: Period,
+  periods: Periods,
+  slope: i8,
+  delay: u8,
+) {
+  peak = F64(delay) / 256.0
+  signal = List.filled_by(2 * period * periods, at => {
+    F64(slope) * F64(at) + (tau * (F64(at) / F64(period) - peak)).cos()
+  })
+
+  expect analyze(signal, period, periods).all(frame => cycles_apart(frame.phase, peak) < 1e-9)
+}
+
 test "a bend in the trend and an overtone don't change the amplitude" (
   period: Period,
   periods: Periods,
@@ -72,6 +86,25 @@ test "a steady ramp has no amplitude at all, if it's level or passes through zer
   expect analyze(signal, period, 2).all(frame => frame.temperature.amplitude == 0.0)
 }
 
+// A ramp has no amplitude, and the analysis is linear. So the worst that rounding can do is to move
+// each reading by 0.005 K, in the direction that adds to a sinusoid of some phase.
+test "no rounding to 0.01 K can give a ramp an amplitude above 0.008 K" {
+  period = each(3, 4, 5, 6, 7, 60)
+  periods = each(2, 3)
+  size = period * periods
+  effects = List.filled_by(size, moved => {
+    analyze(List.filled_by(size, at => if at == moved { 0.005 } else { 0.0 }), period, periods)[0]
+  })
+
+  for degrees in 0..180 {
+    worst = effects.sum(frame => {
+      frame.temperature.amplitude * (tau * (frame.phase - F64(degrees) / 360.0)).cos().abs()
+    })
+
+    expect 0.005 < worst <= 0.008
+  }
+}
+
 test "each frame is the plain fit of just the samples that it names" (
   period: Period,
   periods: Periods,
@@ -87,6 +120,7 @@ test "each frame is the plain fit of just the samples that it names" (
     samples = signal[first..first + size]
     expect frame.temperature.is_near(plain_fit(samples, period))
     expect frame.heat_flow.is_near(plain_fit(samples.map(value => -0.5 * value), period))
+    expect cycles_apart(frame.phase, plain_phase(samples, period) + F64(first) / F64(period)) < 1e-9
   }
 }
 
@@ -133,6 +167,6 @@ test "an amplitude that's negative or not finite never gets past the port" {
   good = Fit { mean: 0.0, slope: 0.0, amplitude: 0.0 }
   bad = Fit { ..good, amplitude: each(-1e-300, F64.infinity(), F64.nan()) }
   (temperature, heat_flow) = each((bad, good), (good, bad))
-  Fourier.feed.answer_next([Frame { first: 0, size: 8, temperature, heat_flow }])
+  Fourier.feed.answer_next([Frame { first: 0, size: 8, temperature, heat_flow, phase: 0.0 }])
   expect tasks.isolated(() => analyze([0.0; 8], 4, 2)) fails tasks.StopReport { .. }
 }

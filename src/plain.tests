@@ -2,11 +2,10 @@
 import math { tau }
 import ./fourier { Fit }
 
-// The C object's analysis of one window, with every sum written out.
-pub fn plain_fit(samples: [F64], period: Int) -> Fit {
-  count = samples.size - period
+// The sine and cosine sums of one window, once the moving average is taken away.
+fn plain_sums(samples: [F64], period: Int) -> (F64, F64) {
   var sine = 0.0, cosine = 0.0
-  for at in 0..count {
+  for at in 0..samples.size - period {
     around = samples[at..at + period + 1]
     average = (around[1..].sum() + around[..period].sum()) / F64(2 * period)
     middle = if period % 2 == 0 {
@@ -15,11 +14,27 @@ pub fn plain_fit(samples: [F64], period: Int) -> Fit {
       (around[period / 2] + around[period / 2 + 1]) / 2.0
     }
 
-    angle = tau * F64(at) / F64(period)
+    angle = tau * (F64(at) + F64(period) / 2.0) / F64(period)
     sine += (middle - average) * angle.sin()
     cosine += (middle - average) * angle.cos()
   }
 
+  (sine, cosine)
+}
+
+// When the modulation peaks, in cycles after the window's first sample.
+pub fn plain_phase(samples: [F64], period: Int) -> F64 {
+  (sine, cosine) = plain_sums(samples, period)
+  sine.atan2(cosine) / tau
+}
+
+// How far apart two places in a cycle are, the shorter way round.
+pub fn cycles_apart(a: F64, b: F64) -> F64 { (a - b - (a - b).round()).abs() }
+
+// The C object's analysis of one window, with every sum written out.
+pub fn plain_fit(samples: [F64], period: Int) -> Fit {
+  count = samples.size - period
+  (sine, cosine) = plain_sums(samples, period)
   shrinkage = if period % 2 == 0 { 1.0 } else { (tau / F64(2 * period)).cos() }
   Fit {
     mean: samples.sum() / F64(samples.size),

@@ -2,7 +2,7 @@
 must only panic explicitly
 
 import math { tau }
-import ./fourier { Frame, is_amplitude }
+import ./fourier { Frame, Phase, is_amplitude }
 import ./windows { Window }
 
 // Results are rounded before the parts are subtracted, so that they add up as they're written.
@@ -26,6 +26,7 @@ pub type Point {
   pub readonly heat_capacity: Value?,
   pub readonly temperature_amplitude: Value,
   pub readonly heat_flow_amplitude: Value,
+  pub readonly phase: Phase,  // of the temperature's modulation, which isn't printed
 }
   claim @reversing + @non_reversing == @total
   claim if @heat_capacity is some(capacity) { capacity >= 0 }
@@ -44,12 +45,13 @@ pub spec fn is_written_as(number: F64, value: Value) -> Bool {
   (F64(value.units) / 1e6 - number).abs() <= 5.1e-7 + 1e-14 * number.abs()
 }
 
-// Whether `point` has the frame's averages and amplitudes, each in its own place.
+// Whether `point` has the frame's averages, amplitudes and phase, each in its own place.
 pub spec fn has_measurements(point: Point, frame: Frame) -> Bool {
   is_written_as(frame.temperature.mean, point.temperature)
     and is_written_as(frame.heat_flow.mean, point.total)
     and is_written_as(frame.temperature.amplitude, point.temperature_amplitude)
     and is_written_as(frame.heat_flow.amplitude, point.heat_flow_amplitude)
+    and point.phase == frame.phase
 }
 
 // A sample takes up heat as it warms, and gives it off as it cools, which is an exotherm.
@@ -133,6 +135,7 @@ fn point_if_in_range(frame: Frame, time: F64, settings: Settings) -> Point? {
     heat_capacity,
     temperature_amplitude,
     heat_flow_amplitude: try rounded(frame.heat_flow.amplitude),
+    phase: frame.phase,
   }
 }
 

@@ -14,6 +14,7 @@ fn frame(temperature_amplitude: F64, heat_flow_amplitude: F64) -> Frame {
     size: 240,
     temperature: Fit { mean: 80.0, slope: 0.025, amplitude: temperature_amplitude },
     heat_flow: Fit { mean: 0.25, slope: 7.0, amplitude: heat_flow_amplitude },
+    phase: 0.125,
   }
 }
 
@@ -28,6 +29,7 @@ test "a point that was worked out by hand" {
     heat_capacity: some(20),
     temperature_amplitude: 0.5,
     heat_flow_amplitude: 1.047198,
+    phase: 0.125,
   }
 }
 

@@ -15,7 +15,7 @@ cat > stet.h <<'END'
 #include <stdint.h>
 typedef struct SlidingWindow SlidingWindow;
 typedef struct { double mean, slope, amplitude; } Fit;
-typedef struct { int64_t first, size; Fit temperature, heat_flow; } Frame;
+typedef struct { int64_t first, size; Fit temperature, heat_flow; double phase; } Frame;
 typedef struct { double *data; size_t size; } F64List;
 typedef struct { size_t size; } FrameList;
 #define stet_push(list, item) ((void)(item), (list)->size++)
