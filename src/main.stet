@@ -4,6 +4,7 @@ import io
 import system
 import ./deconvolution
 import ./points { Exotherm, NoiseFloor, Point, Settings }
+import ./repetition
 import ./report
 import ./runs
 import ./windows { Periods, Seconds }
@@ -41,6 +42,11 @@ fn analyze(input: [u8], options: Options) -> List<Point> {
 
   claim if succeeds {
     last deconvolution.deconvolve returned curve and result == curve
+  }
+
+  // A run that nothing else refuses is refused just when most of its counted pairs have shifted.
+  claim every deconvolution.deconvolve(_, settings) returned curve {
+    fails == repetition.has_mostly_shifted(curve, settings.window.samples_per_period)
   }
 
   // Instruments may write a degree sign in an older encoding, in a column that isn't needed.

@@ -1,7 +1,8 @@
 // These tests run the real main, and the real C code, on a simulated machine.
+import math { tau }
 import random
 import server/scenarios { CommandResult, run_command, start_command }
-import ./plain { plain_row }
+import ./plain { plain_is_refused, plain_row }
 import ./points { Value }
 import ./specimens { Specimen }
 
@@ -22,6 +23,13 @@ fn printed(rows: [Str]) -> CommandResult {
 
 fn refused(message: Str) -> CommandResult {
   CommandResult { exit_code: 1, stderr: "mdsc: {message}\n" }
+}
+
+fn refused_for(period: F64) -> CommandResult {
+  refused(
+    "the temperature doesn't repeat every {period} s. Check --period, or raise --noise-floor if much "
+      + "of the run is unmodulated noise"
+  )
 }
 
 test "a run is deconvolved, with a window of two periods unless another is given" with scenarios {
@@ -144,13 +152,19 @@ test "the printed rows keep the rules, whatever the samples" (
   samples: List<(i8, i16)>,
   is_exo_up: Bool,
 ) with scenarios {
-  var input = "time,temperature,heat_flow\n0,0,0\n1,0,0\n2,0,0\n3,0,0\n4,0,0\n5,0,0\n"
-  for at, (temperature, heat_flow) in samples {
-    input.add("{at + 6},{F64(temperature) / 3.0},{F64(heat_flow) / 7.0}\n")
-  }
+  // Noise alone is often refused for its period, so it's tried on a strong modulation too.
+  modulation = each(0.0, 1e5)
+  var temperatures = List.filled(6, 0.0) + samples.map(sample => F64(sample.0) / 3.0)
+  for at in 0..temperatures.size by 3 { temperatures[at] += modulation }
+  input = csv_from(temperatures, List.filled(6, 0.0) + samples.map(sample => F64(sample.1) / 7.0))
 
   with_tool(() => {
     outcome = run_command("- -p 3 --exo {if is_exo_up { "up" } else { "down" }}", input: input)
+    if plain_is_refused(temperatures, 3, 2) {
+      expect outcome == refused_for(3.0) and modulation == 0.0
+      return
+    }
+
     rows = outcome.stdout.lines()
     expect outcome.exit_code == 0 and rows.size == samples.size + 2
     for row in rows[1..] {
@@ -174,7 +188,13 @@ test "every printed number is the plain version's, on a run of noise" (
   count = size + rng.below(20)
   step = 0.25 * F64(1 + rng.below(12))
   times = List.filled_by(count, at => step * F64(at) - 7.0)
-  temperatures = List.filled_by(count, _ => 200.0 * rng.float())
+
+  // From noise that's mostly refused for its period, to a modulation that always shows through it.
+  modulation = each(0.0, 500.0, 1e4)
+  temperatures = List.filled_by(count, at => {
+    200.0 * rng.float() + modulation * (tau * F64(at) / F64(samples)).sin()
+  })
+
   heat_flows = List.filled_by(count, _ => 20.0 * rng.float() - 10.0)
 
   // An instrument whose exotherms point up records the same heat flows with the other sign.
@@ -187,6 +207,11 @@ test "every printed number is the plain version's, on a run of noise" (
 
   with_tool(() => {
     outcome = run_command("- -p {step * F64(samples)} -w {periods} --exo {exo}", input: input)
+    if plain_is_refused(temperatures, samples, periods) {
+      expect outcome == refused_for(step * F64(samples)) and modulation < 1e4
+      return
+    }
+
     rows = outcome.stdout.lines()
     expect outcome.exit_code == 0 and rows.size == count - size + 2
     for first, row in rows[1..] {
@@ -200,13 +225,6 @@ test "every printed number is the plain version's, on a run of noise" (
       }
     }
   })
-}
-
-fn refused_for(period: F64) -> CommandResult {
-  refused(
-    "the temperature doesn't repeat every {period} s. Check --period, or raise --noise-floor if much "
-      + "of the run is unmodulated noise"
-  )
 }
 
 // A ramp of 0.5 K/s, which is modulated every 6 s.
@@ -226,6 +244,54 @@ test "a run is refused if its temperature doesn't repeat at the period" with sce
       expect run_command("- -p {period} --exo down", input: Specimen {}.csv())
         == refused_for(period)
     }
+  })
+}
+
+type LongPeriod = Int where 10 <= it <= 40
+type PercentOff = Int where 3 <= it <= 90
+
+test "a period that's 3% to 90% too long, or 3% to 45% too short, gives no heat capacity" (
+  samples: LongPeriod,
+  periods: FewPeriods,
+  error: PercentOff,
+  is_too_long: Bool,
+  rate: i8,
+) with scenarios {
+  percent = if is_too_long { 100 + error } else { 100 - max(error / 2, 3) }
+  specimen = Specimen {
+    count: samples * (periods + 3),
+    period: F64(100 * samples) / F64(percent),
+    heating_rate: F64(rate) / 600.0,
+  }
+
+  with_tool(() => {
+    outcome = run_command("- -p {samples} -w {periods} --exo down", input: specimen.csv())
+    if outcome != refused_for(F64(samples)) {
+      // A long window can cancel a modulation of another period.
+      expect outcome.exit_code == 0 and periods > 2
+      expect outcome.stdout.lines()[1..].all(row => row.split(',').get(5) == some(""))
+    }
+  })
+}
+
+type Thousandths = Int where -15 <= it <= 15
+
+test "a period that's within 1.5% is accepted, wherever the cycle starts" (
+  samples: LongPeriod,
+  periods: FewPeriods,
+  error: Thousandths,
+  start: u8,
+) with scenarios {
+  specimen = Specimen { period: F64(1000 * samples) / F64(1000 + error) }
+  times =
+    List.filled_by(samples * (periods + 3), at => F64(at) + specimen.period * F64(start) / 256.0)
+  input = csv_from(
+    times.map(time => specimen.temperature(time)),
+    times.map(time => specimen.heat_flow(time)),
+  )
+  with_tool(() => {
+    outcome = run_command("- -p {samples} -w {periods} --exo down", input: input)
+    expect outcome.exit_code == 0 and outcome.stdout.lines().size == 3 * samples + 2
   })
 }
 

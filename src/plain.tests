@@ -67,3 +67,18 @@ pub fn plain_row(
     heat_flow.amplitude,
   ]
 }
+
+// Whether README.md's rule refuses these temperatures for their period, with the default floor.
+pub fn plain_is_refused(temperatures: [F64], period: Int, periods: Int) -> Bool {
+  size = period * periods
+  var shifts = List<F64>()
+  for first in 0..temperatures.size - size - period + 1 {
+    early = temperatures[first..first + size]
+    late = temperatures[first + period..first + period + size]
+    if min(plain_fit(early, period).amplitude, plain_fit(late, period).amplitude) >= 0.0100005 {
+      shifts.push(cycles_apart(plain_phase(early, period), plain_phase(late, period)))
+    }
+  }
+
+  shifts.count(shift => shift > 1.0 / 50.0) > shifts.count(shift => shift <= 1.0 / 50.0)
+}
