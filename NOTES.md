@@ -16,9 +16,6 @@
   move a heat capacity by 1% (60 samples a period, 3 K/min), and give a ramp an amplitude of 0.005 K.
   A rate that's 2% off for a while (10 samples a period) can put 17% of the reversing heat flow in
   the non-reversing part. The alternatives are tighter limits, or resampling.
-- **Should `--period` be checked against the temperatures?** It's trusted. With 50 s given for a
-  modulation of 60 s, a heat capacity of 20 mJ/K is printed as 14 to 20. The alternative is to refuse
-  a run whose temperature mostly swings at another period.
 
 ## Rules that must always hold
 1. Every window spans a whole number of modulation periods, counted in samples. By the run's times,
@@ -34,6 +31,9 @@
    point whose window it isn't in.
 7. A point's total is its window's mean heat flow. Its reversing part never has the wrong sign for
    the heating rate and `--exo`.
+8. A run that nothing else refuses is refused for its period just when more than half of its counted
+   pairs have shifted, as README.md defines them, and then no rows are printed. With the default
+   floor, that never happens to a ramp of rule 6.
 
 ## Other rules that a user would notice
 - Columns are found by name, in any order or case, and other columns are ignored. But every row has

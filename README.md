@@ -29,7 +29,7 @@ That run has room for one window, so it prints one row:
 
 | Option | Meaning |
 |-|-|
-| `-p`, `--period SECONDS` | The modulation's period. It has to be a whole number of samples, and at least 3. |
+| `-p`, `--period SECONDS` | The modulation's period. It has to be a whole number of samples, and at least 3. It's checked against the temperatures, as below. |
 | `--exo up` or `--exo down` | Which way exotherms point in the input. The output follows it. |
 | `-w`, `--window PERIODS` | The window's length: 2, which is the default, or more. Rerun with a longer one to see which features survive. It's refused if a small error in the period adds up to over a tenth of a period anywhere in it. |
 | `--noise-floor KELVIN` | Give no heat capacity where the temperature amplitude is this or less. The default is 0.01. Any floor that's given replaces it, including 0. |
@@ -58,6 +58,24 @@ A sudden change in the heating rate disturbs the windows that hold it. Where a h
 of 3 K/min, with 0.5 K of modulation every 60 s, the heat capacity swings by about 25% with
 `--window 2`, and by 8% with `--window 4`.
 
+## A wrong period
+With the right period, the temperature's modulation is at the same place in its cycle in any two
+windows that are a period apart. The modulation here is the sinusoid whose amplitude is printed.
+
+So each point is paired with the one a period later, and a pair counts if both have a heat capacity.
+It has shifted if its two places differ by more than a fiftieth of a cycle, the shorter way round. If
+more than half of the counted pairs have shifted, the run is refused with exit 1. Exactly half is
+accepted, and so is a run with no counted pairs. Any other reason to refuse a run is reported first.
+
+If you get that refusal, check `--period`, or raise `--noise-floor` if much of the run is unmodulated
+noise. The check has limits:
+- A period that's under about 2% off passes.
+- A run that's too short for a pair isn't checked. A pair takes one period more than the window.
+- Twice the true period may just give no heat capacities. So may another multiple, or a long window
+  that happens to cancel the real modulation.
+- A period that's close to such a multiple passes too, and what leaks through can be above the floor.
+  With 0.5 K every 60 s, `--period 119` gives some rows a heat capacity, at amplitudes near 0.01 K.
+
 ## What's proved, checked and tested
 **Proved**
 - **The run.** No reading that's kept, or given to C, is beyond 1e12. Each step in time is within a
@@ -66,15 +84,18 @@ of 3 K/min, with 0.5 K of modulation every 60 s, the heat capacity swings by abo
   0.1% on average, and within a quarter of a sample over any period, or any part of one.
 - **The window.** It's `--window` of those periods, and is no longer than the run. Wherever it slides,
   the run's times put it, and each part of it, within a tenth of a period of its counted length. A
-  period and a window that meet these conditions are never refused.
+  period and a window that meet these conditions are never refused for their timing.
 - **The points.** One C object is opened, and is fed the run's temperatures and heat flows in order.
   Each point has its window's middle time, and the averages and amplitudes that C gave for that
-  window, to six places.
+  window, to six places. It has C's phase for that window too, which is the modulation's place in its
+  cycle.
 - **The split.** The heat capacity and the reversing part follow the formulas above, from C's
   amplitudes and heating rate. The reversing part never has the wrong sign for that rate and `--exo`.
   A point is never refused as too large if C's values and both formulas' results are within 2e12.
 - **No heat capacity.** A point has none just when its temperature amplitude, to six places, is zero
   or within the noise floor. The heat capacity is never found by dividing by a zero amplitude.
+- **A wrong period.** Going by C's phases, a run that nothing else refuses is refused for its period
+  just when more than half of its counted pairs have shifted. Every other refusal comes first.
 - **The output.** When it has analyzed a run and exits with 0, it has printed the header and a row for
   each point, in order, and nothing else. A run that's refused prints no rows.
 - **Each printed row.** Its reversing and non-reversing parts add up exactly to its total. Its heat
@@ -83,7 +104,7 @@ of 3 K/min, with 0.5 K of modulation every 60 s, the heat capacity swings by abo
 
 **Checked on every run,** since nothing is proved about C. If a check fails, the program stops
 before it prints any rows.
-- Each number that C returns is finite, and no amplitude is negative.
+- Each number that C returns is finite, no amplitude is negative, and no phase is beyond half a cycle.
 - Each window that C reports is the chosen length and wholly inside the run, and none is skipped or
   repeated.
 - Each `total` and `temperature` is the average of its own window's readings, taken to six places.
@@ -91,11 +112,12 @@ before it prints any rows.
   is proved to pass just when that holds.
 
 **Only tested**
-- C's amplitudes and heating rate, against a plain version. That includes that they stay finite for
-  readings up to 1e12, that an exact, evenly sampled ramp has no amplitude, and that a sample affects
-  only the windows that hold it.
+- C's amplitudes, phase and heating rate, against a plain version. That includes that they stay finite
+  for readings up to 1e12, that an exact, evenly sampled ramp has no amplitude, and that a sample
+  affects only the windows that hold it.
+- That a wrong period does shift the pairs, and that one within 1.5% doesn't, on simulated runs.
 - That the default floor gives no heat capacity to an evenly sampled, steady ramp that's rounded to
-  0.01 K or finer.
+  0.01 K or finer, and so that such a ramp is never refused for its period.
 - How far the uneven times that are allowed can move an amplitude.
 - That C stays inside its buffers and frees them, where Valgrind is installed.
 - That the formulas recover a specimen's heat capacity and reaction, on simulated runs with known
@@ -105,4 +127,4 @@ before it prints any rows.
 - That a sound run gets through from start to end. The proofs don't say that the reader accepts it,
   or that C passes the checks.
 
-A run is held in memory. Ten million samples take about 8 s and 1.2 GB.
+A run is held in memory. Ten million samples take about 8 s and 1.3 GB.

@@ -49,11 +49,16 @@ fn analyze(input: [u8], options: Options) -> List<Point> {
     fails == repetition.has_mostly_shifted(curve, settings.window.samples_per_period)
   }
 
+  // Every other refusal comes first.
+  claim (fails repetition.DoesNotRepeat { .. }) == (fails and deconvolution.deconvolve returned _)
+
   // Instruments may write a degree sign in an older encoding, in a column that isn't needed.
   run = runs.parse(input.utf8_lossy())
   window = windows.choose(run.times, options.period, options.window)
   settings = Settings { window, exotherm: options.exo, noise_floor: options.noise_floor }
-  deconvolution.deconvolve(run, settings)
+  curve = deconvolution.deconvolve(run, settings)
+  repetition.check(curve, window)
+  curve
 }
 
 // The header, and then a line for each point.

@@ -247,6 +247,16 @@ test "a run is refused if its temperature doesn't repeat at the period" with sce
   })
 }
 
+test "a result that's too large is reported before a wrong period" with scenarios {
+  input = Specimen { modulation: 1e-5 }.csv()
+  arguments = "- -p 90 --exo down --noise-floor 0"
+  with_tool(() => {
+    expect run_command(arguments, input: input) == refused_for(90.0)
+    expect run_command(arguments, input: input + "600,55,1e12\n")
+      == refused("a result at 510.5 s is too large to write")
+  })
+}
+
 type LongPeriod = Int where 10 <= it <= 40
 type PercentOff = Int where 3 <= it <= 90
 

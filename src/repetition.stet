@@ -4,6 +4,9 @@ must only panic explicitly
 
 import ./fourier { Phase }
 import ./points { Point }
+import ./windows { Window }
+
+const shift_tolerance = 0.02  // of a cycle
 
 pub data DoesNotRepeat { period: F64 }
 
@@ -35,4 +38,23 @@ pub spec fn has_mostly_shifted(curve: [Point], samples: Size) -> Bool {
   firsts = range_list(0, curve.size)
   2 * firsts.count(first => is_shifted(curve, samples, first))
     > firsts.count(first => is_counted(curve, samples, first))
+}
+
+pub fn check(curve: [Point], window: Window) {
+  claim fails == has_mostly_shifted(curve, window.samples_per_period)
+
+  samples = window.samples_per_period
+  var counted = 0, shifted = 0
+  for first, point in curve {
+    invariant counted == range_list(0, first).count(at => is_counted(curve, samples, at))
+    invariant shifted == range_list(0, first).count(at => is_shifted(curve, samples, at))
+
+    later = curve.get(first + samples) else continue
+    if point.heat_capacity is none or later.heat_capacity is none { continue }
+    counted += 1
+    apart = (point.phase - later.phase).abs()
+    if min(apart, 1.0 - apart) > shift_tolerance { shifted += 1 }
+  }
+
+  if 2 * shifted > counted { fail DoesNotRepeat { period: window.period } }
 }

@@ -46,6 +46,10 @@ for row in deconvolve(3):
     assert abs(float(row["heat_capacity"]) - heat_capacity(temperature)) < 0.02, row
     assert abs(float(row["non_reversing"]) - curing(temperature)) < 0.001, row
 
+wrong_period = [os.environ["PROGRAM"], "run.csv", "-p", "50", "--exo", "down"]
+wrong = subprocess.run(wrong_period, capture_output=True)
+assert (wrong.returncode, wrong.stdout) == (1, b"") and b"--period" in wrong.stderr, wrong.stderr
+
 # Summing each of these windows afresh would take 60 billion steps.
 for row in deconvolve(400):
     assert 15 <= float(row["heat_capacity"]) <= 19.01, row
