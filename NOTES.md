@@ -1,21 +1,7 @@
 # Notes
 
 ## Open questions about the spec
-- **What are the two parts where there's no heat capacity?** They have to add up at each point, so
-  the reversing part is 0 there, and the whole heat flow is non-reversing.
-- **What if the period isn't a whole number of samples?** The run is refused. It isn't resampled,
-  even if several periods together would come to a whole number of samples.
-- **What if a period's small error adds up over a long window?** A window that's more than a tenth
-  of a period from a whole number, by the run's times, is refused, though it's whole when counted in
-  samples. So is one that slips that far and then slips back. Its periods would cancel each other:
-  with a period that's 0.09% off, 1113 of them would measure 0.5 K as 0.00005 K.
-- **May a window be a single period?** No. One period can't tell a trend from the modulation, and
-  fitting a line to it turned a reaction's peak into a false feature in the heat capacity.
-- **Should slightly uneven times be corrected for?** They aren't, since samples are counted, and a
-  rounded time can't be told from a late sample. Within the limits below, samples that bunch up can
-  move a heat capacity by 1% (60 samples a period, 3 K/min), and give a ramp an amplitude of 0.005 K.
-  A rate that's 2% off for a while (10 samples a period) can put 17% of the reversing heat flow in
-  the non-reversing part. The alternatives are tighter limits, or resampling.
+There are none.
 
 ## Rules that must always hold
 1. Every window spans a whole number of modulation periods, counted in samples. By the run's times,
@@ -43,6 +29,12 @@
 - A period counts as a whole number of samples if it's within 0.1% of one on average, and within a
   quarter of a sample everywhere in the run. So must each part of a period be, which refuses samples
   that bunch up.
+- A period that isn't a whole number of samples isn't resampled, even if several periods together
+  would come to a whole number. The run is refused.
+- Uneven times within those limits aren't corrected for, since samples are counted. Samples that
+  bunch up can move a heat capacity by 1% (60 samples a period, 3 K/min), and give a ramp an amplitude
+  of 0.005 K. A rate that's 2% off for a while (10 samples a period) can put 17% of the reversing heat
+  flow in the non-reversing part.
 - An amplitude that rounding could explain is 0. That's up to about 4e-16 of the readings for each
   sample in a period, which is far below the sixth place in any real run.
 - Results are rounded to six places. One that's beyond about 9e12 refuses the whole run.
