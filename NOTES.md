@@ -8,18 +8,22 @@ There are none.
    it's within a tenth of a period of that number, and no part of it is further out than that.
 2. Every window lies wholly inside the run. Nothing is padded, and no window that fits is left out.
 3. At each point, the reversing and non-reversing parts add up to the total heat flow, to the last
-   digit that's written.
+   digit that's written, with any options.
 4. No amplitude of heat flow or temperature is negative, infinite or not a number.
 5. A point whose printed temperature amplitude is zero, or no more than the noise floor, gets no heat
    capacity. The floor is 0.01 K unless it's given.
 6. An evenly sampled, steady ramp is never mistaken for modulation: with any floor if its readings are
    exact, and with the default floor if they're rounded to 0.01 K or finer. A sample never affects a
    point whose window it isn't in.
-7. A point's total is its window's mean heat flow. Its reversing part never has the wrong sign for
-   the heating rate and `--exo`.
+7. A point's total is its window's mean heat flow, over `--mass` if that's given. Its reversing part
+   never has the wrong sign for the heating rate and `--exo`.
 8. A run that nothing else refuses is refused for its period just when more than half of its counted
    pairs have shifted, as README.md defines them, and then no rows are printed. With the default
-   floor, that never happens to a ramp of rule 6.
+   floor, that never happens to a ramp of rule 6. This goes for a standard's run too.
+9. Calibration never extrapolates. No point outside the calibrated range gets a heat capacity, and,
+   rounding aside, no factor is beyond the smallest or largest of the degrees' factors.
+10. Calibration adds and drops no row, and of the old columns changes only the heat capacity and the
+    two parts.
 
 ## Other rules that a user would notice
 - Columns are found by name, in any order or case, and other columns are ignored. But every row has
@@ -38,4 +42,9 @@ There are none.
 - An amplitude that rounding could explain is 0. That's up to about 4e-16 of the readings for each
   sample in a period, which is far below the sixth place in any real run.
 - Results are rounded to six places. One that's beyond about 9e12 refuses the whole run.
+- A factor and `--mass` are applied together, in floats, and rounded once. So a result is good to about
+  15 digits, which is all six places up to 1e8, and only the result has to be small enough to write.
+- A standard's table keeps the rules above for columns and readings, so its numbers end at 1e12 too.
+  They aren't rounded to six places.
+- All three files are read before any is analyzed, so one that can't be read always exits with 2.
 - `--exo` has no default, because a wrong guess would give a plausible but wrong split.
