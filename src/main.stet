@@ -3,10 +3,11 @@ import cli
 import io
 import system
 import ./deconvolution
-import ./points { Exotherm, NoiseFloor, Point, Settings }
+import ./points { Exotherm, Milligrams, NoiseFloor, Point, Settings }
 import ./repetition
-import ./report
+import ./report { Layout }
 import ./runs
+import ./scaling
 import ./windows { Periods, Seconds }
 
 // Rounding a steady ramp to 0.01 K can give it an amplitude of up to 0.008 K.
@@ -20,6 +21,7 @@ data Options {
   window: Periods = 2,   // the window's length, at least 2
   // give no heat capacity at temperature amplitudes up to this
   noise_floor: NoiseFloor = default_noise_floor,
+  mass: Milligrams?,  // the sample's mass, to report in W/g and J/(g K)
 }
 
 Options is cli.Cli {
@@ -28,6 +30,7 @@ Options is cli.Cli {
   exo as "--exo"
   window as "-w --window PERIODS"
   noise_floor as "--noise-floor KELVIN"
+  mass as "--mass MG"
 }
 
 fn analyze(input: [u8], options: Options) -> List<Point> {
@@ -61,16 +64,22 @@ fn analyze(input: [u8], options: Options) -> List<Point> {
   curve
 }
 
-// The header, and then a line for each point.
-spec fn csv_of(curve: [Point]) -> [u8] {
-  report.header + curve.flat_map(point => report.line_of(point) + ['\n'])
+// The points to print for the sample's run.
+fn results_of(input: [u8], options: Options) -> List<Point> {
+  curve = analyze(input, options)
+  if options.mass is some(mass) { scaling.apply(curve, mass) } else { curve }
 }
 
-fn print_curve(curve: [Point]) {
-  claim if succeeds { io.printed() == csv_of(curve) }
+// The header, and then a line for each point.
+spec fn csv_of(curve: [Point], layout: Layout) -> [u8] {
+  report.header(layout) + curve.flat_map(point => report.line_of(point) + ['\n'])
+}
+
+fn print_curve(curve: [Point], layout: Layout) {
+  claim if succeeds { io.printed() == csv_of(curve, layout) }
 
   io.with_stdout(add => {
-    add(report.header)
+    add(report.header(layout))
     for point in curve { add(report.row(point)) }
   })
 }
@@ -85,11 +94,13 @@ fn main() -> u8 {
   }
 
   // Success means that the whole curve was printed, and nothing else, unless it was asked for help.
-  claim if result == 0 { analyze returned _ or cli.read<Options> failed _ }
-  claim every analyze returned curve { result != 0 or io.printed() == csv_of(curve) }
+  claim if result == 0 { results_of returned _ or cli.read<Options> failed _ }
+  claim every results_of(_, used) returned curve {
+    result != 0 or io.printed() == csv_of(curve, Layout { is_per_gram: used.mass is not none })
+  }
 
   // A run that's refused prints nothing.
-  claim if analyze failed _ { result == 1 and io.printed() == "" }
+  claim if analyze failed _ or results_of failed _ { result == 1 and io.printed() == "" }
 
   options = cli.read<Options>("mdsc") catch e { return cli.report(e) }
   input = io.reader_or_stdin(options.file.path()).read_all() catch e {
@@ -97,7 +108,8 @@ fn main() -> u8 {
   }
 
   // Nothing is printed until the whole run is done, so that a refused run leaves no partial curve.
-  curve = analyze(input, options) catch e { return report_error(1, "{e}") }
-  print_curve(curve) catch e { return report_error(3, "the output is incomplete: {e}") }
+  curve = results_of(input, options) catch e { return report_error(1, "{e}") }
+  layout = Layout { is_per_gram: options.mass is not none }
+  print_curve(curve, layout) catch e { return report_error(3, "the output is incomplete: {e}") }
   0
 }

@@ -398,6 +398,12 @@ test "a wrong command line or a missing file exits with 2" with scenarios {
     "run.csv -p 60 -w 1 --exo up",
     "run.csv -p 60 -w 1.5 --exo up",
     "run.csv -p 60 --exo up --noise-floor -1",
+    "run.csv -p 60 --exo up --mass 0",
+    "run.csv -p 60 --exo up --mass -1",
+    "run.csv -p 60 --exo up --mass nan",
+    "run.csv -p 60 --exo up --mass inf",
+    "run.csv -p 60 --exo up --mass 1e999",
+    "run.csv -p 60 --exo up --mass 5mg",
   )
 
   with_tool(() => {
@@ -411,5 +417,48 @@ test "a reader that goes away ends the tool with 141" with scenarios {
     process = start_command("run.csv -p 60 --exo up")
     process.close_output()
     expect process.wait_for_exit(1m) == 141
+  })
+}
+
+const per_gram_header = "time,temperature,total_per_g,reversing_per_g,non_reversing_per_g,"
+  + "heat_capacity_per_g,temperature_amplitude,heat_flow_amplitude_per_g\n"
+
+// A run at 1 K/s from `start`, which is modulated by 1 K every 4 s.
+fn four_second_run(count: Size, start: F64, heat_flows: [F64; 4]) -> Text {
+  csv_from(
+    List.filled_by(count, at => start + F64(at) + [0.0, 1.0, 0.0, -1.0][at % 4]),
+    List.filled_by(count, at => heat_flows[at % 4]),
+  )
+}
+
+test "a mass gives results per gram, whose parts still add up" with scenarios {
+  input = four_second_run(8, 20.0, [3.570796327, 2.0, 0.429203673, 2.0])
+  with_tool(() => {
+    expect run_command("- --period 4 --exo down --mass 3", input: input) == CommandResult {
+      stdout: per_gram_header
+        + "3.500000,23.500000,0.666667,0.333333,0.333334,0.333333,1.000000,0.523599\n",
+    }
+
+    expect run_command("- -p 4 --exo down --mass 0.5 --noise-floor 1", input: input).stdout
+      == per_gram_header + "3.500000,23.500000,4.000000,0.000000,4.000000,,1.000000,3.141592\n"
+  })
+}
+
+test "a mass of 1 changes no digit, even of a large value" with scenarios {
+  input = four_second_run(9, 20.0, [987654321098.7, 3e11, -123456789012.3, 3e11])
+  with_tool(() => {
+    plain = run_command("- -p 4 --exo down", input: input).stdout
+    expect run_command("- -p 4 --exo down --mass 1", input: input).stdout
+      == plain.replace(header, per_gram_header)
+  })
+}
+
+test "a result per gram that's too large to write is refused" with scenarios {
+  // At 2e-13 mg, each part fits by itself, but not the rest of the total.
+  mass = each("2e-13", "1e-13", "5e-324")
+  input = four_second_run(8, 20.0, [2.570796327, 1.0, -0.570796327, 1.0])
+  with_tool(() => {
+    expect run_command("- -p 4 --exo up --mass {mass}", input: input)
+      == refused("a result at 3.5 s is too large to write")
   })
 }

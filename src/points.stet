@@ -13,10 +13,12 @@ pub type Exotherm = up | down
 
 pub type NoiseFloor = Value where it >= 0, "can't be negative"
 
+pub type Milligrams = F64 where it > 0.0 and it.is_finite(), "has to be a finite number above 0"
+
 // A temperature amplitude up to `noise_floor` counts as no modulation.
 pub data Settings { window: Window, exotherm: Exotherm, noise_floor: NoiseFloor = 0 }
 
-// The units are seconds, degrees, milliwatts and mJ/K.
+// The units are seconds, degrees, milliwatts and mJ/K. Per gram, the last two are W/g and J/(g K).
 pub type Point {
   pub readonly time: Value,
   pub readonly temperature: Value,
@@ -137,6 +139,35 @@ fn point_if_in_range(frame: Frame, time: F64, settings: Settings) -> Point? {
     heat_flow_amplitude: try rounded(frame.heat_flow.amplitude),
     phase: frame.phase,
   }
+}
+
+// Divides a point's heat flows and heat capacity by the sample's mass.
+pub fn scale(point: Point, mass: Milligrams) -> Point {
+  scaled_if_in_range(point, mass) else fail TooLarge { time: F64(point.time) }
+}
+
+fn scaled_if_in_range(point: Point, mass: Milligrams) -> Point? {
+  var heat_capacity: Value? = none, reversing: Value = 0
+  if point.heat_capacity is some(capacity) {
+    heat_capacity = try scaled(capacity, mass)
+    reversing = try scaled(point.reversing, mass)
+  }
+
+  total = try scaled(point.total, mass)
+  Point {
+    ..point,
+    total,
+    reversing,
+    non_reversing: try total.checked_sub(reversing),
+    heat_capacity,
+    heat_flow_amplitude: try scaled(point.heat_flow_amplitude, mass),
+  }
+}
+
+// Returns none if the result doesn't fit in a Value. Working in millionths saves two roundings,
+// which would show in a large value's last places.
+fn scaled(value: Value, mass: Milligrams) -> Value? {
+  Value.units(try (F64(value.units) / mass).round().to_int())
 }
 
 // The amplitude of the heat flow, over that of the heating rate.

@@ -5,8 +5,14 @@ part proofs/report
 
 import ./points { Point, Value }
 
-pub const header = "time,temperature,total,reversing,non_reversing,heat_capacity,"
-  + "temperature_amplitude,heat_flow_amplitude\n"
+// Which columns are written.
+pub data Layout { is_per_gram: Bool }
+
+pub fn header(layout: Layout) -> Text {
+  unit = if layout.is_per_gram { "_per_g" } else { "" }
+  "time,temperature,total{unit},reversing{unit},non_reversing{unit},heat_capacity{unit},"
+    + "temperature_amplitude,heat_flow_amplitude{unit}\n"
+}
 
 spec fn text_of(value: Value?) -> [u8] {
   if value is some(number) { fixed_point_text(number.units, 6) } else { [] }
