@@ -1,15 +1,12 @@
 // Reads a run's samples from CSV.
 must only panic explicitly
 
-import csv
+import ./columns
 import ./fourier { Reading }
 
 // How far a step in time may differ from the first step, as a share of it. That allows for rounded
 // times, but not for a missing sample.
 const step_tolerance = 0.25
-
-// A tab comes first, since the others would take the tabs around a name for padding.
-const separators: List<csv.Separator> = ['\t', ',', ';', '|']
 
 // Samples that are evenly spaced in time, in seconds, degrees and milliwatts.
 pub type Run {
@@ -30,19 +27,11 @@ spec fn is_even_step(times: [F64], at: Int) -> Bool {
   step > 0.0 and (at == 1 or (step - first_step).abs() <= 0.25 * first_step)
 }
 
-pub type Column = time | temperature | heat_flow
-
-pub type Problem =
-  | missing_column(Column)
-  | bad_number(line: Int, Column)
-  | time_does_not_rise(line: Int)
-  | uneven_step(line: Int)
+pub type Problem = time_does_not_rise(line: Int) | uneven_step(line: Int)
 
 pub Problem is Shown {
   fn text(self) -> Text {
     match self {
-      :missing_column(column) => "the first row has no column named {column}"
-      :bad_number(line, column) => "line {line}: {column} has to be a number from -1e12 to 1e12"
       :time_does_not_rise(line) => "line {line}: the time isn't after the one before it"
       :uneven_step(line) =>
         "line {line}: the step in time differs from the first. Is a sample missing?"
@@ -53,59 +42,22 @@ pub Problem is Shown {
 pub fn Run.size(self) -> Size { @times.size }
 
 pub fn parse(text: Str) -> Run {
-  var rows = csv.reader(text, separator_of(text))
-  names = read_names(edit rows)
-  for column in Column.all {
-    if not names.has(column.name) { fail Problem.missing_column(column) }
-    if names.count(name => name == column.name) > 1 {
-      fail csv.ParseError { line: rows.line, kind: :duplicate_column }
-    }
-  }
-
+  var rows = columns.reader(text, [:time, :temperature, :heat_flow])
   var run = Run {}
   while rows.next() {
     // check_step extends this to each new sample, before it's kept.
     invariant every at in 1..run.times.size { is_even_step(run.times, at) }
 
-    if rows.row.size != names.size {
-      fail csv.ParseError { line: rows.line, kind: :wrong_cell_count }
-    }
-
-    time = reading(rows, names, :time)
-    check_step(run.times, time, rows.line)
-    temperature = reading(rows, names, :temperature)
-    heat_flow = reading(rows, names, :heat_flow)
+    time = rows.reading(:time)
+    check_step(run.times, time, rows.line())
+    temperature = rows.reading(:temperature)
+    heat_flow = rows.reading(:heat_flow)
     run.times.push(time)
     run.temperatures.push(temperature)
     run.heat_flows.push(heat_flow)
   }
 
   run
-}
-
-// The separator that gives the header its columns, whatever else the rows hold. If none does, a
-// guess is enough to say what's wrong.
-fn separator_of(text: Str) -> csv.Separator {
-  for separator in separators {
-    var rows = csv.reader(text, separator)
-    names = read_names(edit rows) catch _ { continue }
-    if Column.all.all(column => names.has(column.name)) { return separator }
-  }
-
-  csv.guess_separator(text)
-}
-
-// csv.named_reader would refuse a repeated name, even of a column that isn't needed.
-fn read_names(edit rows: csv.Reader) -> List<Text> {
-  if rows.next() { rows.row.map(name => name.trim().lower_ascii()) } else { [] }
-}
-
-fn reading(rows: csv.Reader, names: [Text], column: Column) -> Reading {
-  require rows.row.size == names.size
-
-  cell = rows.row[names.find(column.name) else panic("the header has every column")]
-  if cell.trim().to_float() is some(number) and Reading.of(number) is some(value) { return value }
-  fail Problem.bad_number(rows.line, column)
 }
 
 fn check_step(earlier: [Reading], time: Reading, line: Int) {

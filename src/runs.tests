@@ -1,3 +1,5 @@
+import csv
+
 const header = "time,temperature,heat_flow\n"
 
 fn at_times(times: [Str]) -> Run { parse(header + times.map(time => "{time},20,1\n").join("")) }
@@ -70,8 +72,8 @@ test "every row is read, in order and to the last digit" (samples: List<(Reading
 }
 
 test "every column is needed, and needed once" {
-  expect parse("") fails Problem.missing_column(:time)
-  expect parse("time,temperature\n0,1\n") fails Problem.missing_column(:heat_flow)
+  expect parse("") fails columns.Problem.missing_column(:time)
+  expect parse("time,temperature\n0,1\n") fails columns.Problem.missing_column(:heat_flow)
   expect parse("time,Time,temperature,heat_flow\n") fails csv.ParseError {
     kind: :duplicate_column,
     ..,
@@ -79,14 +81,14 @@ test "every column is needed, and needed once" {
 
   expect parse("{header}0,1\n") fails csv.ParseError { line: 2, kind: :wrong_cell_count }
   expect parse("{header}0,20,5,1\n") fails csv.ParseError { line: 2, kind: :wrong_cell_count }
-  expect parse("time;heat_flow\n0;1\n") fails Problem.missing_column(:temperature)
+  expect parse("time;heat_flow\n0;1\n") fails columns.Problem.missing_column(:temperature)
 }
 
 test "a reading has to be a number in range" {
   cell = each("", "warm", "nan", "inf", "1e999", "-1.1e12", "1000000000000.001", `"1,5"`)
-  expect parse("{header}{cell},20,1\n") fails Problem.bad_number(2, :time)
-  expect parse("{header}0,20,1\n1,{cell},1\n") fails Problem.bad_number(3, :temperature)
-  expect parse("{header}0,20,{cell}\n") fails Problem.bad_number(2, :heat_flow)
+  expect parse("{header}{cell},20,1\n") fails columns.Problem.bad_number(2, :time)
+  expect parse("{header}0,20,1\n1,{cell},1\n") fails columns.Problem.bad_number(3, :temperature)
+  expect parse("{header}0,20,{cell}\n") fails columns.Problem.bad_number(2, :heat_flow)
   expect parse("{header}1e12,-1e12,1e12\n").size() == 1
 }
 
