@@ -7,7 +7,7 @@ import ./fourier { Reading }
 // A tab comes first, since the others would take the tabs around a name for padding.
 const separators: List<csv.Separator> = ['\t', ',', ';', '|']
 
-pub type Column = time | temperature | heat_flow
+pub type Column = time | temperature | heat_flow | specific_heat
 
 pub type Problem = missing_column(Column) | bad_number(line: Int, Column)
 
