@@ -1,5 +1,8 @@
 // Simulates a calorimeter, so that tests know the right answer.
 import math { tau }
+import ./fourier { Fit, Frame }
+import ./points { Point, Settings }
+import ./windows
 
 // A sample on a modulated ramp, recorded with exotherms pointing down.
 pub data Specimen {
@@ -29,4 +32,20 @@ pub fn Specimen.csv(self) -> Text {
   }
 
   text
+}
+
+// A point at 7 s with a total of 3 mW. It's heated at 0.5 K/s, so half of its heat capacity
+// reverses.
+pub fn point_at(temperature: F64, heat_capacity: F64?) -> Point {
+  window = windows.choose(List.filled_by(8, at => F64(at)), 4.0, 2)
+  swing = if heat_capacity is none { 0.0 } else { 1.0 }
+  frame = Frame {
+    first: 0,
+    size: 8,
+    temperature: Fit { mean: temperature, slope: 0.5, amplitude: swing },
+    heat_flow: Fit { mean: 3.0, slope: 0.0, amplitude: (heat_capacity else 1.0) * tau / 4.0 },
+    phase: 0.0,
+  }
+
+  points.split(frame, 7.0, Settings { window, exotherm: :down })
 }
