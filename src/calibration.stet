@@ -2,7 +2,7 @@
 must only panic explicitly
 
 import math
-import ./points { Milligrams, Point, Value }
+import ./points { Factor, Milligrams, Point, Value }
 import ./polylines { Knot, Level, Polyline }
 
 // A whole temperature, with room for the nearest to any Value.
@@ -85,7 +85,7 @@ fn ratio_of(group: [Comparison]) -> Level {
 }
 
 // Returns none outside the calibrated range.
-pub fn Calibration.factor_at(self, temperature: Value) -> F64? {
+pub fn Calibration.factor_at(self, temperature: Value) -> Factor? {
   if temperature.to_int(:floor) < @range.low or temperature.to_int(:ceiling) > @range.high {
     return none
   }

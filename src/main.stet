@@ -66,8 +66,7 @@ fn analyze(input: [u8], options: Options) -> List<Point> {
 
 // The points to print for the sample's run.
 fn results_of(input: [u8], options: Options) -> List<Point> {
-  curve = analyze(input, options)
-  if options.mass is some(mass) { scaling.apply(curve, mass) } else { curve }
+  scaling.apply(analyze(input, options), none, options.mass)
 }
 
 // The header, and then a line for each point.

@@ -15,6 +15,9 @@ pub type NoiseFloor = Value where it >= 0, "can't be negative"
 
 pub type Milligrams = F64 where it > 0.0 and it.is_finite(), "has to be a finite number above 0"
 
+// What calibration multiplies a heat capacity by.
+pub type Factor = F64 where it >= 0.0
+
 // A temperature amplitude up to `noise_floor` counts as no modulation.
 pub data Settings { window: Window, exotherm: Exotherm, noise_floor: NoiseFloor = 0 }
 
@@ -28,6 +31,7 @@ pub type Point {
   pub readonly heat_capacity: Value?,
   pub readonly temperature_amplitude: Value,
   pub readonly heat_flow_amplitude: Value,
+  pub readonly calibration_factor: Value? = none,
   pub readonly phase: Phase,  // of the temperature's modulation, which isn't printed
 }
   claim @reversing + @non_reversing == @total
@@ -141,33 +145,49 @@ fn point_if_in_range(frame: Frame, time: F64, settings: Settings) -> Point? {
   }
 }
 
-// Divides a point's heat flows and heat capacity by the sample's mass.
-pub fn scale(point: Point, mass: Milligrams) -> Point {
-  scaled_if_in_range(point, mass) else fail TooLarge { time: F64(point.time) }
+// What calibration does to a point.
+pub type Correction = uncalibrated | out_of_range | factor(Factor)
+
+// Calibrates a point, and divides it by the sample's mass if there is one. Each result is rounded
+// once, after both.
+pub fn scale(point: Point, correction: Correction, mass: Milligrams?) -> Point {
+  scaled_if_it_fits(point, correction, mass) else fail TooLarge { time: F64(point.time) }
 }
 
-fn scaled_if_in_range(point: Point, mass: Milligrams) -> Point? {
-  var heat_capacity: Value? = none, reversing: Value = 0
-  if point.heat_capacity is some(capacity) {
-    heat_capacity = try scaled(capacity, mass)
-    reversing = try scaled(point.reversing, mass)
+fn scaled_if_it_fits(point: Point, correction: Correction, mass: Milligrams?) -> Point? {
+  var factor: Factor = 1.0, calibration_factor: Value? = none
+  if correction is :factor(given) {
+    factor = given
+    calibration_factor = try rounded(given)
   }
 
-  total = try scaled(point.total, mass)
+  var heat_capacity: Value? = none, reversing: Value = 0
+  if point.heat_capacity is some(capacity) and correction is not :out_of_range {
+    heat_capacity = try scaled(capacity, factor, mass else 1.0)
+    reversing = try scaled(point.reversing, factor, mass else 1.0)
+  }
+
+  var total = point.total, heat_flow_amplitude = point.heat_flow_amplitude
+  if mass is some(milligrams) {
+    total = try scaled(total, 1.0, milligrams)
+    heat_flow_amplitude = try scaled(heat_flow_amplitude, 1.0, milligrams)
+  }
+
   Point {
     ..point,
     total,
     reversing,
     non_reversing: try total.checked_sub(reversing),
     heat_capacity,
-    heat_flow_amplitude: try scaled(point.heat_flow_amplitude, mass),
+    heat_flow_amplitude,
+    calibration_factor,
   }
 }
 
 // Returns none if the result doesn't fit in a Value. Working in millionths saves two roundings,
 // which would show in a large value's last places.
-fn scaled(value: Value, mass: Milligrams) -> Value? {
-  Value.units(try (F64(value.units) / mass).round().to_int())
+fn scaled(value: Value, factor: Factor, mass: Milligrams) -> Value? {
+  Value.units(try (F64(value.units) * factor / mass).round().to_int())
 }
 
 // The amplitude of the heat flow, over that of the heating rate.
