@@ -2,18 +2,37 @@
 import cli
 import io
 import system
+import ./calibration { Calibration }
 import ./deconvolution
 import ./points { Exotherm, Milligrams, NoiseFloor, Point, Settings }
 import ./repetition
 import ./report { Layout }
 import ./runs
 import ./scaling
+import ./specific_heats
 import ./windows { Periods, Seconds }
 
 // Rounding a steady ramp to 0.01 K can give it an amplitude of up to 0.008 K.
 const default_noise_floor: NoiseFloor = 0.01
 
 // Splits modulated heat flow into reversing and non-reversing parts.
+//
+// To calibrate, give all three --standard options. The standard's run is analyzed as FILE is, and
+// each whole degree gets a factor: its points' known heat capacities over their measured ones.
+// That multiplies heat_capacity and reversing, and is added as the column calibration_factor. The
+// calibrated range ends one degree beyond the lowest and highest degrees that have factors. Outside
+// it, a row has no factor, no heat capacity and a reversing part of 0.
+//
+// --mass works with or without calibration. The columns that it divides end in _per_g.
+//
+// It exits with 2 for a wrong option or a file that can't be read. It exits with 1, and prints no
+// rows, if a run or the table is refused, no point is in the range, or a result is too large.
+//
+// For example:
+// mdsc resin.csv -p 60 --exo down --mass 8.2 --standard-run sapphire.csv \
+// --standard-table sapphire-table.csv --standard-mass 25.4
+//
+// Arguments:
 data Options {
   file: cli.FileOrDash,  // CSV with the columns time (s), temperature (C or K) and heat_flow (mW)
   period: Seconds,       // the modulation's period
@@ -21,7 +40,11 @@ data Options {
   window: Periods = 2,   // the window's length, at least 2
   // give no heat capacity at temperature amplitudes up to this
   noise_floor: NoiseFloor = default_noise_floor,
-  mass: Milligrams?,  // the sample's mass, to report in W/g and J/(g K)
+  mass: Milligrams?,        // the sample's mass, to report in W/g and J/(g K)
+  standard_run: cli.File?,  // the run of a standard, such as sapphire, with FILE's columns
+  // CSV of temperature (rising, on the runs' scale) and the standard's specific_heat in J/(g K)
+  standard_table: cli.File?,
+  standard_mass: Milligrams?,  // the standard's mass
 }
 
 Options is cli.Cli {
@@ -31,6 +54,43 @@ Options is cli.Cli {
   window as "-w --window PERIODS"
   noise_floor as "--noise-floor KELVIN"
   mass as "--mass MG"
+  standard_run as "--standard-run FILE"
+  standard_table as "--standard-table FILE"
+  standard_mass as "--standard-mass MG"
+}
+
+// What the three --standard options give, with their files read.
+data Standard { run: List<u8>, specific_heats: List<u8>, mass: Milligrams }
+
+type StandardProblem = missing_options(List<Text>) | bad_table(Text) | bad_run(Text)
+
+StandardProblem is Shown {
+  fn text(self) -> Text {
+    match self {
+      :missing_options(names) => "calibration also needs {names.join(" and ")}"
+      :bad_table(reason) => "--standard-table: {reason}"
+      :bad_run(reason) => "--standard-run: {reason}"
+    }
+  }
+}
+
+// Returns none if no calibration was asked for.
+fn read_standard(options: Options) -> Standard? {
+  match (options.standard_run, options.standard_table, options.standard_mass) {
+    (none, none, none) => none
+    (some(run), some(heats), some(mass)) => Standard {
+      run: io.reader(run.path()).read_all(),
+      specific_heats: io.reader(heats.path()).read_all(),
+      mass,
+    }
+    (run, heats, mass) => {
+      var missing = List<Text>()
+      if run is none { missing.push("--standard-run") }
+      if heats is none { missing.push("--standard-table") }
+      if mass is none { missing.push("--standard-mass") }
+      fail StandardProblem.missing_options(missing)
+    }
+  }
 }
 
 fn analyze(input: [u8], options: Options) -> List<Point> {
@@ -64,14 +124,30 @@ fn analyze(input: [u8], options: Options) -> List<Point> {
   curve
 }
 
+fn calibrate(standard: Standard, options: Options) -> Calibration {
+  known = specific_heats.parse(standard.specific_heats.utf8_lossy()) catch e {
+    fail StandardProblem.bad_table("{e}")
+  }
+
+  calibration.fit(analyze(standard.run, options), known, standard.mass) catch e {
+    fail StandardProblem.bad_run("{e}")
+  }
+}
+
 // The points to print for the sample's run.
-fn results_of(input: [u8], options: Options) -> List<Point> {
-  scaling.apply(analyze(input, options), none, options.mass)
+fn results_of(input: [u8], standard: Standard?, options: Options) -> List<Point> {
+  curve = analyze(input, options)
+  fitted = if standard is some(given) { some(calibrate(given, options)) } else { none }
+  scaling.apply(curve, fitted, options.mass)
+}
+
+fn layout_of(options: Options) -> Layout {
+  Layout { is_per_gram: options.mass is not none, is_calibrated: options.standard_run is not none }
 }
 
 // The header, and then a line for each point.
 spec fn csv_of(curve: [Point], layout: Layout) -> [u8] {
-  report.header(layout) + curve.flat_map(point => report.line_of(point) + ['\n'])
+  report.header(layout) + curve.flat_map(point => report.line_of(point, layout) + ['\n'])
 }
 
 fn print_curve(curve: [Point], layout: Layout) {
@@ -79,7 +155,7 @@ fn print_curve(curve: [Point], layout: Layout) {
 
   io.with_stdout(add => {
     add(report.header(layout))
-    for point in curve { add(report.row(point)) }
+    for point in curve { add(report.row(point, layout)) }
   })
 }
 
@@ -94,21 +170,24 @@ fn main() -> u8 {
 
   // Success means that the whole curve was printed, and nothing else, unless it was asked for help.
   claim if result == 0 { results_of returned _ or cli.read<Options> failed _ }
-  claim every results_of(_, used) returned curve {
-    result != 0 or io.printed() == csv_of(curve, Layout { is_per_gram: used.mass is not none })
+  claim every results_of(_, _, used) returned curve {
+    result != 0 or io.printed() == csv_of(curve, layout_of(used))
   }
 
   // A run that's refused prints nothing.
   claim if analyze failed _ or results_of failed _ { result == 1 and io.printed() == "" }
 
   options = cli.read<Options>("mdsc") catch e { return cli.report(e) }
+  standard = read_standard(options) catch e { return report_error(2, "{e}") }
   input = io.reader_or_stdin(options.file.path()).read_all() catch e {
     return report_error(2, "{e}")
   }
 
   // Nothing is printed until the whole run is done, so that a refused run leaves no partial curve.
-  curve = results_of(input, options) catch e { return report_error(1, "{e}") }
-  layout = Layout { is_per_gram: options.mass is not none }
-  print_curve(curve, layout) catch e { return report_error(3, "the output is incomplete: {e}") }
+  curve = results_of(input, standard, options) catch e { return report_error(1, "{e}") }
+  print_curve(curve, layout_of(options)) catch e {
+    return report_error(3, "the output is incomplete: {e}")
+  }
+
   0
 }

@@ -462,3 +462,199 @@ test "a result per gram that's too large to write is refused" with scenarios {
       == refused("a result at 3.5 s is too large to write")
   })
 }
+
+const calibrating = "--standard-run standard.csv --standard-table table.csv --standard-mass"
+
+// Runs the tool on a sample, with a standard's run and table in the files that `calibrating` names.
+fn expect_calibrated(
+  arguments: Str,
+  sample: Str,
+  standard: Str,
+  heats: Str,
+  expected: CommandResult,
+) {
+  files = [("standard.csv", standard.bytes), ("table.csv", heats.bytes)]
+  scenarios.run(main, autostart: false, files: files, () => {
+    expect run_command(arguments, input: sample) == expected
+  })
+}
+
+fn calibrated(plain_header: Str, rows: [Str]) -> CommandResult {
+  CommandResult { stdout: "{plain_header.trim()},calibration_factor\n{rows.join("\n")}\n" }
+}
+
+// These have heat capacities of 1 mJ/K from 22.5 to 28.5 degrees, and 2 mJ/K from 23.5 to 26.5.
+const resin = four_second_run(14, 19.0, [3.070796327, 1.5, -0.070796327, 1.5])
+const sapphire = four_second_run(11, 20.0, [5.141592654, 2.0, -1.141592654, 2.0])
+const sapphire_table = "temperature,specific_heat\n20,0.8\n30,1.0\n"
+
+test "a sample is calibrated within a degree of the standard's points" with scenarios {
+  expect_calibrated(
+    "- --period 4 --exo down {calibrating} 2.5",
+    resin,
+    sapphire,
+    sapphire_table,
+    calibrated(header, [
+      "3.500000,22.500000,1.500000,0.000000,1.500000,,1.000000,1.570796,",
+      "4.500000,23.500000,1.500000,1.087500,0.412500,1.087500,1.000000,1.570796,1.087500",
+      "5.500000,24.500000,1.500000,1.100000,0.400000,1.100000,1.000000,1.570796,1.100000",
+      "6.500000,25.500000,1.500000,1.125000,0.375000,1.125000,1.000000,1.570796,1.125000",
+      "7.500000,26.500000,1.500000,1.150000,0.350000,1.150000,1.000000,1.570796,1.150000",
+      "8.500000,27.500000,1.500000,1.162500,0.337500,1.162500,1.000000,1.570796,1.162500",
+      "9.500000,28.500000,1.500000,0.000000,1.500000,,1.000000,1.570796,",
+    ]),
+  )
+}
+
+test "a standard may cool at another sampling rate, and the results be per gram" with scenarios {
+  swing = [0.0, 0.707106781, 1.0, 0.707106781, 0.0, -0.707106781, -1.0, -0.707106781]
+  flow = [5.141592654, 4.221441469, 2.0, -0.221441469, -1.141592654, -0.221441469, 2.0, 4.221441469]
+  var cooling = "time,temperature,heat_flow\n"
+  for at in 0..25 {
+    time = F64(at) / 2.0
+    cooling.add("{time},{(28.0 - time + swing[at % 8]).to_fixed(9)},{flow[at % 8]}\n")
+  }
+
+  sample = four_second_run(13, 16.5, [0.141592654, -3.0, -6.141592654, -3.0])
+  heats = "Specific_Heat;source;Temperature\n1.0;a;21.25\n1.2;a;22.25\n1.6;b;23.25\n"
+  expected = calibrated(per_gram_header, [
+    "3.500000,20.000000,-0.750000,-0.500000,-0.250000,0.500000,1.000000,0.785398,1.000000",
+    "4.500000,21.000000,-0.750000,-0.500000,-0.250000,0.500000,1.000000,0.785398,1.000000",
+    "5.500000,22.000000,-0.750000,-0.575000,-0.175000,0.575000,1.000000,0.785398,1.150000",
+    "6.500000,23.000000,-0.750000,-0.750000,0.000000,0.750000,1.000000,0.785398,1.500000",
+    "7.500000,24.000000,-0.750000,-0.750000,0.000000,0.750000,1.000000,0.785398,1.500000",
+    "8.500000,25.000000,-0.750000,0.000000,-0.750000,,1.000000,0.785398,",
+  ])
+
+  expect_calibrated("- -p 4 --exo up --mass 4 {calibrating} 2", sample, cooling, heats, expected)
+}
+
+test "a standard may hold, and a point under the noise floor still has a factor" with scenarios {
+  holding = csv_from(
+    List.filled_by(9, at => [-0.5, 0.5, -0.5, -1.5][at % 4]),
+    List.filled_by(9, at => [3.141592654, 0.0, -3.141592654, 0.0][at % 4]),
+  )
+
+  sample = csv_from(
+    [-4.5, -3.0, -2.5, -2.0, -0.5, 1.0, 1.5, 2.0, 3.5, 5.0],
+    List.filled_by(10, at => [1.785398163, 1.0, 0.214601837, 1.0][at % 4]),
+  )
+
+  heats = "temperature,specific_heat\n-10,1\n10,1\n"
+  expected = calibrated(header, [
+    "3.500000,-1.000000,1.000000,0.000000,1.000000,,0.500000,0.785398,1.500000",
+    "4.500000,0.000000,1.000000,0.000000,1.000000,,0.500000,0.785398,1.500000",
+    "5.500000,1.000000,1.000000,0.000000,1.000000,,0.500000,0.785398,1.500000",
+  ])
+
+  expect_calibrated(
+    "- -p 4 --exo down --noise-floor 0.5 {calibrating} 3",
+    sample,
+    holding,
+    heats,
+    expected,
+  )
+}
+
+test "of several reasons to refuse a calibrated run, the first is reported" with scenarios {
+  // Each case mends the fault that the one before it reported.
+  in_kelvin = four_second_run(8, 293.0, [2.570796327, 1.0, -0.570796327, 1.0])
+  repeated = "{sapphire_table}30,1.1\n"
+  far = "temperature,specific_heat\n293,0.8\n303.5,1.0\n"
+  other_period = six_second_run(14)
+  wrong_period = refused_for(4.0).stderr.trim().trim_prefix("mdsc: ")
+  (sample, standard, heats, message) = each(
+    (other_period, other_period, repeated, "{wrong_period}"),
+    (
+      in_kelvin,
+      other_period,
+      repeated,
+      "--standard-table: line 4: the temperature isn't above the one before it",
+    ),
+    (in_kelvin, other_period, far, "--standard-run: {wrong_period}"),
+    (
+      in_kelvin,
+      sapphire,
+      far,
+      "--standard-run: it has no usable point. One needs a heat capacity above 0, at a "
+        + "temperature within the table, from 293 to 303.5",
+    ),
+    (
+      in_kelvin,
+      sapphire,
+      sapphire_table,
+      "no point of the sample is in the calibrated range, which is from 23 to 28. Are both runs "
+        + "on the same temperature scale?",
+    ),
+    (resin, sapphire, sapphire_table, "a result at 3.5 s is too large to write"),
+  )
+
+  arguments = "- -p 4 --exo down --mass 1e-20 {calibrating} 2.5"
+  expect_calibrated(arguments, sample, standard, heats, refused(message))
+}
+
+test "the standard's run has the sample's window and noise floor" with scenarios {
+  too_short = "--standard-run: the window is longer than the run, which has 2 whole periods"
+  expect_calibrated(
+    "- -p 4 -w 3 --exo down {calibrating} 2.5",
+    resin,
+    sapphire,
+    sapphire_table,
+    refused(too_short),
+  )
+
+  too_weak = "--standard-run: it has no usable point. One needs a heat capacity above 0, at a "
+    + "temperature within the table, from 20 to 30"
+  expect_calibrated(
+    "- -p 4 --noise-floor 1 --exo down {calibrating} 2.5",
+    resin,
+    sapphire,
+    sapphire_table,
+    refused(too_weak),
+  )
+}
+
+test "only some of the standard's options exits with 2, and names the rest" with scenarios {
+  (given, missing) = each(
+    ("--standard-run a --standard-table b", "--standard-mass"),
+    ("--standard-run a --standard-mass 1", "--standard-table"),
+    ("--standard-table b --standard-mass 1", "--standard-run"),
+    ("--standard-run a", "--standard-table and --standard-mass"),
+    ("--standard-table b", "--standard-run and --standard-mass"),
+    ("--standard-mass 1", "--standard-run and --standard-table"),
+  )
+
+  with_tool(() => {
+    expect run_command("run.csv -p 60 --exo up {given}")
+      == CommandResult { exit_code: 2, stderr: "mdsc: calibration also needs {missing}\n" }
+  })
+}
+
+test "a standard's wrong mass or unreadable file exits with 2, ahead of any refusal"
+    with scenarios {
+  (run, heats, mass) = each(
+    ("absent.csv", "run.csv", "1"),
+    ("run.csv", "absent.csv", "1"),
+    ("-", "run.csv", "1"),
+    ("run.csv", "-", "1"),
+    ("run.csv", "run.csv", "0"),
+    ("run.csv", "run.csv", "-1"),
+    ("run.csv", "run.csv", "nan"),
+    ("run.csv", "run.csv", "1e999"),
+  )
+
+  standard = "--standard-run {run} --standard-table {heats} --standard-mass {mass}"
+  with_tool(() => {
+    outcome = run_command("run.csv -p 2 --exo up {standard}")
+    expect outcome.exit_code == 2 and outcome.stdout == ""
+  })
+}
+
+test "the help explains calibration, with an example" with scenarios {
+  with_tool(() => {
+    help = run_command("--help").stdout
+    for words in ["calibration_factor", "_per_g", "calibrated range", "--standard-mass 25.4"] {
+      expect help.contains(words)
+    }
+  })
+}

@@ -1,18 +1,19 @@
 // Lemmas about cutting a line into its cells.
 part of report
 
-proof fn cells_of_line(point: Point) {
-  claim not line_of(point).has('\n')
-  claim line_of(point).parts(',') == [
-    text_of(point.time),
-    text_of(point.temperature),
-    text_of(point.total),
-    text_of(point.reversing),
-    text_of(point.non_reversing),
-    text_of(point.heat_capacity),
-    text_of(point.temperature_amplitude),
-    text_of(point.heat_flow_amplitude),
-  ]
+proof fn cells_of_line(point: Point, layout: Layout) {
+  claim not line_of(point, layout).has('\n')
+  claim line_of(point, layout).parts(',')
+    == [
+      text_of(point.time),
+      text_of(point.temperature),
+      text_of(point.total),
+      text_of(point.reversing),
+      text_of(point.non_reversing),
+      text_of(point.heat_capacity),
+      text_of(point.temperature_amplitude),
+      text_of(point.heat_flow_amplitude),
+    ] + if layout.is_calibrated { [text_of(point.calibration_factor)] } else { [] }
 
   is_one_cell(point.time)
   one = text_of(point.time)
@@ -22,6 +23,7 @@ proof fn cells_of_line(point: Point) {
   five = four + next_cell(point.non_reversing)
   six = five + next_cell(point.heat_capacity)
   seven = six + next_cell(point.temperature_amplitude)
+  eight = seven + next_cell(point.heat_flow_amplitude)
   adds_cell(one, point.temperature)
   adds_cell(two, point.total)
   adds_cell(three, point.reversing)
@@ -29,6 +31,7 @@ proof fn cells_of_line(point: Point) {
   adds_cell(five, point.heat_capacity)
   adds_cell(six, point.temperature_amplitude)
   adds_cell(seven, point.heat_flow_amplitude)
+  adds_cell(eight, point.calibration_factor)
 }
 
 proof fn adds_cell(line: [u8], value: Value?) {
