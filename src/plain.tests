@@ -1,6 +1,7 @@
 // A slow and obvious version of the analysis, for tests to compare with.
 import math { tau }
 import ./fourier { Fit }
+import ./points { Point }
 
 // The sine and cosine sums of one window, once the moving average is taken away.
 fn plain_sums(samples: [F64], period: Int) -> (F64, F64) {
@@ -81,4 +82,52 @@ pub fn plain_is_refused(temperatures: [F64], period: Int, periods: Int) -> Bool 
   }
 
   shifts.count(shift => shift > 1.0 / 50.0) > shifts.count(shift => shift <= 1.0 / 50.0)
+}
+
+// The height at `x` of the straight lines between `corners`, or none beyond their ends.
+fn plain_height(corners: [(F64, F64)], x: F64) -> F64? {
+  for at in 1..corners.size {
+    (x0, y0) = corners[at - 1]
+    (x1, y1) = corners[at]
+    if x0 <= x <= x1 { return y0 + (y1 - y0) * (x - x0) / (x1 - x0) }
+  }
+
+  none
+}
+
+// The factor at each degree that has one, and at the ends of the calibrated range, from README.md's
+// rules. It's empty if no point is usable. It only tries degrees from -100 to 100.
+pub fn plain_factors(standard: [Point], heats: [(F64, F64)], mass: F64) -> List<(F64, F64)> {
+  var factors = List<(F64, F64)>()
+  for degree in -100..=100 {
+    var known = 0.0, measured = 0.0
+    for point in standard {
+      temperature = F64(point.temperature)
+      if F64(degree) - 0.5 <= temperature < F64(degree) + 0.5
+          and point.heat_capacity is some(capacity)
+          and capacity > 0
+          and plain_height(heats, temperature) is some(specific_heat) {
+        known += mass * specific_heat
+        measured += F64(capacity)
+      }
+    }
+
+    if measured > 0.0 { factors.push((F64(degree), known / measured)) }
+  }
+
+  lowest = factors.first() else return []
+  highest = factors[factors.size - 1]
+  factors.insert(0, (lowest.0 - 1.0, lowest.1))
+  factors.push((highest.0 + 1.0, highest.1))
+  factors
+}
+
+// A point's total, reversing part, heat capacity, heat flow amplitude and factor, before rounding.
+pub fn plain_scaled(point: Point, factors: [(F64, F64)], mass: F64) -> List<F64?> {
+  total = F64(point.total) / mass
+  amplitude = F64(point.heat_flow_amplitude) / mass
+  factor =
+    plain_height(factors, F64(point.temperature)) else return [total, 0.0, none, amplitude, none]
+  capacity = point.heat_capacity.map(known => F64(known) * factor / mass)
+  [total, F64(point.reversing) * factor / mass, capacity, amplitude, factor]
 }

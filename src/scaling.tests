@@ -1,4 +1,6 @@
-import ./points { TooLarge }
+import random
+import ./plain { plain_factors, plain_scaled }
+import ./points { TooLarge, Value }
 import ./specific_heats
 import ./specimens { point_at }
 
@@ -48,4 +50,63 @@ test "a curve that's wholly outside the range is refused, ahead of a result that
   expect apply(curve, calibration_by(1.25), each(none, some(1e-300))) fails NothingInRange {
     range: Range { low: 19, high: 21 },
   }
+}
+
+// Quarters of a degree often land on a table's row, on a half and on the end of a range.
+fn random_points(edit rng: random.Rng) -> List<Point> {
+  var curve = List<Point>()
+  for _ in 0..1 + rng.below(20) {
+    temperature = F64(rng.below(65) - 32) / 4.0 + [0.0, 0.0, 1e-6, -1e-6][rng.below(4)]
+    capacities: List<F64?> = [none, 0.0, 0.1 + rng.float(), 50.0 * rng.float()]
+    curve.push(point_at(temperature, capacities[rng.below(4)]))
+  }
+
+  curve
+}
+
+test "every calibrated number is the plain version's" (seed: u64, is_per_gram: Bool) {
+  var rng = random.new(seed)
+  var heats = List<(F64, F64)>(), temperature = F64(-rng.below(32)) / 4.0
+  for _ in 0..2 + rng.below(5) {
+    heats.push((temperature, 0.1 + rng.float()))
+    temperature += F64(1 + rng.below(16)) / 4.0
+  }
+
+  rows = heats.map(row => "{row.0},{row.1}\n").join("")
+  known = specific_heats.parse("temperature,specific_heat\n{rows}")
+  standard = random_points(edit rng)
+  standard_mass = 1.0 + 30.0 * rng.float()
+  factors = plain_factors(standard, heats, standard_mass)
+  fitted = calibration.fit(standard, known, standard_mass) catch _ {
+    expect factors.is_empty()
+    return
+  }
+
+  curve = random_points(edit rng)
+  mass = if is_per_gram { Milligrams.of(0.1 + 10.0 * rng.float()) } else { none }
+  expected = curve.map(point => plain_scaled(point, factors, mass else 1.0))
+  scaled = apply(curve, fitted, mass) catch NothingInRange { .. } {
+    expect not factors.is_empty() and expected.all(numbers => numbers[4] is none)
+    return
+  }
+
+  expect scaled.size == curve.size and expected.any(numbers => numbers[4] is not none)
+  for at, point in scaled {
+    expect point.time == curve[at].time and point.temperature == curve[at].temperature
+    expect point.temperature_amplitude == curve[at].temperature_amplitude
+    expect point.reversing + point.non_reversing == point.total
+    values: List<Value?> = [
+      point.total,
+      point.reversing,
+      point.heat_capacity,
+      point.heat_flow_amplitude,
+      point.calibration_factor,
+    ]
+    for column, value in values { expect is_rounded_from(value, expected[at][column]) }
+  }
+}
+
+fn is_rounded_from(value: Value?, number: F64?) -> Bool {
+  exact = number else return value is none
+  value is some(written) and (F64(written) - exact).abs() <= 5e-7 + 1e-13 * exact.abs()
 }
