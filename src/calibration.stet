@@ -3,7 +3,7 @@ must only panic explicitly
 
 import math
 import ./points { Factor, Milligrams, Point, Value }
-import ./polylines { Knot, Level, Polyline }
+import ./polylines { Knot, Level, Polyline, Temperature }
 
 // A whole temperature, with room for the nearest to any Value.
 pub type Degree = Int where -9_300_000_000_000 <= it <= 9_300_000_000_000
@@ -30,7 +30,56 @@ pub NoUsablePoint is Shown {
 // A usable point of the standard, with its known specific heat and its measured heat capacity.
 data Comparison { degree: Degree, specific_heat: F64, measured: F64 }
 
+spec fn is_usable(point: Point, specific_heats: Polyline) -> Bool {
+  rows = specific_heats.knots
+  point.heat_capacity is some(capacity)
+    and capacity > 0
+    and rows[0].temperature <= F64(point.temperature) <= rows[rows.size - 1].temperature
+}
+
+// Whether a temperature is from half a degree below `degree` to just under half a degree above it.
+spec fn is_in_degree(temperature: Value, degree: Int) -> Bool {
+  -500_000 <= temperature.units - 1_000_000 * degree < 500_000
+}
+
+pub spec fn is_in_range(temperature: Value, range: Range) -> Bool {
+  1_000_000 * range.low <= temperature.units <= 1_000_000 * range.high
+}
+
 pub fn fit(standard: [Point], specific_heats: Polyline, standard_mass: Milligrams) -> Calibration {
+  claim succeeds == any point in standard { is_usable(point, specific_heats) }
+  claim if succeeds { result.standard_mass == standard_mass }
+
+  // The range ends one degree beyond the lowest and the highest degree that has a usable point.
+  claim if succeeds {
+    (any point in standard {
+      is_usable(point, specific_heats) and is_in_degree(point.temperature, result.range.low + 1)
+    })
+      and (any point in standard {
+        is_usable(point, specific_heats) and is_in_degree(point.temperature, result.range.high - 1)
+      })
+  }
+
+  claim if succeeds {
+    every point in standard {
+      if is_usable(point, specific_heats) {
+        1_000_000 * result.range.low + 500_000
+          <= point.temperature.units
+          < 1_000_000 * result.range.high - 500_000
+      }
+    }
+  }
+
+  // Only a degree that has a usable point has a factor.
+  claim if succeeds {
+    every knot in result.per_milligram.knots {
+      any point in standard {
+        is_usable(point, specific_heats)
+          and knot.temperature == F64(nearest_degree(point.temperature))
+      }
+    }
+  }
+
   var comparisons = standard.filter_map(point => compare(point, specific_heats))
   comparisons.sort_by_int(comparison => comparison.degree)
   if comparisons.is_empty() {
@@ -48,8 +97,11 @@ pub fn fit(standard: [Point], specific_heats: Polyline, standard_mass: Milligram
 
 // Returns none if the point isn't usable.
 fn compare(point: Point, specific_heats: Polyline) -> Comparison? {
+  claim (result is not none) == is_usable(point, specific_heats)
+  claim if result is some(comparison) { is_in_degree(point.temperature, comparison.degree) }
+
   measured = try point.heat_capacity
-  temperature = F64(point.temperature)
+  temperature = to_float(point.temperature)
   if measured == 0 or not specific_heats.spans(temperature) { return none }
   Comparison {
     degree: nearest_degree(point.temperature),
@@ -58,13 +110,25 @@ fn compare(point: Point, specific_heats: Polyline) -> Comparison? {
   }
 }
 
+fn to_float(temperature: Value) -> Temperature {
+  Temperature.of(F64(temperature)) else panic("a Value is under 1e13")
+}
+
 // A half goes up, so -0.5 is in 0.
 fn nearest_degree(temperature: Value) -> Degree {
+  claim is_in_degree(temperature, result)
+
   Int((i128(temperature.units) + 500_000).floor_div(1_000_000))
 }
 
 // A knot for each degree. The comparisons are in their degrees' order.
 fn knots_of(comparisons: [Comparison]) -> List<Knot> {
+  proved require comparisons.is_sorted_by(comparison => comparison.degree)
+  claim polylines.is_rising(result) and result.is_empty() == comparisons.is_empty()
+  claim every knot in result {
+    any comparison in comparisons { knot.temperature == F64(comparison.degree) }
+  }
+
   var knots = List<Knot>(), start = 0
   while start < comparisons.size {
     degree = comparisons[start].degree
@@ -84,11 +148,22 @@ fn ratio_of(group: [Comparison]) -> Level {
     else panic("specific heats are from 0 to 1e12, and heat capacities are at least 0.000001")
 }
 
+// Whether `factor` is from the smallest of the degrees' factors to the largest, rounding aside.
+pub spec fn is_among_factors(factor: F64, calibration: Calibration) -> Bool {
+  any level: F64 {
+    factor == calibration.standard_mass * level
+      and polylines.is_among(level, calibration.per_milligram.knots)
+  }
+}
+
 // Returns none outside the calibrated range.
 pub fn Calibration.factor_at(self, temperature: Value) -> Factor? {
+  claim (result is not none) == is_in_range(temperature, @range)
+  claim if result is some(factor) { is_among_factors(factor, self) }
+
   if temperature.to_int(:floor) < @range.low or temperature.to_int(:ceiling) > @range.high {
     return none
   }
 
-  @standard_mass * @per_milligram.level_at(F64(temperature))
+  @standard_mass * @per_milligram.level_at(to_float(temperature))
 }

@@ -76,6 +76,9 @@ StandardProblem is Shown {
 
 // Returns none if no calibration was asked for.
 fn read_standard(options: Options) -> Standard? {
+  claim if succeeds { (result is not none) == layout_of(options).is_calibrated }
+  claim if succeeds { result?.mass == options.standard_mass }
+
   match (options.standard_run, options.standard_table, options.standard_mass) {
     (none, none, none) => none
     (some(run), some(heats), some(mass)) => Standard {
@@ -125,6 +128,20 @@ fn analyze(input: [u8], options: Options) -> List<Point> {
 }
 
 fn calibrate(standard: Standard, options: Options) -> Calibration {
+  // The standard's run is analyzed as the sample's is, and is fitted with its own table and mass.
+  claim before analyze(input, used) { input == standard.run and identical(used, options) }
+  claim before calibration.fit(curve, heats, mass) {
+    (last analyze returned analyzed and identical(analyzed, curve))
+      and (last specific_heats.parse(text) returned parsed
+        and text == standard.specific_heats.utf8_lossy()
+        and identical(parsed, heats))
+      and mass == standard.mass
+  }
+
+  claim if succeeds {
+    last calibration.fit returned fitted and identical(result, fitted)
+  }
+
   known = specific_heats.parse(standard.specific_heats.utf8_lossy()) catch e {
     fail StandardProblem.bad_table("{e}")
   }
@@ -136,6 +153,23 @@ fn calibrate(standard: Standard, options: Options) -> Calibration {
 
 // The points to print for the sample's run.
 fn results_of(input: [u8], standard: Standard?, options: Options) -> List<Point> {
+  claim before calibrate(given, used) {
+    identical(some(given), standard) and identical(used, options)
+  }
+
+  claim before scaling.apply(curve, fitted, mass) {
+    (any analyze(text, used) returned analyzed {
+      text == input and identical(used, options) and identical(analyzed, curve)
+    })
+      and (fitted is none) == (standard is none)
+      and (fitted is none or any calibrate returned found { identical(fitted, some(found)) })
+      and mass == options.mass
+  }
+
+  claim if succeeds {
+    last scaling.apply returned scaled and identical(result, scaled)
+  }
+
   curve = analyze(input, options)
   fitted = if standard is some(given) { some(calibrate(given, options)) } else { none }
   scaling.apply(curve, fitted, options.mass)
@@ -166,6 +200,12 @@ fn report_error(exit_code: u8, message: Str) -> u8 {
 fn main() -> u8 {
   claim before analyze(_, used) {
     any cli.read<Options>(_, _, _, _, _) returned given { identical(given, used) }
+  }
+
+  claim before results_of(_, standard, used) {
+    any read_standard(given) returned found {
+      identical(given, used) and identical(found, standard)
+    }
   }
 
   // Success means that the whole curve was printed, and nothing else, unless it was asked for help.

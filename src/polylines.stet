@@ -16,6 +16,7 @@ pub spec fn is_rising(knots: [Knot]) -> Bool {
 
 pub fn through(take knots: List<Knot>) -> Polyline {
   proved require knots.size >= 1 and is_rising(knots)
+  claim identical(result.knots, knots)
 
   Polyline { knots }
 }
@@ -25,8 +26,19 @@ pub fn Polyline.spans(self, temperature: Temperature) -> Bool {
   @knots[0].temperature <= temperature <= @knots[@knots.size - 1].temperature
 }
 
+// Whether `a` is at most `b`, allowing for a float's own rounding.
+pub spec fn is_nearly_at_most(a: F64, b: F64) -> Bool { a <= b * 1.00000000000001 + 1e-30 }
+
+// Whether `level` is no lower than the lowest knot's, and no higher than the highest's.
+pub spec fn is_among(level: F64, knots: [Knot]) -> Bool {
+  (any knot in knots { is_nearly_at_most(knot.level, level) })
+    and any knot in knots { is_nearly_at_most(level, knot.level) }
+}
+
 // Beyond the first or the last knot, the level is that knot's.
 pub fn Polyline.level_at(self, temperature: Temperature) -> F64 {
+  claim result >= 0.0 and is_among(result, @knots)
+
   above = @knots.partition_point(knot => knot.temperature <= temperature)
   if above == 0 { return @knots[0].level }
   if above == @knots.size { return @knots[above - 1].level }
@@ -34,7 +46,14 @@ pub fn Polyline.level_at(self, temperature: Temperature) -> F64 {
   low = @knots[above - 1]
   high = @knots[above]
   share = (temperature - low.temperature) / (high.temperature - low.temperature)
+  blend(low.level, high.level, share)
+}
+
+fn blend(from: Level, to: Level, share: F64) -> F64 {
+  proved require 0.0 <= share <= 1.0
+  claim result >= 0.0
+  claim is_nearly_at_most(min(from, to), result) and is_nearly_at_most(result, max(from, to))
 
   // Both terms are positive, so a small level isn't lost in its difference from a large one.
-  (1.0 - share) * low.level + share * high.level
+  (1.0 - share) * from + share * to
 }
