@@ -236,6 +236,7 @@ fn scaled_if_it_fits(point: Point, correction: Correction, mass: Milligrams?) ->
     heat_flow_amplitude = try scaled(heat_flow_amplitude, 1.0, milligrams)
   }
 
+  // So the total leaves room to take the reversing part from it.
   prove if is_small(point.total, 1.0, mass else 1.0) {
     -4_100_000_000_000 <= total <= 4_100_000_000_000
   }

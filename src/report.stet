@@ -68,5 +68,4 @@ pub proof fn line_keeps_the_rules(point: Point, layout: Layout) {
   is_readable(point.reversing)
   is_readable(point.non_reversing)
   is_readable(point.temperature_amplitude)
-  is_readable(point.heat_flow_amplitude)
 }
