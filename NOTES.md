@@ -42,8 +42,9 @@ There are none.
 - An amplitude that rounding could explain is 0. That's up to about 4e-16 of the readings for each
   sample in a period, which is far below the sixth place in any real run.
 - Results are rounded to six places. One that's beyond about 9e12 refuses the whole run.
-- A factor and `--mass` are applied together, in floats, and rounded once. So a result is good to about
-  15 digits, which is all six places up to 1e8, and only the result has to be small enough to write.
+- A factor and `--mass` are applied together, and rounded once, so only the result has to be small
+  enough to write. That's done in floats, which are good to about 15 digits, or fewer where the factor
+  is steep. So a result in the millions or more may be off in its last places.
 - A standard's table keeps the rules above for columns and readings, so its numbers end at 1e12 too.
   They aren't rounded to six places.
 - All three files are read before any is analyzed, so one that can't be read always exits with 2.

@@ -1,7 +1,8 @@
 # Modulated DSC Deconvolver
 
 `mdsc` reads a modulated calorimetry run and splits its heat flow into reversing and non-reversing
-parts. It prints both, and the heat capacity, against temperature.
+parts. It prints both, and the heat capacity, against temperature. It can calibrate them against a
+standard, and report them per gram.
 
 Build it with `stet release -o out/mdsc`, which needs a C compiler. Keep the folder out/ together,
 since the C half is beside the program.
@@ -33,6 +34,10 @@ That run has room for one window, so it prints one row:
 | `--exo up` or `--exo down` | Which way exotherms point in the input. The output follows it. |
 | `-w`, `--window PERIODS` | The window's length: 2, which is the default, or more. Rerun with a longer one to see which features survive. It's refused if a small error in the period adds up to over a tenth of a period anywhere in it. |
 | `--noise-floor KELVIN` | Give no heat capacity where the temperature amplitude is this or less. The default is 0.01. Any floor that's given replaces it, including 0. |
+| `--mass MG` | The sample's mass, to report per gram. |
+| `--standard-run FILE` | The run of a standard, such as sapphire, to calibrate against. It needs the next two. |
+| `--standard-table FILE` | The standard's known specific heats. |
+| `--standard-mass MG` | The standard's mass. |
 
 It exits with 1 if the run can't be analyzed, and then prints no rows. It exits with 2 for a wrong
 option or a file that can't be read, with 3 if output was lost, and with 141 if its pipe was closed.
@@ -45,7 +50,7 @@ half window of a run get no rows.
 - `temperature` and `total` are the window's averages.
 - The amplitudes are at the modulation's frequency, once a one-period moving average is taken away.
 - `heat_capacity`, in mJ/K, is the heat flow's amplitude over the temperature's, times period / 2π.
-  It isn't calibrated, corrected for phase or divided by the sample's mass.
+  It isn't corrected for phase. It's only calibrated, or divided by a mass, if you ask for that.
 - `reversing` is the heat capacity times the window's measured heating rate, negated with
   `--exo up`. `non_reversing` is the rest of the total.
 
@@ -58,6 +63,73 @@ A sudden change in the heating rate disturbs the windows that hold it. Where a h
 of 3 K/min, with 0.5 K of modulation every 60 s, the heat capacity swings by about 25% with
 `--window 2`, and by 8% with `--window 4`.
 
+## Calibration and mass
+An instrument's thermal lag makes heat capacities low, by 11% for a lag of 5 s and a period of 60 s.
+That also puts some of the reversing heat flow in the non-reversing part. To correct it, run a
+standard with the same modulation, and give all three `--standard` options. **No empty pan's run is
+subtracted,** from the sample or from the standard.
+
+- The standard's run is analyzed as the sample's is, with the same period, window, `--exo` and noise
+  floor. Its sampling rate may differ, and it may heat, cool or hold.
+- The table is CSV, read as a run is, with the columns `temperature`, on the runs' own scale, and
+  `specific_heat`, in J/(g K). It needs at least two rows, strictly rising temperatures, and specific
+  heats above zero.
+
+Calibration starts from both runs' values as they'd be printed without it.
+1. A point of the standard is usable if its heat capacity is above zero, and its temperature is within
+   the table, ends included. Its known heat capacity is the standard's mass times the specific heat
+   there, on a straight line between the table's rows.
+2. The usable points are grouped by their nearest whole degree. A half goes up, so -0.5 is in 0. A
+   degree's factor is the sum of its points' known heat capacities over the sum of their measured ones.
+3. The calibrated range runs from one degree below the lowest such degree to one above the highest,
+   ends included. Between degrees that have factors, however far apart, the factor is on a straight
+   line. Beyond the lowest or highest, it's that degree's.
+4. In that range, the sample's heat capacity and reversing part are multiplied by the factor at the
+   point's temperature. Outside it, the row stays, with no heat capacity and a reversing part of 0.
+
+A last column, `calibration_factor`, is added. It's empty just where the point is outside the range.
+
+`--mass` works with or without calibration. It divides `total`, `reversing`, `non_reversing`,
+`heat_capacity` and `heat_flow_amplitude`, giving W/g and J/(g K), and those names then end in
+`_per_g`. Only the results are rounded, to six places, and the non-reversing part is always the rest
+of the printed total.
+
+For example, say that the run at the top of this page is in sample.csv, and is of 2 mg. This standard
+of 2.5 mg reads 2 mJ/K at 23.5 degrees, where it should read 2.175:
+
+    cat > standard.csv <<END
+    time,temperature,heat_flow
+    0,20,5.141593
+    1,22,2
+    2,22,-1.141593
+    3,22,2
+    4,24,5.141593
+    5,26,2
+    6,26,-1.141593
+    7,26,2
+    END
+    cat > table.csv <<END
+    temperature,specific_heat
+    20,0.8
+    30,1.0
+    END
+    out/mdsc sample.csv --period 4 --exo down --mass 2 \
+      --standard-run standard.csv --standard-table table.csv --standard-mass 2.5
+
+That prints:
+
+    time,temperature,total_per_g,reversing_per_g,non_reversing_per_g,heat_capacity_per_g,temperature_amplitude,heat_flow_amplitude_per_g,calibration_factor
+    3.500000,23.500000,0.500000,0.543750,-0.043750,0.543750,1.000000,0.785398,1.087500
+
+A failure prints no rows. It exits with 2 for a mass that isn't a finite number above zero, for a file
+that can't be read, or for only some of the three options. Only the sample's file may be `-`.
+Otherwise it exits with 1 for the first of these:
+1. The sample is refused, just as it would be without these options.
+2. The table is bad. The message names `--standard-table`, and the line if there is one.
+3. The standard's run is refused, or has no usable point. The message names `--standard-run`.
+4. No point of the sample is in the calibrated range. The message gives the range's ends.
+5. A result is too large to write, which is beyond about 9e12.
+
 ## A wrong period
 With the right period, the temperature's modulation is at the same place in its cycle in any two
 windows that are a period apart. The modulation here is the sinusoid whose amplitude is printed.
@@ -65,7 +137,8 @@ windows that are a period apart. The modulation here is the sinusoid whose ampli
 So each point is paired with the one a period later, and a pair counts if both have a heat capacity.
 It has shifted if its two places differ by more than a fiftieth of a cycle, the shorter way round. If
 more than half of the counted pairs have shifted, the run is refused with exit 1. Exactly half is
-accepted, and so is a run with no counted pairs. Any other reason to refuse a run is reported first.
+accepted, and so is a run with no counted pairs. Any other reason to refuse that run is reported
+first, apart from those that calibration and `--mass` add.
 
 If you get that refusal, check `--period`, or raise `--noise-floor` if much of the run is unmodulated
 noise. The check has limits:
@@ -77,7 +150,8 @@ noise. The check has limits:
   With 0.5 K every 60 s, `--period 119` gives some rows a heat capacity, at amplitudes near 0.01 K.
 
 ## What's proved, checked and tested
-**Proved**
+**Proved.** The points, the split and the rule for no heat capacity are as they stand before any
+calibration or mass.
 - **The run.** No reading that's kept, or given to C, is beyond 1e12. Each step in time is within a
   quarter of the first, so no sample is missing, repeated or out of order.
 - **The period.** The count of samples in a period matches `--period` and the run's times: within
@@ -95,12 +169,25 @@ noise. The check has limits:
 - **No heat capacity.** A point has none just when its temperature amplitude, to six places, is zero
   or within the noise floor. The heat capacity is never found by dividing by a zero amplitude.
 - **A wrong period.** Going by C's phases, a run that nothing else refuses is refused for its period
-  just when more than half of its counted pairs have shifted. Every other refusal comes first.
+  just when more than half of its counted pairs have shifted. Its other refusals come first.
+- **The calibrated range.** The standard's run is analyzed with the sample's options. Its points give a
+  calibration just when one is usable, and only degrees with a usable point have factors. The range
+  ends one degree beyond the lowest and the highest degree that has a usable point.
+- **No extrapolation.** A point has a factor just when it's in the range. Outside, it has no heat
+  capacity and a reversing part of 0. Rounding aside, no factor is beyond the smallest or largest of
+  the degrees' factors. A sample is refused for the range just when none of its points is in it.
+  Working out those factors, and the straight lines, is only tested.
+- **What calibration and mass change.** They add and drop no point, and leave its time, temperature and
+  temperature amplitude alone. The total and the heat flow's amplitude are only divided by the mass.
+  The heat capacity and the reversing part are multiplied by the point's factor, divided by the mass
+  and rounded once, in floats, and the reversing part's sign is never reversed. A point is never
+  refused as too large if those results and its factor are within 4e12. With neither option, no point
+  changes.
 - **The output.** When it has analyzed a run and exits with 0, it has printed the header and a row for
   each point, in order, and nothing else. A run that's refused prints no rows.
-- **Each printed row.** Its reversing and non-reversing parts add up exactly to its total. Its heat
-  capacity is empty if its temperature amplitude is zero. No heat capacity or amplitude is negative,
-  given the check on amplitudes below.
+- **Each printed row.** With any options, its reversing and non-reversing parts add up exactly to its
+  total. Its heat capacity is empty if its temperature amplitude is zero. No heat capacity or amplitude
+  is negative, given the check on amplitudes below.
 
 **Checked on every run,** since nothing is proved about C. If a check fails, the program stops
 before it prints any rows.
@@ -122,9 +209,14 @@ before it prints any rows.
 - That C stays inside its buffers and frees them, where Valgrind is installed.
 - That the formulas recover a specimen's heat capacity and reaction, on simulated runs with known
   answers. No real instrument's data was tried.
-- Reading the command line and the file, that each CSV row becomes the sample that it spells, and the
-  header's names.
+- The degrees' factors, and the straight lines between them and between the table's rows, against a
+  plain version. On a simulated instrument with a lag of 5 s, calibration recovers a specific heat and
+  a peak's area.
+- The order of the failures that calibration adds, and their messages.
+- Reading the command line and the files, that each CSV row becomes the sample or the table's row that
+  it spells, and the header's names.
 - That a sound run gets through from start to end. The proofs don't say that the reader accepts it,
   or that C passes the checks.
 
-A run is held in memory. Ten million samples take about 8 s and 1.3 GB.
+A run is held in memory. Ten million samples take about 8 s and 1.3 GB. With a standard's run as long,
+and a table of two million rows, they take about twice that.
