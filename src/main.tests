@@ -260,14 +260,8 @@ test "a result that's too large is reported before a wrong period" with scenario
 type LongPeriod = Int where 10 <= it <= 40
 type PercentOff = Int where 3 <= it <= 90
 
-test "a period that's 3% to 90% too long, or 3% to 45% too short, gives no heat capacity" (
-  samples: LongPeriod,
-  periods: FewPeriods,
-  error: PercentOff,
-  is_too_long: Bool,
-  rate: i8,
-) with scenarios {
-  percent = if is_too_long { 100 + error } else { 100 - max(error / 2, 3) }
+// `percent` is the period that's given, as a share of the true one.
+fn expect_no_heat_capacity(samples: Int, periods: Int, percent: Int, rate: i8) {
   specimen = Specimen {
     count: samples * (periods + 3),
     period: F64(100 * samples) / F64(percent),
@@ -282,6 +276,21 @@ test "a period that's 3% to 90% too long, or 3% to 45% too short, gives no heat 
       expect outcome.stdout.lines()[1..].all(row => row.split(',').get(5) == some(""))
     }
   })
+}
+
+test "a period that's 3% to 90% too long, or 3% to 45% too short, gives no heat capacity" (
+  samples: LongPeriod,
+  periods: FewPeriods,
+  error: PercentOff,
+  is_too_long: Bool,
+  rate: i8,
+) with scenarios {
+  percent = if is_too_long { 100 + error } else { 100 - max(error / 2, 3) }
+  expect_no_heat_capacity(samples, periods, percent, rate)
+}
+
+test "a window that cancels a modulation of another period gives no heat capacity" with scenarios {
+  expect_no_heat_capacity(20, 3, 150, 30)
 }
 
 type Thousandths = Int where -15 <= it <= 15
