@@ -270,11 +270,12 @@ fn expect_no_heat_capacity(samples: Int, periods: Int, percent: Int, rate: i8) {
 
   with_tool(() => {
     outcome = run_command("- -p {samples} -w {periods} --exo down", input: specimen.csv())
-    if outcome != refused_for(F64(samples)) {
-      // A long window can cancel a modulation of another period.
-      expect outcome.exit_code == 0 and periods > 2
-      expect outcome.stdout.lines()[1..].all(row => row.split(',').get(5) == some(""))
-    }
+
+    // A long window can cancel a modulation of another period.
+    expect outcome == refused_for(F64(samples))
+      or (outcome.exit_code == 0
+        and periods > 2
+        and outcome.stdout.lines()[1..].all(row => row.split(',').get(5) == some("")))
   })
 }
 
