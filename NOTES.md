@@ -1,7 +1,11 @@
 # Notes
 
 ## Open questions about the spec
-There are none.
+- **Should rule 5 go by the six-place amplitude?** It goes by the printed one, and ordinary rounding
+  would print a heat capacity beside an amplitude of `0` (0.3 K with `--places 0`), or beside one at
+  the floor (0.012 K with `--places 2`). The `--places` ticket doesn't change that rule, so those
+  amplitudes are rounded up, to `1` and `0.02`. If you'd rather have `0` and `0.01`, rule 5 has to
+  say "to six places".
 
 ## Rules that must always hold
 1. Every window spans a whole number of modulation periods, counted in samples. By the run's times,
@@ -24,6 +28,9 @@ There are none.
    rounding aside, no factor is beyond the smallest or largest of the degrees' factors.
 10. Calibration adds and drops no row, and of the old columns changes only the heat capacity and the
     two parts.
+11. `--places` only changes how numbers are written. It adds and drops no row, fills and empties no
+    cell, and never changes whether a run is refused. Six places, the default, changes nothing.
+12. No printed number is further from its six-place value than one in the last place that's written.
 
 ## Other rules that a user would notice
 - Columns are found by name, in any order or case, and other columns are ignored. But every row has
@@ -41,7 +48,8 @@ There are none.
   flow in the non-reversing part.
 - An amplitude that rounding could explain is 0. That's up to about 4e-16 of the readings for each
   sample in a period, which is far below the sixth place in any real run.
-- Results are rounded to six places. One that's beyond about 9e12 refuses the whole run.
+- Results are rounded to six places, before `--places` rounds them again. One that's beyond about 9e12
+  refuses the whole run, with any `--places`.
 - A factor and `--mass` are applied together, and rounded once, so only the result has to be small
   enough to write. That's done in floats, which are good to about 15 digits, or fewer where the factor
   is steep. So a result in the millions or more may be off in its last places.
