@@ -1,0 +1,52 @@
+// Rounds a finished point to the decimal places that are written.
+must only panic explicitly
+
+import ./points { Point, Value }
+
+pub type Places = Int where 0 <= it <= 6, "has to be a whole number from 0 to 6"
+
+// A point's numbers, each counted in the last place that's written, so 1.25 at two places is 125.
+// They aren't Values, since the largest Value would no longer fit in one once it's rounded up.
+pub data Rounded {
+  time: Int,
+  temperature: Int,
+  total: Int,
+  reversing: Int,
+  non_reversing: Int,
+  heat_capacity: Int?,
+  temperature_amplitude: Int,
+  heat_flow_amplitude: Int,
+  calibration_factor: Int?,
+}
+
+pub fn round(point: Point, places: Places) -> Rounded {
+  total = nearest(point.total, places)
+  reversing = nearest(point.reversing, places)
+  Rounded {
+    time: nearest(point.time, places),
+    temperature: nearest(point.temperature, places),
+    total,
+    reversing,
+    // If this were rounded by itself, the parts wouldn't always add up.
+    non_reversing: total - reversing,
+    heat_capacity: point.heat_capacity.map(capacity => nearest(capacity, places)),
+    temperature_amplitude: nearest(point.temperature_amplitude, places),
+    heat_flow_amplitude: nearest(point.heat_flow_amplitude, places),
+    calibration_factor: point.calibration_factor.map(factor => nearest(factor, places)),
+  }
+}
+
+// A half goes away from zero.
+fn nearest(value: Value, places: Places) -> Int {
+  value.div(millionths_in_last(places), :half_up).units
+}
+
+table millionths_in_last(places: Places) -> Int {
+  0 => 1_000_000
+  1 => 100_000
+  2 => 10_000
+  3 => 1000
+  4 => 100
+  5 => 10
+  6 => 1
+}
