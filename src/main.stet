@@ -7,6 +7,7 @@ import ./deconvolution
 import ./points { Exotherm, Milligrams, NoiseFloor, Point, Settings }
 import ./repetition
 import ./report { Layout }
+import ./rounding { Places }
 import ./runs
 import ./scaling
 import ./specific_heats
@@ -24,6 +25,9 @@ const default_noise_floor: NoiseFloor = 0.01
 // it, a row has no factor, no heat capacity and a reversing part of 0.
 //
 // --mass works with or without calibration. The columns that it divides end in _per_g.
+//
+// --places rounds last, from the six-place values, and a half goes away from zero. non_reversing is
+// the rest of the printed total, so that the parts always add up.
 //
 // It exits with 2 for a wrong option or a file that can't be read. It exits with 1, and prints no
 // rows, if a run or the table is refused, no point is in the range, or a result is too large.
@@ -45,6 +49,7 @@ data Options {
   // CSV of temperature (rising, on the runs' scale) and the standard's specific_heat in J/(g K)
   standard_table: cli.File?,
   standard_mass: Milligrams?,  // the standard's mass
+  places: Places = 6,          // the decimal places to write, from 0 to 6
 }
 
 Options is cli.Cli {
@@ -57,6 +62,7 @@ Options is cli.Cli {
   standard_run as "--standard-run FILE"
   standard_table as "--standard-table FILE"
   standard_mass as "--standard-mass MG"
+  places as "--places N"
 }
 
 // What the three --standard options give, with their files read.
@@ -176,7 +182,11 @@ fn results_of(input: [u8], standard: Standard?, options: Options) -> List<Point>
 }
 
 fn layout_of(options: Options) -> Layout {
-  Layout { is_per_gram: options.mass is not none, is_calibrated: options.standard_run is not none }
+  Layout {
+    is_per_gram: options.mass is not none,
+    is_calibrated: options.standard_run is not none,
+    places: options.places,
+  }
 }
 
 // The header, and then a line for each point.

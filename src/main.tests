@@ -110,10 +110,10 @@ test "an amplitude has to be above the floor, which is 0.01 K unless it's given"
   })
 }
 
-type Places = Int where 2 <= it <= 6
+type ReadingPlaces = Int where 2 <= it <= 6
 
 // Runs five windows of a steady ramp, with its temperatures rounded to `places`.
-fn expect_no_modulation(level: F64, rise: F64, places: Places, samples: Int, periods: Int) {
+fn expect_no_modulation(level: F64, rise: F64, places: ReadingPlaces, samples: Int, periods: Int) {
   size = samples * periods
   var input = "time,temperature,heat_flow\n"
   for at in 0..5 * size {
@@ -134,7 +134,7 @@ fn expect_no_modulation(level: F64, rise: F64, places: Places, samples: Int, per
 test "by default, a ramp that's rounded to 0.01 K or finer is accepted with no heat capacity" (
   level: i32,
   rise: i32,
-  places: Places,
+  places: ReadingPlaces,
   samples: Period,
   periods: FewPeriods,
 ) with scenarios {
@@ -666,5 +666,118 @@ test "the help explains calibration, with an example" with scenarios {
     for words in ["calibration_factor", "_per_g", "calibrated range", "--standard-mass 25.4"] {
       expect help.contains(words)
     }
+  })
+}
+
+// A ramp of 0.05 K/s, which is modulated by 0.5 K every 4 s.
+fn slow_ramp(count: Size) -> Text {
+  csv_from(
+    List.filled_by(count, at => 25.1234 + 0.05 * F64(at) + [0.0, 0.5, 0.0, -0.5][at % 4]),
+    List.filled_by(count, at => [8.964304708, -0.7312, -10.426704708, -0.7312][at % 4]),
+  )
+}
+
+test "every number has the places that are asked for, and six unless they're given" with scenarios {
+  with_tool(() => {
+    expect run_command("- -p 4 --exo up --places 3", input: slow_ramp(10)) == printed([
+      "3.500,25.298,-0.731,-0.617,-0.114,12.345,0.500,9.696",
+      "4.500,25.348,-0.731,-0.617,-0.114,12.345,0.500,9.696",
+      "5.500,25.398,-0.731,-0.617,-0.114,12.345,0.500,9.696",
+    ])
+
+    for option in ["", " --places 6"] {
+      expect run_command("- -p 4 --exo up{option}", input: slow_ramp(8))
+        == printed(["3.500000,25.298400,-0.731200,-0.617235,-0.113965,12.344700,0.500000,9.695505"])
+    }
+  })
+}
+
+test "with no places there's no decimal point" with scenarios {
+  input = csv_from(
+    [-24.2, -23.0, -23.8, -24.6, -23.4, -22.2, -23.0, -23.8, -22.6, -21.4],
+    List.filled_by(10, at => [19.850441064, 3.2, -13.450441064, 3.2][at % 4]),
+  )
+
+  with_tool(() => {
+    expect run_command("- -p 4 --exo down --places 0", input: input)
+      == printed(["4,-24,3,2,1,11,1,17", "5,-23,3,2,1,11,1,17", "6,-23,3,2,1,11,1,17"])
+  })
+}
+
+test "rounding starts from six places, and a half goes away from zero" with scenarios {
+  input = csv_from(List.filled_by(9, at => -10.345 + 0.1 * F64(at)), List.filled(9, 0.1249996))
+  with_tool(() => {
+    expect run_command("- -p 4 --exo down --places 2", input: input) == printed([
+      "3.50,-10.00,0.13,0.00,0.13,,0.00,0.00",
+      "4.50,-9.90,0.13,0.00,0.13,,0.00,0.00",
+    ])
+  })
+}
+
+test "a number that's rounded to zero has no minus sign" with scenarios {
+  input = csv_from(
+    List.filled_by(8, at => [40.0, 40.5, 40.0, 39.5][at % 4]),
+    List.filled_by(8, at => [2.462150233, -0.004, -2.470150233, -0.004][at % 4]),
+  )
+
+  with_tool(() => {
+    expect run_command("- -p 4 --exo down --places 2", input: input)
+      == printed(["3.50,40.00,0.00,0.00,0.00,3.14,0.50,2.47"])
+  })
+}
+
+test "rounding comes after calibration and mass" with scenarios {
+  expect_calibrated(
+    "- -p 4 --exo down --mass 3 {calibrating} 2.5 --places 4",
+    four_second_run(12, 20.0, [4.970353756, 2.3, -0.370353756, 2.3]),
+    four_second_run(8, 20.0, [5.141592654, 2.0, -1.141592654, 2.0]),
+    sapphire_table,
+    calibrated(per_gram_header, [
+      "3.5000,23.5000,0.7667,0.6163,0.1504,0.6163,1.0000,0.8901,1.0875",
+      "4.5000,24.5000,0.7667,0.6163,0.1504,0.6163,1.0000,0.8901,1.0875",
+      "5.5000,25.5000,0.7667,0.0000,0.7667,,1.0000,0.8901,",
+      "6.5000,26.5000,0.7667,0.0000,0.7667,,1.0000,0.8901,",
+      "7.5000,27.5000,0.7667,0.0000,0.7667,,1.0000,0.8901,",
+    ]),
+  )
+}
+
+test "the rounded parts add up to the rounded total" with scenarios {
+  // At six places, the parts of 0.666667 are 0.333333 and 0.333334.
+  input = four_second_run(8, 20.0, [3.570796327, 2.0, 0.429203673, 2.0])
+  with_tool(() => {
+    expect run_command("- -p 4 --exo down --mass 3 --places 2", input: input).stdout
+      == per_gram_header + "3.50,23.50,0.67,0.33,0.34,0.33,1.00,0.52\n"
+  })
+}
+
+test "rows that come to look alike are all printed" with scenarios {
+  rows = List.filled_by(9, at => "{F64(at) / 100.0},20,1\n")
+  with_tool(() => {
+    input = "time,temperature,heat_flow\n{rows.join("")}"
+    expect run_command("- -p 0.04 --exo down --places 0", input: input)
+      == printed(["0,20,1,0,1,,0,0", "0,20,1,0,1,,0,0"])
+  })
+}
+
+test "a run with a wrong period is refused with any places" with scenarios {
+  input = Specimen { count: 14, period: 5.0 }.csv()
+  places = each(0..7)
+  with_tool(() => {
+    expect run_command("- -p 4 --exo down --places {places}", input: input) == refused_for(4.0)
+  })
+}
+
+test "wrong places exit with 2, and the message names the option" with scenarios {
+  places = each("7", "-1", "2.5", "3.0", "two", "99999999999999999999", "")
+  with_tool(() => {
+    outcome = run_command("run.csv -p 60 --exo up --places {places}")
+    expect outcome.exit_code == 2 and outcome.stdout == "" and outcome.stderr.contains("--places")
+  })
+}
+
+test "the help covers --places" with scenarios {
+  with_tool(() => {
+    expect run_command("--help").stdout.contains("places to write, from 0 to 6 (6 by default)")
   })
 }

@@ -4,9 +4,10 @@ must only panic explicitly
 part proofs/report
 
 import ./points { Point, Value }
+import ./rounding { Places }
 
-// Which columns are written.
-pub data Layout { is_per_gram: Bool, is_calibrated: Bool }
+// Which columns are written, and to how many decimal places.
+pub data Layout { is_per_gram: Bool, is_calibrated: Bool, places: Places }
 
 pub fn header(layout: Layout) -> Text {
   unit = if layout.is_per_gram { "_per_g" } else { "" }
@@ -15,36 +16,63 @@ pub fn header(layout: Layout) -> Text {
     + "temperature_amplitude,heat_flow_amplitude{unit}{last}\n"
 }
 
-spec fn text_of(value: Value?) -> [u8] {
-  if value is some(number) { fixed_point_text(number.units, 6) } else { [] }
+spec fn text_of(number: Int?, places: Places) -> [u8] {
+  if number is some(units) { fixed_point_text(units, places) } else { [] }
 }
 
-spec fn next_cell(value: Value?) -> [u8] { [','] + text_of(value) }
+spec fn next_cell(number: Int?, places: Places) -> [u8] { [','] + text_of(number, places) }
 
-// A point's values, in the header's order.
+// A point's rounded values, in the header's order.
 pub spec fn line_of(point: Point, layout: Layout) -> [u8] {
-  text_of(point.time)
-    + next_cell(point.temperature)
-    + next_cell(point.total)
-    + next_cell(point.reversing)
-    + next_cell(point.non_reversing)
-    + next_cell(point.heat_capacity)
-    + next_cell(point.temperature_amplitude)
-    + next_cell(point.heat_flow_amplitude)
-    + if layout.is_calibrated { next_cell(point.calibration_factor) } else { [] }
+  places = layout.places
+  rounded = rounding.round(point, places)
+  text_of(rounded.time, places)
+    + next_cell(rounded.temperature, places)
+    + next_cell(rounded.total, places)
+    + next_cell(rounded.reversing, places)
+    + next_cell(rounded.non_reversing, places)
+    + next_cell(rounded.heat_capacity, places)
+    + next_cell(rounded.temperature_amplitude, places)
+    + next_cell(rounded.heat_flow_amplitude, places)
+    + if layout.is_calibrated { next_cell(rounded.calibration_factor, places) } else { [] }
 }
 
 pub fn row(point: Point, layout: Layout) -> Text {
   claim result == line_of(point, layout) + ['\n']
 
-  heat_capacity = cell(point.heat_capacity)
-  last = if layout.is_calibrated { ",{cell(point.calibration_factor)}" } else { "" }
-  "{point.time},{point.temperature},{point.total},{point.reversing},{point.non_reversing},"
-    + "{heat_capacity},{point.temperature_amplitude},{point.heat_flow_amplitude}{last}\n"
+  places = layout.places
+  rounded = rounding.round(point, places)
+  var line = ""
+  line.reserve(128)  // An ordinary row fits without growing.
+  add_number(edit line, rounded.time, places)
+  add_cell(edit line, rounded.temperature, places)
+  add_cell(edit line, rounded.total, places)
+  add_cell(edit line, rounded.reversing, places)
+  add_cell(edit line, rounded.non_reversing, places)
+  add_cell(edit line, rounded.heat_capacity, places)
+  add_cell(edit line, rounded.temperature_amplitude, places)
+  add_cell(edit line, rounded.heat_flow_amplitude, places)
+  if layout.is_calibrated { add_cell(edit line, rounded.calibration_factor, places) }
+  line.push('\n')
+  line
 }
 
-fn cell(value: Value?) -> Text {
-  if value is some(number) { number.text() } else { "" }
+fn add_cell(edit line: Text, number: Int?, places: Places) {
+  claim line == old line + next_cell(number, places)
+
+  line.push(',')
+  if number is some(units) { add_number(edit line, units, places) }
+}
+
+fn add_number(edit line: Text, units: Int, places: Places) {
+  claim line == old line + fixed_point_text(units, places)
+
+  if places == 0 { return line.add_int(units) }
+  one = rounding.power_of_ten(places)
+  if units < 0 { line.push('-') }
+  line.add_int((units / one).abs())
+  line.push('.')
+  line.add_padded((units % one).abs(), places)
 }
 
 // The rules hold for someone who cuts a line at its commas, and reads the numbers.
@@ -64,8 +92,9 @@ pub proof fn line_keeps_the_rules(point: Point, layout: Layout) {
   claim if layout.is_calibrated { cells[8].is_empty() == (point.calibration_factor is none) }
 
   cells_of_line(point, layout)
-  is_readable(point.total)
-  is_readable(point.reversing)
-  is_readable(point.non_reversing)
-  is_readable(point.temperature_amplitude)
+  rounded = rounding.round(point, layout.places)
+  is_readable(rounded.total, layout.places)
+  is_readable(rounded.reversing, layout.places)
+  is_readable(rounded.non_reversing, layout.places)
+  is_readable(rounded.temperature_amplitude, layout.places)
 }

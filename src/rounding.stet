@@ -38,15 +38,16 @@ pub fn round(point: Point, places: Places) -> Rounded {
 
 // A half goes away from zero.
 fn nearest(value: Value, places: Places) -> Int {
-  value.div(millionths_in_last(places), :half_up).units
+  if places == 6 { return value.units }  // This spares the default a division for each number.
+  value.div(power_of_ten(6 - places), :half_up).units
 }
 
-table millionths_in_last(places: Places) -> Int {
-  0 => 1_000_000
-  1 => 100_000
-  2 => 10_000
+pub table power_of_ten(exponent: Places) -> Int {
+  0 => 1
+  1 => 10
+  2 => 100
   3 => 1000
-  4 => 100
-  5 => 10
-  6 => 1
+  4 => 10_000
+  5 => 100_000
+  6 => 1_000_000
 }
