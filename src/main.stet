@@ -27,7 +27,8 @@ const default_noise_floor: NoiseFloor = 0.01
 // --mass works with or without calibration. The columns that it divides end in _per_g.
 //
 // --places rounds last, from the six-place values, and a half goes away from zero. non_reversing is
-// the rest of the printed total, so that the parts always add up.
+// the rest of the printed total, so that the parts always add up. A temperature amplitude that's
+// above the noise floor is rounded up if it would otherwise be printed at or below it.
 //
 // It exits with 2 for a wrong option or a file that can't be read. It exits with 1, and prints no
 // rows, if a run or the table is refused, no point is in the range, or a result is too large.
@@ -186,6 +187,7 @@ fn layout_of(options: Options) -> Layout {
     is_per_gram: options.mass is not none,
     is_calibrated: options.standard_run is not none,
     places: options.places,
+    noise_floor: options.noise_floor,
   }
 }
 

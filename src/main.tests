@@ -781,3 +781,33 @@ test "the help covers --places" with scenarios {
     expect run_command("--help").stdout.contains("places to write, from 0 to 6 (6 by default)")
   })
 }
+
+test "rounding never puts a heat capacity beside an amplitude within the floor" with scenarios {
+  (modulation, options, row) = each(
+    (0.3, "--places 0", "60,28,1,1,0,20,1,1"),
+    (0.3, "--places 0 --noise-floor 0.3", "60,28,1,0,1,,0,1"),
+    (0.012, "--places 2", "59.50,27.98,1.00,1.00,0.00,20.00,0.02,0.03"),
+    (0.012, "--places 2 --noise-floor 0", "59.50,27.98,1.00,1.00,0.00,20.00,0.01,0.03"),
+    (0.012, "--places 3", "59.500,27.975,1.000,1.000,0.000,20.000,0.012,0.025"),
+  )
+
+  input = Specimen { count: 120, modulation }.csv()
+  with_tool(() => {
+    expect run_command("- -p 60 --exo down {options}", input: input) == printed([row])
+  })
+}
+
+test "an amplitude is rounded alike inside and outside the calibrated range" with scenarios {
+  sample = csv_from(
+    List.filled_by(9, at => 19.0 + F64(at) + [0.0, 0.25, 0.0, -0.25][at % 4]),
+    List.filled_by(9, at => [3.785398163, 3.0, 2.214601837, 3.0][at % 4]),
+  )
+
+  expect_calibrated(
+    "- -p 4 --exo down {calibrating} 2.5 --places 0",
+    sample,
+    sapphire,
+    sapphire_table,
+    calibrated(header, ["4,23,3,0,3,,1,1,", "5,24,3,2,1,2,1,1,1"]),
+  )
+}

@@ -3,11 +3,11 @@ must only panic explicitly
 
 part proofs/report
 
-import ./points { Point, Value }
+import ./points { NoiseFloor, Point, Value }
 import ./rounding { Places }
 
-// Which columns are written, and to how many decimal places.
-pub data Layout { is_per_gram: Bool, is_calibrated: Bool, places: Places }
+// Which columns are written, and how their numbers are rounded.
+pub data Layout { is_per_gram: Bool, is_calibrated: Bool, places: Places, noise_floor: NoiseFloor }
 
 pub fn header(layout: Layout) -> Text {
   unit = if layout.is_per_gram { "_per_g" } else { "" }
@@ -25,7 +25,7 @@ spec fn next_cell(number: Int?, places: Places) -> [u8] { [','] + text_of(number
 // A point's rounded values, in the header's order.
 pub spec fn line_of(point: Point, layout: Layout) -> [u8] {
   places = layout.places
-  rounded = rounding.round(point, places)
+  rounded = rounding.round(point, places, layout.noise_floor)
   text_of(rounded.time, places)
     + next_cell(rounded.temperature, places)
     + next_cell(rounded.total, places)
@@ -41,7 +41,7 @@ pub fn row(point: Point, layout: Layout) -> Text {
   claim result == line_of(point, layout) + ['\n']
 
   places = layout.places
-  rounded = rounding.round(point, places)
+  rounded = rounding.round(point, places, layout.noise_floor)
   var line = ""
   line.reserve(128)  // An ordinary row fits without growing.
   add_number(edit line, rounded.time, places)
@@ -92,7 +92,7 @@ pub proof fn line_keeps_the_rules(point: Point, layout: Layout) {
   claim if layout.is_calibrated { cells[8].is_empty() == (point.calibration_factor is none) }
 
   cells_of_line(point, layout)
-  rounded = rounding.round(point, layout.places)
+  rounded = rounding.round(point, layout.places, layout.noise_floor)
   is_readable(rounded.total, layout.places)
   is_readable(rounded.reversing, layout.places)
   is_readable(rounded.non_reversing, layout.places)

@@ -1,7 +1,7 @@
 // Rounds a finished point to the decimal places that are written.
 must only panic explicitly
 
-import ./points { Point, Value }
+import ./points { NoiseFloor, Point, Value }
 
 pub type Places = Int where 0 <= it <= 6, "has to be a whole number from 0 to 6"
 
@@ -19,7 +19,7 @@ pub data Rounded {
   calibration_factor: Int?,
 }
 
-pub fn round(point: Point, places: Places) -> Rounded {
+pub fn round(point: Point, places: Places, noise_floor: NoiseFloor) -> Rounded {
   total = nearest(point.total, places)
   reversing = nearest(point.reversing, places)
   Rounded {
@@ -30,10 +30,19 @@ pub fn round(point: Point, places: Places) -> Rounded {
     // If this were rounded by itself, the parts wouldn't always add up.
     non_reversing: total - reversing,
     heat_capacity: point.heat_capacity.map(capacity => nearest(capacity, places)),
-    temperature_amplitude: nearest(point.temperature_amplitude, places),
+    temperature_amplitude: staying_above(point.temperature_amplitude, noise_floor, places),
     heat_flow_amplitude: nearest(point.heat_flow_amplitude, places),
     calibration_factor: point.calibration_factor.map(factor => nearest(factor, places)),
   }
+}
+
+// A heat capacity is never printed beside an amplitude that's zero or within the noise floor, so an
+// amplitude that would fall that far is rounded up. This doesn't ask whether the point has a heat
+// capacity, since calibration can take one away, and mustn't change the amplitude.
+fn staying_above(amplitude: Value, noise_floor: NoiseFloor, places: Places) -> Int {
+  closest = nearest(amplitude, places)
+  is_within_floor = closest <= noise_floor.units / power_of_ten(6 - places)
+  if is_within_floor and amplitude > noise_floor { closest + 1 } else { closest }
 }
 
 // A half goes away from zero.

@@ -8,8 +8,14 @@ expect nearest(Value.units(Int.max_value()), 0) == 9_223_372_036_855
 expect nearest(Value.units(Int.min_value()), 0) == -9_223_372_036_855
 expect nearest(Value.units(Int.min_value()), 6) == Int.min_value()
 
+expect staying_above(0.3, 0.01, 0) == 1 and staying_above(0.000001, 0, 5) == 1
+expect staying_above(0.010001, 0.01, 2) == 2 and staying_above(0.010001, 0.01, 6) == 10_001
+expect staying_above(0.024, 0.01, 2) == 2 and staying_above(0.024, 0.019999, 2) == 2
+expect staying_above(0.01, 0.01, 2) == 1 and staying_above(0.01, 0.01, 1) == 0
+expect staying_above(0, 0, 0) == 0
+
 test "each number is rounded, and a missing one stays missing" {
-  expect round(point_at(20.04, 2.46), 1) == Rounded {
+  expect round(point_at(20.04, 2.46), 1, 0.01) == Rounded {
     time: 70,
     temperature: 200,
     total: 30,
@@ -21,12 +27,12 @@ test "each number is rounded, and a missing one stays missing" {
     calibration_factor: none,
   }
 
-  expect round(point_at(20.0, none), 1).heat_capacity is none
+  expect round(point_at(20.0, none), 1, 0.01).heat_capacity is none
 }
 
 test "the parts still add up, where each would be rounded up by itself" {
   point = point_at(20.0, 2.5)
   expect point.reversing == 1.25 and point.non_reversing == 1.75
-  rounded = round(point, 1)
+  rounded = round(point, 1, 0.01)
   expect (rounded.total, rounded.reversing, rounded.non_reversing) == (30, 13, 17)
 }

@@ -3,7 +3,7 @@ part of report
 
 proof fn cells_of_line(point: Point, layout: Layout) {
   spec places = layout.places
-  spec rounded = rounding.round(point, places)
+  spec rounded = rounding.round(point, places, layout.noise_floor)
   claim not line_of(point, layout).has('\n')
   claim line_of(point, layout).parts(',')
     == [
