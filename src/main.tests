@@ -2,7 +2,7 @@
 import math { tau }
 import random
 import server/scenarios { CommandResult, run_command, start_command }
-import ./plain { plain_is_refused, plain_row }
+import ./plain { plain_is_refused, plain_rounded_row, plain_row }
 import ./points { Value }
 import ./specimens { Specimen }
 
@@ -810,4 +810,39 @@ test "an amplitude is rounded alike inside and outside the calibrated range" wit
     sapphire_table,
     calibrated(header, ["4,23,3,0,3,,1,1,", "5,24,3,2,1,2,1,1,1"]),
   )
+}
+
+test "fewer places give the plain version's rounding of the six-place rows" (
+  places: Places,
+  seed: u64,
+) with scenarios {
+  // Short decimals of every size often land on a half, and on the noise floor.
+  var rng = random.new(seed)
+  scales = List.filled_by(4, _ => F64(10.pow(rng.below(7))))
+  level = F64(rng.below(2001) - 1000) / scales[0]
+  swing = F64(rng.below(30)) / scales[1]
+  noise_floor = Value.units(rng.below(3) * 10.pow(rng.below(6)))
+  input = csv_from(
+    List.filled_by(14, at => level + F64(at) / scales[2] + swing * [0.0, 1.0, 0.0, -1.0][at % 4]),
+    List.filled_by(14, _ => F64(rng.below(201) - 100) / scales[3]),
+  )
+
+  arguments = "- -p 4 --exo {each("up", "down")} --noise-floor {noise_floor}"
+  with_tool(() => {
+    six = run_command(arguments, input: input).stdout.lines()
+    expect six.size == 8
+    expect run_command("{arguments} --places {places}", input: input) == printed(
+      six[1..].map(row => plain_rounded_row(row, places, noise_floor)).map(row => row[..])
+    )
+  })
+}
+
+test "a result that only just fits is still written once it's rounded up" with scenarios {
+  input = csv_from(List.filled(6, 20.0), List.filled(6, -1.0))
+  arguments = "- -p 3 --exo down --mass 1.08420217248552e-13"
+  with_tool(() => {
+    expect run_command(arguments, input: input).stdout.contains(",-9223372036854.6")
+    expect run_command("{arguments} --places 0", input: input).stdout
+      == per_gram_header + "3,20,-9223372036855,0,-9223372036855,,0,0\n"
+  })
 }

@@ -1,7 +1,7 @@
 // A slow and obvious version of the analysis, for tests to compare with.
 import math { tau }
 import ./fourier { Fit }
-import ./points { Point }
+import ./points { Point, Value }
 
 // The sine and cosine sums of one window, once the moving average is taken away.
 fn plain_sums(samples: [F64], period: Int) -> (F64, F64) {
@@ -130,4 +130,36 @@ pub fn plain_scaled(point: Point, factors: [(F64, F64)], mass: F64) -> List<F64?
     plain_height(factors, F64(point.temperature)) else return [total, 0.0, none, amplitude, none]
   capacity = point.heat_capacity.map(known => F64(known) * factor / mass)
   [total, F64(point.reversing) * factor / mass, capacity, amplitude, factor]
+}
+
+// Rounds a six-place cell as a person would, by its first dropped digit. The result is counted in
+// the last place that's kept.
+fn plain_rounded(cell: Str, places: Int) -> Int {
+  digits = cell.trim_prefix("-").replace(".", "") + "0"
+  kept = digits.size - 7 + places
+  truncated = digits[..kept].to_int() else panic("a cell is a number")
+  magnitude = if digits[kept] >= '5' { truncated + 1 } else { truncated }
+  if cell.starts_with("-") { -magnitude } else { magnitude }
+}
+
+fn plain_text(units: Int, places: Int) -> Text {
+  sign = if units < 0 { "-" } else { "" }
+  digits = units.abs().zero_pad(places + 1)
+  point = digits.size - places
+  if places == 0 { "{sign}{digits}" } else { "{sign}{digits[..point]}.{digits[point..]}" }
+}
+
+// What `--places` makes of a row that was printed with six.
+pub fn plain_rounded_row(row: Str, places: Int, noise_floor: Value) -> Text {
+  cells = row.split(',').list()
+  var rounded = cells.map(cell => if cell == "" { 0 } else { plain_rounded(cell, places) })
+  rounded[4] = rounded[2] - rounded[3]
+  before = Value.read(cells[6]) else panic("an amplitude is a number")
+  after = Value.read(plain_text(rounded[6], places)) else panic("an amplitude is a number")
+  if after <= noise_floor < before { rounded[6] += 1 }
+  List
+    .filled_by(cells.size, at => {
+      if cells[at] == "" { "" } else { plain_text(rounded[at], places) }
+    })
+    .join(",")
 }

@@ -6,7 +6,7 @@ import math
 import os
 import random
 import subprocess
-from decimal import Decimal
+from decimal import ROUND_HALF_UP, Decimal
 
 COUNT, PERIOD_SAMPLES, STEP = 500_000, 600, 0.1
 RATE, MODULATION, OMEGA = 0.0025, 0.5, math.tau / 60
@@ -32,9 +32,9 @@ with open("run.csv", "w") as run:
         run.write(f"{time:.1f},{temperature:.5f},{heat_flow:.5f}\n")
 
 
-def deconvolve(periods):
+def deconvolve(periods, *options):
     command = [os.environ["PROGRAM"], "run.csv", "-p", "60", "--exo", "down", "-w", str(periods)]
-    output = subprocess.run(command, check=True, stdout=subprocess.PIPE, text=True).stdout
+    output = subprocess.run([*command, *options], check=True, stdout=subprocess.PIPE, text=True).stdout
     lines = output.splitlines()
     assert len(lines) - 1 == COUNT - periods * PERIOD_SAMPLES + 1, len(lines)
     return csv.DictReader(lines)
@@ -45,6 +45,14 @@ for row in deconvolve(3):
     temperature = float(row["temperature"])
     assert abs(float(row["heat_capacity"]) - heat_capacity(temperature)) < 0.02, row
     assert abs(float(row["non_reversing"]) - curing(temperature)) < 0.001, row
+
+last_place = Decimal("0.001")
+for row, six_places in zip(deconvolve(3, "--places", "3"), deconvolve(3)):
+    expected = {
+        name: Decimal(cell).quantize(last_place, ROUND_HALF_UP) for name, cell in six_places.items()
+    }
+    expected["non_reversing"] = expected["total"] - expected["reversing"]
+    assert row == {name: f"{number + 0:f}" for name, number in expected.items()}, row
 
 wrong_period = [os.environ["PROGRAM"], "run.csv", "-p", "50", "--exo", "down"]
 wrong = subprocess.run(wrong_period, capture_output=True)
