@@ -60,6 +60,10 @@ pub fn deconvolve(run: Run, settings: Settings) -> List<Point> {
     }
   }
 
+  claim if succeeds {
+    every point in result { points.keeps_to_floor(point, settings.noise_floor) }
+  }
+
   // Whatever C does, each point has its own window's averages.
   claim if succeeds {
     every first, point in result {

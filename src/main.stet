@@ -117,6 +117,10 @@ fn analyze(input: [u8], options: Options) -> List<Point> {
     last deconvolution.deconvolve returned curve and result == curve
   }
 
+  claim if succeeds {
+    every point in result { points.keeps_to_floor(point, options.noise_floor) }
+  }
+
   // A run that nothing else refuses is refused just when most of its counted pairs have shifted.
   claim every deconvolution.deconvolve(_, settings) returned curve {
     fails == repetition.has_mostly_shifted(curve, settings.window.samples_per_period)
@@ -177,12 +181,18 @@ fn results_of(input: [u8], standard: Standard?, options: Options) -> List<Point>
     last scaling.apply returned scaled and identical(result, scaled)
   }
 
+  claim if succeeds {
+    every point in result { points.keeps_to_floor(point, options.noise_floor) }
+  }
+
   curve = analyze(input, options)
   fitted = if standard is some(given) { some(calibrate(given, options)) } else { none }
   scaling.apply(curve, fitted, options.mass)
 }
 
 fn layout_of(options: Options) -> Layout {
+  claim result.places == options.places and result.noise_floor == options.noise_floor
+
   Layout {
     is_per_gram: options.mass is not none,
     is_calibrated: options.standard_run is not none,
@@ -197,6 +207,8 @@ spec fn csv_of(curve: [Point], layout: Layout) -> [u8] {
 }
 
 fn print_curve(curve: [Point], layout: Layout) {
+  // Rounding keeps amplitudes above the layout's floor, so the points have to share that floor.
+  proved require every point in curve { points.keeps_to_floor(point, layout.noise_floor) }
   claim if succeeds { io.printed() == csv_of(curve, layout) }
 
   io.with_stdout(add => {

@@ -40,6 +40,11 @@ pub type Point {
   claim if @temperature_amplitude == 0 { @heat_capacity is none }
   claim if @heat_capacity is none { @reversing == 0 }
 
+// Whether the point only has a heat capacity if its temperature amplitude is above the floor.
+pub spec fn keeps_to_floor(point: Point, noise_floor: NoiseFloor) -> Bool {
+  point.heat_capacity is none or point.temperature_amplitude > noise_floor
+}
+
 pub data TooLarge { time: F64 }
 
 pub TooLarge is Shown {

@@ -3,7 +3,7 @@ must only panic explicitly
 
 part proofs/report
 
-import ./points { NoiseFloor, Point, Value }
+import ./points { NoiseFloor, Point }
 import ./rounding { Places }
 
 // Which columns are written, and how their numbers are rounded.
@@ -77,24 +77,29 @@ fn add_number(edit line: Text, units: Int, places: Places) {
 
 // The rules hold for someone who cuts a line at its commas, and reads the numbers.
 pub proof fn line_keeps_the_rules(point: Point, layout: Layout) {
+  spec places = layout.places
   spec cells = line_of(point, layout).parts(',')
   claim cells.size == if layout.is_calibrated { 9 } else { 8 }
   claim not line_of(point, layout).has('\n')
-  claim Value.read(cells[2]) is some(total)
-    and Value.read(cells[3]) is some(reversing)
-    and Value.read(cells[4]) is some(non_reversing)
+  claim units_in(cells[2], places) is some(total)
+    and units_in(cells[3], places) is some(reversing)
+    and units_in(cells[4], places) is some(non_reversing)
     and reversing + non_reversing == total
-  claim Value.read(cells[6]) is some(amplitude)
+  claim units_in(cells[6], places) is some(amplitude)
     and amplitude >= 0
-    and (amplitude > 0 or cells[5].is_empty())
-  claim Value.read(cells[7]) is some(amplitude) and amplitude >= 0
+    and if points.keeps_to_floor(point, layout.noise_floor) {
+      rounding.millionths(amplitude, places) > layout.noise_floor.units or cells[5].is_empty()
+    }
+
+  claim units_in(cells[7], places) is some(amplitude) and amplitude >= 0
   claim cells[5].is_empty() == (point.heat_capacity is none)
   claim if layout.is_calibrated { cells[8].is_empty() == (point.calibration_factor is none) }
 
   cells_of_line(point, layout)
-  rounded = rounding.round(point, layout.places, layout.noise_floor)
-  is_readable(rounded.total, layout.places)
-  is_readable(rounded.reversing, layout.places)
-  is_readable(rounded.non_reversing, layout.places)
-  is_readable(rounded.temperature_amplitude, layout.places)
+  rounded = rounding.round(point, places, layout.noise_floor)
+  reads_back(rounded.total, places)
+  reads_back(rounded.reversing, places)
+  reads_back(rounded.non_reversing, places)
+  reads_back(rounded.temperature_amplitude, places)
+  reads_back(rounded.heat_flow_amplitude, places)
 }

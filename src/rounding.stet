@@ -19,7 +19,56 @@ pub data Rounded {
   calibration_factor: Int?,
 }
 
+// What a count of the last place is worth, in a Value's units.
+pub spec fn millionths(count: Int, places: Places) -> Int { count * pow10(6 - places) }
+
+// Whether `after` is `before` by ordinary rounding, in which a half goes away from zero.
+spec fn is_nearest(before: Value, after: Int, places: Places) -> Bool {
+  last = millionths(1, places)
+  error = millionths(after, places) - before.units
+  if before >= 0 { -last < 2 * error <= last } else { -last <= 2 * error < last }
+}
+
+spec fn is_within_one(before: Value, after: Int, places: Places) -> Bool {
+  millionths(after - 1, places) <= before.units <= millionths(after + 1, places)
+}
+
+// Whether both are missing, or `after` is the nearest to `before`.
+spec fn is_nearest_if_any(before: Value?, after: Int?, places: Places) -> Bool {
+  value = before else return after is none
+  after is some(count) and is_nearest(value, count, places)
+}
+
 pub fn round(point: Point, places: Places, noise_floor: NoiseFloor) -> Rounded {
+  spec amplitude = point.temperature_amplitude
+  claim is_nearest(point.time, result.time, places)
+    and is_nearest(point.temperature, result.temperature, places)
+    and is_nearest(point.total, result.total, places)
+    and is_nearest(point.reversing, result.reversing, places)
+    and is_nearest_if_any(point.heat_capacity, result.heat_capacity, places)
+    and is_nearest(point.heat_flow_amplitude, result.heat_flow_amplitude, places)
+    and is_nearest_if_any(point.calibration_factor, result.calibration_factor, places)
+
+  claim result.reversing + result.non_reversing == result.total
+  claim if amplitude > noise_floor {
+    millionths(result.temperature_amplitude, places) > noise_floor.units
+  }
+
+  // The amplitude only departs from ordinary rounding where that would take it down to the floor.
+  claim is_nearest(amplitude, result.temperature_amplitude, places)
+    or is_nearest(amplitude, result.temperature_amplitude - 1, places)
+      and millionths(result.temperature_amplitude - 1, places)
+        <= noise_floor.units
+        < amplitude.units
+
+  // The two numbers that may not be the nearest stay close, and at six places they don't move.
+  claim is_within_one(point.non_reversing, result.non_reversing, places)
+    and is_within_one(amplitude, result.temperature_amplitude, places)
+  claim if places == 6 {
+    result.non_reversing == point.non_reversing.units
+      and result.temperature_amplitude == amplitude.units
+  }
+
   total = nearest(point.total, places)
   reversing = nearest(point.reversing, places)
   Rounded {
@@ -47,6 +96,8 @@ fn staying_above(amplitude: Value, noise_floor: NoiseFloor, places: Places) -> I
 
 // A half goes away from zero.
 fn nearest(value: Value, places: Places) -> Int {
+  claim is_nearest(value, result, places)
+
   if places == 6 { return value.units }  // This spares the default a division for each number.
   value.div(power_of_ten(6 - places), :half_up).units
 }

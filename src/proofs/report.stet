@@ -47,11 +47,32 @@ proof fn is_one_cell(number: Int?, places: Places) {
   claim text_of(number, places).is_empty() == (number is none)
 }
 
-// Ordinary code, such as `Value.read`, can be given a cell.
-proof fn is_readable(units: Int, places: Places) {
+type Places0 = Decimal(0)
+type Places1 = Decimal(1)
+type Places2 = Decimal(2)
+type Places3 = Decimal(3)
+type Places4 = Decimal(4)
+type Places5 = Decimal(5)
+type Places6 = Decimal(6)
+
+// What std's reader makes of a cell, counted in the last place.
+fn units_in(cell: Str, places: Places) -> Int? {
+  match places {
+    0 => Places0.read(cell)?.units
+    1 => Places1.read(cell)?.units
+    2 => Places2.read(cell)?.units
+    3 => Places3.read(cell)?.units
+    4 => Places4.read(cell)?.units
+    5 => Places5.read(cell)?.units
+    6 => Places6.read(cell)?.units
+  }
+}
+
+proof fn reads_back(units: Int, places: Places) {
   require Int.min_value() <= units <= Int.max_value()
   claim is_utf8(text_of(units, places)) and text_of(units, places).size <= 64
+  claim units_in(text_of(units, places), places) == some(units)
 
   magnitude = max(units, -units)
-  number_reads_back(magnitude / pow10(places), 0)
+  if places > 0 { number_reads_back(magnitude / pow10(places), 0) }
 }
