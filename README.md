@@ -38,6 +38,7 @@ That run has room for one window, so it prints one row:
 | `--standard-run FILE` | The run of a standard, such as sapphire, to calibrate against. It needs the next two. |
 | `--standard-table FILE` | The standard's known specific heats. |
 | `--standard-mass MG` | The standard's mass. |
+| `--places N` | The decimal places to write, from 0 to 6. The default is 6. |
 
 It exits with 1 if the run can't be analyzed, and then prints no rows. It exits with 2 for a wrong
 option or a file that can't be read, with 3 if output was lost, and with 141 if its pipe was closed.
@@ -54,10 +55,10 @@ half window of a run get no rows.
 - `reversing` is the heat capacity times the window's measured heating rate, negated with
   `--exo up`. `non_reversing` is the rest of the total.
 
-Where the printed temperature amplitude is at or below the noise floor, `heat_capacity` is empty and
-`reversing` is 0. Both amplitudes are still printed. Noise and rounded readings have an amplitude too,
-and the default floor of 0.01 K covers a steady ramp that's rounded to 0.01 K or finer. Coarser or
-noisier readings need a higher floor, and a weaker modulation needs a lower one.
+Where the temperature amplitude, to six places, is at or below the noise floor, `heat_capacity` is
+empty and `reversing` is 0. Both amplitudes are still printed. Noise and rounded readings have an
+amplitude too, and the default floor of 0.01 K covers a steady ramp that's rounded to 0.01 K or finer.
+Coarser or noisier readings need a higher floor, and a weaker modulation needs a lower one.
 
 A sudden change in the heating rate disturbs the windows that hold it. Where a hold turns into a ramp
 of 3 K/min, with 0.5 K of modulation every 60 s, the heat capacity swings by about 25% with
@@ -75,7 +76,7 @@ subtracted,** from the sample or from the standard.
   `specific_heat`, in J/(g K). It needs at least two rows, strictly rising temperatures, and specific
   heats above zero.
 
-Calibration starts from both runs' values as they'd be printed without it.
+Calibration starts from both runs' values as they'd be printed without it, to six places.
 1. A point of the standard is usable if its heat capacity is above zero, and its temperature is within
    the table, ends included. Its known heat capacity is the standard's mass times the specific heat
    there, on a straight line between the table's rows.
@@ -130,6 +131,24 @@ Otherwise it exits with 1 for the first of these:
 4. No point of the sample is in the calibrated range. The message gives the range's ends.
 5. A result is too large to write, which is beyond about 9e12.
 
+## Fewer decimal places
+`--places N` writes every number with exactly N places, and with no decimal point if N is 0. With
+`--places 2`, the row above is:
+
+    3.50,23.50,0.50,0.54,-0.04,0.54,1.00,0.79,1.09
+
+Rounding comes last, and starts from the six-place values, after any calibration and mass. A half goes
+away from zero, and a zero has no minus sign. Empty cells stay empty, every row is still printed, and
+the same runs are refused.
+
+Two columns can differ from ordinary rounding, but neither is ever further from its six-place value
+than one in the last place.
+- `non_reversing` is the rest of the printed total, so that the parts still add up. With two places,
+  0.666667 = 0.333333 + 0.333334 is written as 0.67 = 0.33 + 0.34.
+- A `temperature_amplitude` that's above the noise floor is rounded up if it would otherwise be printed
+  at or below it. So a heat capacity is never beside an amplitude that says there's no modulation.
+  With the default floor, 0.012 K is `0.02` at two places, and 0.3 K is `1` at none.
+
 ## A wrong period
 With the right period, the temperature's modulation is at the same place in its cycle in any two
 windows that are a period apart. The modulation here is the sinusoid whose amplitude is printed.
@@ -183,11 +202,14 @@ calibration or mass.
   and rounded once, in floats, and the reversing part's sign is never reversed. A point is never
   refused as too large if those results and its factor are within 4e12. With neither option, no point
   changes.
+- **Rounding.** Each number is written with `--places` places. It's the nearest to its six-place value,
+  with a half going away from zero, apart from the two cases above. Those are within one in the last
+  place. No cell is filled or emptied, and at six places no number changes.
 - **The output.** When it has analyzed a run and exits with 0, it has printed the header and a row for
   each point, in order, and nothing else. A run that's refused prints no rows.
 - **Each printed row.** With any options, its reversing and non-reversing parts add up exactly to its
-  total. Its heat capacity is empty if its temperature amplitude is zero. No heat capacity or amplitude
-  is negative, given the check on amplitudes below.
+  total. Its heat capacity is empty if its temperature amplitude is zero or within the noise floor. No
+  heat capacity or amplitude is negative, given the check on amplitudes below.
 
 **Checked on every run,** since nothing is proved about C. If a check fails, the program stops
 before it prints any rows.
@@ -213,6 +235,7 @@ before it prints any rows.
   plain version. On a simulated instrument with a lag of 5 s, calibration recovers a specific heat and
   a peak's area.
 - The order of the failures that calibration adds, and their messages.
+- That `--places` never changes whether a run is refused.
 - Reading the command line and the files, that each CSV row becomes the sample or the table's row that
   it spells, and the header's names.
 - That a sound run gets through from start to end. The proofs don't say that the reader accepts it,
