@@ -167,64 +167,79 @@ noise. The check has limits:
   that happens to cancel the real modulation.
 - A period that's close to such a multiple passes too, and what leaks through can be above the floor.
   With 0.5 K every 60 s, `--period 119` gives some rows a heat capacity, at amplitudes near 0.01 K.
+- A period that's far too short can pass, because too little of the modulation is seen for any pair to
+  count. On the same run, `--period 11` gives some rows a heat capacity that's over 20 times too low.
 
 ## What's proved, checked and tested
-**Proved.** The points, the split and the rule for no heat capacity are as they stand before any
-calibration or mass.
-- **The run.** No reading that's kept, or given to C, is beyond 1e12. Each step in time is within a
-  quarter of the first, so no sample is missing, repeated or out of order.
+The part that's written in C measures each window: its averages, amplitudes, heating rate and phase,
+which is the modulation's place in its cycle. Nothing is proved about C, so the proofs take those
+measurements as given. A point is one window's results, and becomes one row.
+
+**Proved of the timing.** These rules go by the `--period` that you give. Nothing proves that it's the
+modulation's real period. Their limits are worked out in floats, so a run that's exactly on a limit,
+such as one with steps of 0.4 s and 0.5 s, may be refused.
+- **The run.** No reading that's used is beyond 1e12. Each step in time is within a quarter of the
+  first, so no sample is missing, repeated or out of order.
 - **The period.** The count of samples in a period matches `--period` and the run's times: within
   0.1% on average, and within a quarter of a sample over any period, or any part of one.
 - **The window.** It's `--window` of those periods, and is no longer than the run. Wherever it slides,
-  the run's times put it, and each part of it, within a tenth of a period of its counted length. A
-  period and a window that meet these conditions are never refused for their timing.
-- **The points.** One C object is opened, and is fed the run's temperatures and heat flows in order.
-  Each point has its window's middle time, and the averages and amplitudes that C gave for that
-  window, to six places. It has C's phase for that window too, which is the modulation's place in its
-  cycle.
-- **The split.** The heat capacity and the reversing part follow the formulas above, from C's
-  amplitudes and heating rate. The reversing part never has the wrong sign for that rate and `--exo`.
-  A point is never refused as too large if C's values and both formulas' results are within 2e12.
+  the run's times put it, and each part of it, within a tenth of a period of its counted length.
+- **No other limit.** Once a run has been read, a period and a window that meet these conditions are
+  never refused for their timing.
+
+**Proved of the points,** before any calibration or mass
+- **The measurements.** One C object is fed the run's temperatures and heat flows in order. Each point
+  has its window's middle time, and C's averages, amplitudes and phase for that window. All but the
+  phase are rounded to six places.
+- **The split.** The heat capacity and the reversing part follow the formulas in "What it prints". The
+  reversing part never has the wrong sign for the measured heating rate and `--exo`. A point is never
+  refused as too large if its measurements and both results are within 2e12.
 - **No heat capacity.** A point has none just when its temperature amplitude, to six places, is zero
   or within the noise floor. The heat capacity is never found by dividing by a zero amplitude.
-- **A wrong period.** Going by C's phases, a run that nothing else refuses is refused for its period
-  just when more than half of its counted pairs have shifted. Its other refusals come first.
+- **The check on the period.** A run that nothing else refuses is refused just when more than half of
+  its counted pairs have shifted. Its other refusals come first. Some wrong periods pass this check,
+  as "A wrong period" says.
+
+**Proved of calibration and mass.** That the factors are the right ones is only tested.
 - **The calibrated range.** The standard's run is analyzed with the sample's options. Its points give a
-  calibration just when one is usable, and only degrees with a usable point have factors. The range
-  ends one degree beyond the lowest and the highest degree that has a usable point.
+  calibration just when at least one is usable. The range ends one degree beyond the lowest and the
+  highest degree that has a usable point.
 - **No extrapolation.** A point has a factor just when it's in the range. Outside, it has no heat
-  capacity and a reversing part of 0. Rounding aside, no factor is beyond the smallest or largest of
-  the degrees' factors. A sample is refused for the range just when none of its points is in it.
-  Working out those factors, and the straight lines, is only tested.
-- **What calibration and mass change.** They add and drop no point, and leave its time, temperature and
-  temperature amplitude alone. The total and the heat flow's amplitude are only divided by the mass.
-  The heat capacity and the reversing part are multiplied by the point's factor, divided by the mass
-  and rounded once, in floats, and the reversing part's sign is never reversed. A point is never
-  refused as too large if those results and its factor are within 4e12. With neither option, no point
-  changes.
-- **Rounding.** Each number is written with `--places` places. It's the nearest to its six-place value,
-  with a half going away from zero, apart from the two cases above. Those are within one in the last
-  place. No cell is filled or emptied, and at six places no number changes.
+  capacity and a reversing part of 0. Rounding aside, its factor is between the smallest and largest
+  factors of the degrees that have usable points. A sample is refused for the range just when none of
+  its points is in it.
+- **What stays the same.** No point is added or dropped, and its time, temperature and temperature
+  amplitude don't change. With no calibration and no mass, nothing changes.
+- **What's scaled.** The total and the heat flow's amplitude are only divided by the mass. The heat
+  capacity and the reversing part are multiplied by the point's factor, divided by the mass and rounded
+  once, in floats. The reversing part's sign is never reversed. A point is never refused as too large
+  if those results and its factor are within 4e12.
+
+**Proved of what's printed**
 - **The output.** When it has analyzed a run and exits with 0, it has printed the header and a row for
   each point, in order, and nothing else. A run that's refused prints no rows.
-- **Each printed row.** With any options, its reversing and non-reversing parts add up exactly to its
-  total. Its heat capacity is empty if its temperature amplitude is zero or within the noise floor. No
-  heat capacity or amplitude is negative, given the check on amplitudes below.
+- **Each row.** With any options, its reversing and non-reversing parts add up exactly to its total.
+  Its heat capacity is empty if its temperature amplitude is zero or within the noise floor. No heat
+  capacity or amplitude is negative, given the check on amplitudes below.
+- **Rounding.** Each number is written with `--places` places, and is the nearest to its six-place
+  value, with a half going away from zero. Only `non_reversing` and `temperature_amplitude` can differ
+  from that, and they're within one in the last place of their six-place values. No cell is filled or
+  emptied, and at six places no number changes.
 
-**Checked on every run,** since nothing is proved about C. If a check fails, the program stops
-before it prints any rows.
+**Checked on every run.** If one of these checks on C fails, the program stops before it prints any
+rows.
 - Each number that C returns is finite, no amplitude is negative, and no phase is beyond half a cycle.
 - Each window that C reports is the chosen length and wholly inside the run, and none is skipped or
   repeated.
-- Each `total` and `temperature` is the average of its own window's readings, taken to six places.
-  It may be off by 0.000002, plus a part in 2^50 of the sum of those readings' magnitudes. This check
-  is proved to pass just when that holds.
+- Before `--mass` and `--places`, each `total` and `temperature` is the average of its own window's
+  readings, taken to six places. It may be off by 0.000002, plus a part in 2^50 of the sum of those
+  readings' magnitudes. This check is proved to pass just when that holds.
 
 **Only tested**
 - C's amplitudes, phase and heating rate, against a plain version. That includes that they stay finite
   for readings up to 1e12, that an exact, evenly sampled ramp has no amplitude, and that a sample
   affects only the windows that hold it.
-- That a wrong period does shift the pairs, and that one within 1.5% doesn't, on simulated runs.
+- That some wrong periods do shift the pairs, and that one within 1.5% doesn't, on simulated runs.
 - That the default floor gives no heat capacity to an evenly sampled, steady ramp that's rounded to
   0.01 K or finer, and so that such a ramp is never refused for its period.
 - How far the uneven times that are allowed can move an amplitude.
