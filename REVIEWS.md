@@ -54,3 +54,58 @@ the run is of 20 mJ/K at 3 K/min, with 0.5 K of modulation every 60 s and a samp
 - Links, pipes, odd file names, closed streams, and the output piped back in.
 - Ten million samples, with windows of 2 to 16,666 periods: at most 7 s and 1.4 GB. With a standard as
   long and a table of two million rows: 13 s and 2.6 GB.
+
+## 2027-01-07, a second review, at afe1bd1
+No new bug. The one above is still there, and the 0.1% limit on the period has it too. With
+`--period 60`, 720 samples 5.005 s apart are exactly on that limit. They're accepted if the clock starts
+at 0 s, and refused if it starts at 600 s: "a period is 11.988 samples, and has to be a whole number".
+
+### For the owner to decide
+These follow the rules as written too, and exit with 0 and no warning unless it says otherwise. The run
+is the one described above, so the right heat capacity is 20.
+
+8. **A cool-down at the end of the standard's file spoils nearly the whole calibration.** Here a perfect
+   standard is left logging for 10 minutes as it cools, with the modulation off.
+
+       run() { awk -v n=$1 'BEGIN { print "time,temperature,heat_flow"; w = 6.283185307 / 60
+         for (t = 0; t < n; t++)
+           if (t < 1200) printf "%d,%.6f,%.6f\n", t, 25 + t / 20 + sin(w * t) / 2, 1 + 10 * w * cos(w * t)
+           else { e = exp((1200 - t) / 120); printf "%d,%.6f,%.6f\n", t, 25 + 60 * e, -10 * e } }'; }
+       run 1200 > sample.csv; run 1800 > standard.csv
+       printf 'temperature,specific_heat\n0,0.8\n200,0.8\n' > table.csv
+       tmp/main sample.csv -p 60 --exo down \
+         --standard-run standard.csv --standard-table table.csv --standard-mass 25
+
+   The heat capacity runs from 9.9 to 35.4, and 816 of 1081 rows are over 5% off. The inert sample shows
+   a false exotherm of 0.65 mW at 33 °C. Without the cool-down, every row reads 20. With
+   `--noise-floor 0.2`, 80 rows are still over 5% off. Should a standard whose points disagree within a
+   degree be refused, or should README.md say to trim its file?
+9. **One bad reading in the standard can stretch the calibrated range.** A standard that stops at 85 °C
+   has one temperature logged as 9999. Its range then ends at 142 °C instead of 83, and the 1198 rows of
+   an hour's sample that are above 82 °C read up to 12,182. So "never extrapolates" doesn't keep the
+   range to where the standard has been. One temperature logged as 0 gives 10 to 70, over 6 degrees.
+10. **A change of period in the lesser half of a run looks like a transition.** An hour's run is at 60 s
+    for 2000 s and then at 100 s. With `--period 60`, every row has a heat capacity, and after the
+    change it's from 7.2 to 20. That part alone is refused. A change to 40 s gives 20 to 45.
+11. **A run with no modulation at all can get heat capacities, where its rate changes.** Heating and
+    then cooling at 10 K/min is refused with `--window 2`, but with `--window 4`, 220 rows read 12 to 54.
+    A ramp that just eases in, with a time constant of 20 s, gives 44 rows of 9.5 with `--window 2`.
+12. **Ditto marks lose rows.** If a column that isn't needed has a bare `"` on each row, that's valid CSV
+    with a line break in each quoted cell, so every other row is swallowed. A run of 200 samples gives
+    41 rows instead of 81, and a table that loses its last row this way ends the range early.
+
+### What was tried
+- Lab programs: stepwise holds with windows of 2 to 20, sawtooth modulation, heating and then cooling,
+  and times in minutes. Standards that turn around, cool down, glitch or are in the wrong units.
+- 1500 runs with jittered, rounded or wandering times, against the timing rules in exact fractions. All
+  agreed, except that 7 of the 13 that were exactly on a limit were refused, which is the bug above.
+- The worst that rounding to 0.01 K can add to an amplitude, worked out for nine periods from 3 to 61
+  samples, with windows of 2 and 3. It's under 0.008 K, so the default floor holds.
+- 300 standards exactly on an end of their table, each calibrated against itself. All gave the table's value.
+- Headers and rows inside quoted cells, names that resemble the needed ones, stray quotes and padded tails.
+- The release build: moved, linked, with no environment, and 48 copies at once. Pipes that stall for two
+  minutes or don't block, a full disk, signals, stopping and resuming, and killing the C process. None
+  exited with 0 after wrong or partial output. A file-size limit of 100 KB (`ulimit -f 100`) gives a
+  panic that blames "too many open files", but 1 MB is enough, so I didn't count it.
+- A file of 4.5 GB (4 s, 8.6 GB), 50,000 columns, a million samples a period, subnormal readings, and a
+  standard that spans four million degrees. None took over 6 s.
