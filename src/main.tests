@@ -624,6 +624,113 @@ test "the standard's run has the sample's window and noise floor" with scenarios
   )
 }
 
+const flat_table = "temperature,specific_heat\n0,0.8\n2000,0.8\n"
+
+// A sample of 1 mJ/K that's heated at `rate` K/s from `start`, and modulated by 1 K every 4 s.
+fn unit_sample(count: Size, start: F64, rate: F64) -> Text {
+  csv_from(
+    List.filled_by(count, at => start + rate * F64(at) + [0.0, 1.0, 0.0, -1.0][at % 4]),
+    List.filled_by(count, at => rate + [1.570796327, 0.0, -1.570796327, 0.0][at % 4]),
+  )
+}
+
+test "a cool-down at the end of the standard's run isn't calibrated against" with scenarios {
+  cool_down = "20,40,-14\n21,34,-9.8\n22,29.8,-6.86\n23,26.86,-4.8\n24,24.8,-3.36\n25,23.36,-2.35\n"
+    + "26,22.35,-1.65\n27,21.65,-1.15\n28,21.15,-0.81\n29,20.81,-0.56\n30,20.56,-0.4\n31,20.4,-0.28\n"
+  expect_calibrated(
+    "- -p 4 --exo down {calibrating} 3",
+    unit_sample(13, 27.0, 1.0),
+    four_second_run(20, 20.0, [5.141592654, 2.0, -1.141592654, 2.0]) + cool_down,
+    flat_table,
+    calibrated(header, [
+      "3.500000,30.500000,1.000000,1.200000,-0.200000,1.200000,1.000000,1.570796,1.200000",
+      "4.500000,31.500000,1.000000,1.200000,-0.200000,1.200000,1.000000,1.570796,1.200000",
+      "5.500000,32.500000,1.000000,1.200000,-0.200000,1.200000,1.000000,1.570796,1.200000",
+      "6.500000,33.500000,1.000000,1.200000,-0.200000,1.200000,1.000000,1.570796,1.200000",
+      "7.500000,34.500000,1.000000,0.000000,1.000000,,1.000000,1.570796,",
+      "8.500000,35.500000,1.000000,0.000000,1.000000,,1.000000,1.570796,",
+    ]),
+  )
+}
+
+test "one bad temperature in the standard doesn't stretch the range" with scenarios {
+  var temperatures = List.filled_by(36, at => 20.0 + F64(at) / 4.0 + [0.0, 1.0, 0.0, -1.0][at % 4])
+  temperatures[18] = 999.0
+  expect_calibrated(
+    "- -p 4 --exo down {calibrating} 3",
+    unit_sample(12, 16.0, 2.0),
+    csv_from(temperatures, List.filled_by(36, at => [3.641592654, 0.5, -2.641592654, 0.5][at % 4])),
+    "temperature,specific_heat\n0,0.8\n200,1.2\n",
+    calibrated(header, [
+      "3.500000,23.000000,2.000000,2.538000,-0.538000,1.269000,1.000000,1.570796,1.269000",
+      "4.500000,25.000000,2.000000,2.550000,-0.550000,1.275000,1.000000,1.570796,1.275000",
+      "5.500000,27.000000,2.000000,2.562000,-0.562000,1.281000,1.000000,1.570796,1.281000",
+      "6.500000,29.000000,2.000000,2.566500,-0.566500,1.283250,1.000000,1.570796,1.283250",
+      "7.500000,31.000000,2.000000,0.000000,2.000000,,1.000000,1.570796,",
+    ]),
+  )
+}
+
+test "a standard's opening hold puts no dip in the sample" with scenarios {
+  standard = csv_from(
+    List.filled_by(29, at => 20.0 + 2.0 * F64(max(at - 14, 0)) + [0.0, 1.0, 0.0, -1.0][at % 4]),
+    List.filled_by(29, at => {
+      2.0 * F64((at - 13).clamp(0, 2)) + [3.141592654, 0.0, -3.141592654, 0.0][at % 4]
+    }),
+  )
+
+  expect_calibrated(
+    "- -p 4 --exo down {calibrating} 3",
+    unit_sample(11, 14.0, 3.0),
+    standard,
+    flat_table,
+    calibrated(header, [
+      "3.500000,24.500000,3.000000,3.600000,-0.600000,1.200000,1.000000,1.570796,1.200000",
+      "4.500000,27.500000,3.000000,3.600000,-0.600000,1.200000,1.000000,1.570796,1.200000",
+      "5.500000,30.500000,3.000000,3.600000,-0.600000,1.200000,1.000000,1.570796,1.200000",
+      "6.500000,33.500000,3.000000,3.600000,-0.600000,1.200000,1.000000,1.570796,1.200000",
+    ]),
+  )
+}
+
+test "a standard's amplitude may be exactly 5% from its usual one" with scenarios {
+  standard = csv_from(
+    List.filled_by(
+      29,
+      at => 25.0 + [0.0, 1.0, 0.0, -1.0][at % 4] * if at < 20 { 1.0 } else { 1.05 },
+    ),
+    List.filled_by(29, at => [3.141592654, 0.0, -3.141592654, 0.0][at % 4]),
+  )
+
+  expect_calibrated(
+    "- -p 4 --exo down {calibrating} 3",
+    unit_sample(8, 21.5, 1.0),
+    standard,
+    flat_table,
+    calibrated(header, [
+      "3.500000,25.000000,1.000000,1.213228,-0.213228,1.213228,1.000000,1.570796,1.213228",
+    ]),
+  )
+}
+
+test "a standard whose amplitude never settles is refused" with scenarios {
+  standard = csv_from(
+    [25.0, 26.05, 25.0, 23.85, 25.0, 26.25, 25.0, 23.65, 25.0, 26.45, 25.0, 23.45],
+    List.filled_by(12, at => tau / 2.0 * (1.0 + 0.05 * F64(at)) * [1.0, 0.0, -1.0, 0.0][at % 4]),
+  )
+
+  expect_calibrated(
+    "- -p 4 --exo down {calibrating} 3",
+    unit_sample(8, 21.5, 1.0),
+    standard,
+    flat_table,
+    refused(
+      "--standard-run: it has no usable point. One needs a heat capacity above 0, at a "
+        + "temperature within the table, from 0 to 2000, and the modulation has to be steady around it"
+    ),
+  )
+}
+
 test "only some of the standard's options exits with 2, and names the rest" with scenarios {
   (given, missing) = each(
     ("--standard-run a --standard-table b", "--standard-mass"),
