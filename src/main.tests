@@ -2,7 +2,9 @@
 import math { tau }
 import random
 import server/scenarios { CommandResult, run_command, start_command }
-import ./plain { plain_is_refused, plain_rounded_row, plain_row }
+import ./plain {
+  plain_factors, plain_height, plain_is_refused, plain_rounded_row, plain_row, plain_steady,
+}
 import ./points { Value }
 import ./specimens { Specimen }
 
@@ -729,6 +731,76 @@ test "a standard whose amplitude never settles is refused" with scenarios {
         + "temperature within the table, from 0 to 2000, and the modulation has to be steady around it"
     ),
   )
+}
+
+// What can happen to a standard's run.
+type Mishap = bad_reading | change_of_rate | change_of_amplitude | pause | cool_down
+
+// Up to three of them, and how far through the run each one is, in 256ths.
+type Mishaps = List<(Mishap, u8)> where it.size <= 3
+
+// Twenty periods of a standard, which starts at 0 degrees and gains one in each period.
+fn temperatures_after(mishaps: Mishaps, samples: Int, edit rng: random.Rng) -> List<F64> {
+  swings = List.filled_by(20 * samples, at => (tau * F64(at) / F64(samples)).sin())
+  var temperatures = List.filled_by(swings.size, at => F64(at) / F64(samples) + swings[at])
+  for (mishap, position) in mishaps {
+    start = Int(position) * swings.size / 256
+    strength = [0.04, 0.1, 1.0][rng.below(3)] * (2.0 * rng.float() - 1.0)
+    for at in start..swings.size {
+      periods = F64(at - start) / F64(samples)
+      match mishap {
+        :bad_reading => if at == start { temperatures[at] += 100.0 * strength }
+        :change_of_rate => temperatures[at] += 3.0 * strength * periods
+        :change_of_amplitude => temperatures[at] += strength * swings[at]
+        :pause => if periods < 3.0 { temperatures[at] -= swings[at] }
+        :cool_down => temperatures[at] = temperatures[start] * (-periods / 3.0).exp()
+      }
+    }
+  }
+
+  temperatures
+}
+
+test "whatever happens to a standard, only its steady points give the factors and the range" (
+  mishaps: Mishaps,
+  seed: u64,
+) with scenarios {
+  // The sample has four samples in a period, and the standard may have more or fewer.
+  var rng = random.new(seed)
+  samples = [3, 4, 5, 8][rng.below(4)]
+  temperatures = temperatures_after(mishaps, samples, edit rng)
+  var standard = "time,temperature,heat_flow\n"
+  for at, temperature in temperatures {
+    heat_flow = 3.0 * (tau * F64(at) / F64(samples)).cos() + rng.float()
+    standard.add("{4.0 * F64(at) / F64(samples)},{temperature},{heat_flow}\n")
+  }
+
+  run = runs.parse(standard)
+  window = windows.choose(run.times, 4.0, 2)
+  curve = deconvolution.deconvolve(run, Settings { window, exotherm: :down, noise_floor: 0.01 })
+  factors = plain_factors(plain_steady(curve, samples), [(-90.0, 0.8), (90.0, 0.8)], 3.0)
+
+  heats = "temperature,specific_heat\n-90,0.8\n90,0.8\n"
+  files = [("standard.csv", standard.bytes), ("table.csv", heats.bytes)]
+  scenarios.run(main, autostart: false, files: files, () => {
+    // The sample's points are at every whole degree from -95 to 95.
+    outcome = run_command("- -p 4 --exo down {calibrating} 3", input: unit_sample(198, -98.5, 1.0))
+    is_wrong_period = plain_is_refused(temperatures, samples, 2)
+    reason = if is_wrong_period { "doesn't repeat" } else { "has to be steady" }
+    if is_wrong_period or factors.is_empty() {
+      expect outcome.exit_code == 1 and outcome.stdout == "" and outcome.stderr.contains(reason)
+      return
+    }
+
+    rows = outcome.stdout.lines()
+    expect outcome.exit_code == 0 and rows.size == 192
+    for at, row in rows[1..] {
+      factor = row.cut_last(',').1?.to_float()
+      expected = plain_height(factors, F64(at - 95))
+      expect (factor is none) == (expected is none)
+      expect ((factor else 0.0) - (expected else 0.0)).abs() <= 5.1e-7
+    }
+  })
 }
 
 test "only some of the standard's options exits with 2, and names the rest" with scenarios {

@@ -85,7 +85,7 @@ pub fn plain_is_refused(temperatures: [F64], period: Int, periods: Int) -> Bool 
 }
 
 // The height at `x` of the straight lines between `corners`, or none beyond their ends.
-fn plain_height(corners: [(F64, F64)], x: F64) -> F64? {
+pub fn plain_height(corners: [(F64, F64)], x: F64) -> F64? {
   for at in 1..corners.size {
     (x0, y0) = corners[at - 1]
     (x1, y1) = corners[at]
@@ -93,6 +93,24 @@ fn plain_height(corners: [(F64, F64)], x: F64) -> F64? {
   }
 
   none
+}
+
+// The points of a standard that aren't disturbed, and have no disturbed point within `period`
+// samples.
+pub fn plain_steady(standard: [Point], period: Int) -> List<Point> {
+  counted = standard.filter(point => point.heat_capacity is not none)
+  if counted.is_empty() { return [] }
+  usual = counted.map(point => point.temperature_amplitude).sorted()[(counted.size - 1) / 2]
+
+  var steady = List<Point>()
+  for at, point in standard {
+    near = standard[max(at - period, 0)..min(at + period + 1, standard.size)]
+    if near.all(other => (other.temperature_amplitude - usual).abs() * 100 <= usual * 5) {
+      steady.push(point)
+    }
+  }
+
+  steady
 }
 
 // The factor at each degree that has one, and at the ends of the calibrated range, from README.md's
