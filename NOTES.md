@@ -1,12 +1,5 @@
 # Notes
 
-## Open questions about the spec
-- **Should rule 5 go by the six-place amplitude?** It goes by the printed one, and ordinary rounding
-  would print a heat capacity beside an amplitude of `0` (0.3 K with `--places 0`), or beside one at
-  the floor (0.012 K with `--places 2`). The `--places` ticket doesn't change that rule, so those
-  amplitudes are rounded up, to `1` and `0.02`. If you'd rather have `0` and `0.01`, rule 5 has to
-  say "to six places".
-
 ## Rules that must always hold
 1. Every window spans a whole number of modulation periods, counted in samples. By the run's times,
    it's within a tenth of a period of that number, and no part of it is further out than that.
@@ -31,6 +24,8 @@
 11. `--places` only changes how numbers are written. It adds and drops no row, fills and empties no
     cell, and never changes whether a run is refused. Six places, the default, changes nothing.
 12. No printed number is further from its six-place value than one in the last place that's written.
+13. No point of the standard within a period of a disturbed one, as README.md defines them, counts
+    toward a factor or the calibrated range.
 
 ## Other rules that a user would notice
 - Columns are found by name, in any order or case, and other columns are ignored. But every row has

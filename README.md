@@ -77,18 +77,31 @@ subtracted,** from the sample or from the standard.
   heats above zero.
 
 Calibration starts from both runs' values as they'd be printed without it, to six places.
-1. A point of the standard is usable if its heat capacity is above zero, and its temperature is within
-   the table, ends included. Its known heat capacity is the standard's mass times the specific heat
-   there, on a straight line between the table's rows.
-2. The usable points are grouped by their nearest whole degree. A half goes up, so -0.5 is in 0. A
+1. The standard's usual amplitude is the median temperature amplitude of all its points that have a
+   heat capacity, within the table or not. With an even count, it's the lower middle one. Any point of
+   the standard is disturbed if its temperature amplitude differs from the usual one by more than 5% of
+   the usual one. A point is steady if neither it nor any point up to one period before or after it is
+   disturbed. That period is counted in the standard's samples, ends included.
+2. A point of the standard is usable if it's steady, its heat capacity is above zero, and its
+   temperature is within the table, ends included. Its known heat capacity is the standard's mass times
+   the specific heat there, on a straight line between the table's rows.
+3. The usable points are grouped by their nearest whole degree. A half goes up, so -0.5 is in 0. A
    degree's factor is the sum of its points' known heat capacities over the sum of their measured ones.
-3. The calibrated range runs from one degree below the lowest such degree to one above the highest,
+4. The calibrated range runs from one degree below the lowest such degree to one above the highest,
    ends included. Between degrees that have factors, however far apart, the factor is on a straight
    line. Beyond the lowest or highest, it's that degree's.
-4. In that range, the sample's heat capacity and reversing part are multiplied by the factor at the
+5. In that range, the sample's heat capacity and reversing part are multiplied by the factor at the
    point's temperature. Outside it, the row stays, with no heat capacity and a reversing part of 0.
 
 A last column, `calibration_factor`, is added. It's empty just where the point is outside the range.
+
+The first step leaves out a cool-down, a bad temperature, or the turn from a hold to a ramp. It has
+limits:
+- It only looks at the temperature. A bad heat flow reading goes unnoticed, and so does a disturbance
+  that moves the amplitude by 5% or less.
+- An amplitude that drifts narrows the range, to where it's within 5% of the usual one.
+- It trusts the majority. If a cool-down takes up most of the standard's run, trim the file.
+- The sample's points aren't screened.
 
 `--mass` works with or without calibration. It divides `total`, `reversing`, `non_reversing`,
 `heat_capacity` and `heat_flow_amplitude`, giving W/g and J/(g K), and those names then end in
@@ -127,7 +140,8 @@ that can't be read, or for only some of the three options. Only the sample's fil
 Otherwise it exits with 1 for the first of these:
 1. The sample is refused, just as it would be without these options.
 2. The table is bad. The message names `--standard-table`, and the line if there is one.
-3. The standard's run is refused, or has no usable point. The message names `--standard-run`.
+3. The standard's run is refused, as it is for a wrong period, or else has no usable point. The message
+   names `--standard-run`.
 4. No point of the sample is in the calibrated range. The message gives the range's ends.
 5. A result is too large to write, which is beyond about 9e12.
 

@@ -23,7 +23,7 @@ pub data NoUsablePoint { low: F64, high: F64 }
 pub NoUsablePoint is Shown {
   fn text(self) -> Text {
     "it has no usable point. One needs a heat capacity above 0, at a temperature within the "
-      + "table, from {@low} to {@high}"
+      + "table, from {@low} to {@high}, and the modulation has to be steady around it"
   }
 }
 
@@ -46,6 +46,7 @@ pub spec fn is_in_range(temperature: Value, range: Range) -> Bool {
   1_000_000 * range.low <= temperature.units <= 1_000_000 * range.high
 }
 
+// `standard` holds only the points where the modulation was steady.
 pub fn fit(standard: [Point], specific_heats: Polyline, standard_mass: Milligrams) -> Calibration {
   claim succeeds == any point in standard { is_usable(point, specific_heats) }
   claim if succeeds { result.standard_mass == standard_mass }

@@ -11,7 +11,8 @@ import ./rounding { Places }
 import ./runs
 import ./scaling
 import ./specific_heats
-import ./windows { Periods, Seconds }
+import ./steadiness
+import ./windows { Periods, Seconds, Window }
 
 // Rounding a steady ramp to 0.01 K can give it an amplitude of up to 0.008 K.
 const default_noise_floor: NoiseFloor = 0.01
@@ -22,7 +23,9 @@ const default_noise_floor: NoiseFloor = 0.01
 // each whole degree gets a factor: its points' known heat capacities over their measured ones.
 // That multiplies heat_capacity and reversing, and is added as the column calibration_factor. The
 // calibrated range ends one degree beyond the lowest and highest degrees that have factors. Outside
-// it, a row has no factor, no heat capacity and a reversing part of 0.
+// it, a row has no factor, no heat capacity and a reversing part of 0. A point of the standard
+// isn't used if any temperature amplitude within a period of it is over 5% from the standard's
+// median.
 //
 // --mass works with or without calibration. The columns that it divides end in _per_g.
 //
@@ -103,7 +106,10 @@ fn read_standard(options: Options) -> Standard? {
   }
 }
 
-fn analyze(input: [u8], options: Options) -> List<Point> {
+// A run's points, and the window that they were measured with.
+data Analysis { curve: List<Point>, window: Window }
+
+fn analyze(input: [u8], options: Options) -> Analysis {
   // The curve is that of the input's run, with the options that were given.
   claim before deconvolution.deconvolve(run, settings) {
     (any runs.parse(text) returned parsed { text == input.utf8_lossy() and identical(parsed, run) })
@@ -114,11 +120,13 @@ fn analyze(input: [u8], options: Options) -> List<Point> {
   }
 
   claim if succeeds {
-    last deconvolution.deconvolve returned curve and result == curve
+    last deconvolution.deconvolve(_, settings) returned curve
+      and result.curve == curve
+      and identical(result.window, settings.window)
   }
 
   claim if succeeds {
-    every point in result { points.keeps_to_floor(point, options.noise_floor) }
+    every point in result.curve { points.keeps_to_floor(point, options.noise_floor) }
   }
 
   // A run that nothing else refuses is refused just when most of its counted pairs have shifted.
@@ -135,14 +143,21 @@ fn analyze(input: [u8], options: Options) -> List<Point> {
   settings = Settings { window, exotherm: options.exo, noise_floor: options.noise_floor }
   curve = deconvolution.deconvolve(run, settings)
   repetition.check(curve, window)
-  curve
+  Analysis { curve, window }
 }
 
 fn calibrate(standard: Standard, options: Options) -> Calibration {
-  // The standard's run is analyzed as the sample's is, and is fitted with its own table and mass.
+  // The standard's run is analyzed as the sample's is, and its steady points are fitted with its
+  // own table and mass.
   claim before analyze(input, used) { input == standard.run and identical(used, options) }
+  claim before steadiness.keep_steady(curve, period) {
+    last analyze returned analyzed
+      and identical(analyzed.curve, curve)
+      and period == analyzed.window.samples_per_period
+  }
+
   claim before calibration.fit(curve, heats, mass) {
-    (last analyze returned analyzed and identical(analyzed, curve))
+    (last steadiness.keep_steady returned steady and identical(steady, curve))
       and (last specific_heats.parse(text) returned parsed
         and text == standard.specific_heats.utf8_lossy()
         and identical(parsed, heats))
@@ -157,9 +172,12 @@ fn calibrate(standard: Standard, options: Options) -> Calibration {
     fail StandardProblem.bad_table("{e}")
   }
 
-  calibration.fit(analyze(standard.run, options), known, standard.mass) catch e {
+  Analysis { curve, window } = analyze(standard.run, options) catch e {
     fail StandardProblem.bad_run("{e}")
   }
+
+  steady = steadiness.keep_steady(curve, window.samples_per_period)
+  calibration.fit(steady, known, standard.mass) catch e { fail StandardProblem.bad_run("{e}") }
 }
 
 // The points to print for the sample's run.
@@ -170,7 +188,7 @@ fn results_of(input: [u8], standard: Standard?, options: Options) -> List<Point>
 
   claim before scaling.apply(curve, fitted, mass) {
     (any analyze(text, used) returned analyzed {
-      text == input and identical(used, options) and identical(analyzed, curve)
+      text == input and identical(used, options) and identical(analyzed.curve, curve)
     })
       and (fitted is none) == (standard is none)
       and (fitted is none or any calibrate returned found { identical(fitted, some(found)) })
@@ -185,7 +203,7 @@ fn results_of(input: [u8], standard: Standard?, options: Options) -> List<Point>
     every point in result { points.keeps_to_floor(point, options.noise_floor) }
   }
 
-  curve = analyze(input, options)
+  curve = analyze(input, options).curve
   fitted = if standard is some(given) { some(calibrate(given, options)) } else { none }
   scaling.apply(curve, fitted, options.mass)
 }

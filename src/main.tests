@@ -589,7 +589,7 @@ test "of several reasons to refuse a calibrated run, the first is reported" with
       sapphire,
       far,
       "--standard-run: it has no usable point. One needs a heat capacity above 0, at a "
-        + "temperature within the table, from 293 to 303.5",
+        + "temperature within the table, from 293 to 303.5, and the modulation has to be steady around it",
     ),
     (
       in_kelvin,
@@ -616,7 +616,7 @@ test "the standard's run has the sample's window and noise floor" with scenarios
   )
 
   too_weak = "--standard-run: it has no usable point. One needs a heat capacity above 0, at a "
-    + "temperature within the table, from 20 to 30"
+    + "temperature within the table, from 20 to 30, and the modulation has to be steady around it"
   expect_calibrated(
     "- -p 4 --noise-floor 1 --exo down {calibrating} 2.5",
     resin,
@@ -842,7 +842,13 @@ test "a standard's wrong mass or unreadable file exits with 2, ahead of any refu
 test "the help explains calibration, with an example" with scenarios {
   with_tool(() => {
     help = run_command("--help").stdout
-    for words in ["calibration_factor", "_per_g", "calibrated range", "--standard-mass 25.4"] {
+    for words in [
+      "calibration_factor",
+      "_per_g",
+      "calibrated range",
+      "5%",
+      "--standard-mass 25.4",
+    ] {
       expect help.contains(words)
     }
   })
