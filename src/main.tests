@@ -399,6 +399,55 @@ test "a run that can't be analyzed exits with 1, and prints no curve" with scena
   })
 }
 
+// A run from 1 s with 12 samples every 5 s, whose times are rounded to 0.1 s. So a step is 0.4 s or
+// 0.5 s.
+fn run_with_rounded_times() -> Text {
+  specimen = Specimen { period: 5.0, heating_rate: 0.1, heat_capacity: 2.0 }
+  first_period = [1.0, 1.4, 1.8, 2.2, 2.7, 3.1, 3.5, 3.9, 4.3, 4.8, 5.2, 5.6]
+  rows = List.filled_by(25, at => {
+    time = F64(at) / 2.4
+    written = 5.0 * F64(at / 12) + first_period[at % 12]
+    "{written.to_fixed(1)},{specimen.temperature(time)},{specimen.heat_flow(time)}\n"
+  })
+
+  "time,temperature,heat_flow\n" + rows.join("")
+}
+
+test "a step may be exactly a quarter from the first, but no more" with scenarios {
+  input = run_with_rounded_times()
+  with_tool(() => {
+    expect run_command("- -p 5 --exo down", input: input) == printed([
+      "5.800000,25.479167,0.200000,0.200000,0.000000,2.000000,0.500000,1.256637",
+      "6.200000,25.520833,0.200000,0.200000,0.000000,2.000000,0.500000,1.256637",
+    ])
+
+    expect run_command("- -p 5 --exo down", input: input.replace("\n2.7,", "\n2.701,"))
+      == refused("line 6: the step in time differs from the first. Is a sample missing?")
+  })
+}
+
+test "a period may be exactly 0.1% from a whole number of samples" with scenarios {
+  input = "time,temperature,heat_flow\n60.000,20,2.570796327\n61.001,22,1\n62.002,22,-0.570796327\n"
+    + "63.003,22,1\n64.004,24,2.570796327\n65.005,26,1\n66.006,26,-0.570796327\n67.007,26,1\n"
+  with_tool(() => {
+    expect run_command("- -p 4 --exo down", input: input)
+      == printed(["63.503500,23.500000,1.000000,1.000000,0.000000,1.000000,1.000000,1.570796"])
+  })
+}
+
+// Near 1e12, floats are 0.00012 apart.
+test "a sound run is told from one with a missing sample, however large the times" with scenarios {
+  zeros = "0".repeat(each(0..9))
+  rows = List.filled_by(9, at => "999999999999.{zeros}{at},20,1\n")
+  input = "time,temperature,heat_flow\n" + rows.join("")
+  arguments = "- -p 0.{zeros}4 --exo down"
+  with_tool(() => {
+    expect run_command(arguments, input: input).exit_code == 0
+    expect run_command(arguments, input: input.replace(rows[4], ""))
+      == refused("line 6: the step in time differs from the first. Is a sample missing?")
+  })
+}
+
 test "a wrong command line or a missing file exits with 2" with scenarios {
   arguments = each(
     "absent.csv -p 60 --exo up",
