@@ -3,7 +3,8 @@ import math { tau }
 import random
 import server/scenarios { CommandResult, run_command, start_command }
 import ./plain {
-  plain_factors, plain_height, plain_is_refused, plain_rounded_row, plain_row, plain_steady,
+  plain_factors, plain_height, plain_is_refused, plain_is_well_timed, plain_rounded_row, plain_row,
+  plain_steady,
 }
 import ./points { Value }
 import ./specimens { Specimen }
@@ -445,6 +446,74 @@ test "a sound run is told from one with a missing sample, however large the time
     expect run_command(arguments, input: input).exit_code == 0
     expect run_command(arguments, input: input.replace(rows[4], ""))
       == refused("line 6: the step in time differs from the first. Is a sample missing?")
+  })
+}
+
+// A run's times and its period, in ticks of any length, and its window.
+data Timing { times: List<Int>, period: Int, periods: Int }
+
+type TimingLimit = step | mean_share | mean_samples | part_of_period | window | part_of_window
+
+// A run that's exactly on the limit. Its times are late if `sign` is 1, and early if it's -1.
+fn timing_on(limit: TimingLimit, sign: Int) -> Timing {
+  (count, step, period, periods) = match limit {
+    :step | :part_of_period => (41, 80, 640, 2)
+    :mean_share => (41, 1000 + sign, 4000, 2)
+    :mean_samples => (601, 4, 1200 - sign, 2)
+    :window => (380, 1250 + sign, 3750, 125)
+    :part_of_window => (65, 100, 400, 4)
+  }
+
+  times = List.filled_by(count, at => {
+    lag = match limit {
+      :step => if at == 11 { 15 } else if at == 12 { -5 } else { 0 }
+      :part_of_period => 5 * (4 - (at % 8 - 4).abs())
+      :part_of_window => 5 * (8 - (at % 16 - 8).abs())
+      :mean_share | :mean_samples | :window => 0
+    }
+
+    at * step + sign * lag
+  })
+
+  Timing { times, period, periods }
+}
+
+// A count of ticks of 10^-`places` s, with a decimal point or an exponent.
+fn written_time(ticks: i128, places: Int, has_exponent: Bool) -> Text {
+  if has_exponent { return "{ticks}e-{places}" }
+  digits = "{ticks.abs()}".pad_start(places + 1, '0')
+  point = digits.size - places
+  "{if ticks < 0 { "-" } else { "" }}{digits[..point]}.{digits[point..]}"
+}
+
+test "a run is refused for its timing just when it's beyond a limit, wherever its clock starts" (
+  seed: u64,
+) with scenarios {
+  var rng = random.new(seed)
+  edge = timing_on(each(TimingLimit.all), 2 * rng.below(2) - 1)
+  expect plain_is_well_timed(edge.times, edge.period, edge.periods)
+
+  // With finer ticks, the period or one time may be just to either side of the limit.
+  scale = 1000 + rng.below(1000)
+  var times = edge.times.map(time => time * scale), period = edge.period * scale
+  match rng.below(3) {
+    0 => period += 2 * rng.below(2) - 1
+    1 => times[rng.below(times.size)] += 2 * rng.below(2) - 1
+    else => {}
+  }
+
+  places = rng.below(19)
+  seconds = i128(rng.below(10.pow(rng.below(13)))) * 99 / 100
+  start = (seconds * 10.pow(places) + rng.below(10.pow(places))) * (rng.below(3) - 1)
+  var input = "time,temperature,heat_flow\n"
+  for time in times {
+    input.add("{written_time(start + time, places, rng.below(2) == 0)},20,1\n")
+  }
+
+  arguments = "- -p {written_time(period, places, false)} -w {edge.periods} --exo up"
+  is_sound = plain_is_well_timed(times, period, edge.periods)
+  with_tool(() => {
+    expect run_command(arguments, input: input).exit_code == if is_sound { 0 } else { 1 }
   })
 }
 

@@ -84,6 +84,35 @@ pub fn plain_is_refused(temperatures: [F64], period: Int, periods: Int) -> Bool 
   shifts.count(shift => shift > 1.0 / 50.0) > shifts.count(shift => shift <= 1.0 / 50.0)
 }
 
+// Whether a run is within every limit on timing, edges included. Its times and its period are in
+// whole ticks, and each limit is multiplied out, so nothing is rounded.
+pub fn plain_is_well_timed(times: [Int], period: Int, periods: Int) -> Bool {
+  steps = times.size - 1
+  length = times[steps] - times[0]
+  samples = (2 * period * steps + length) / (2 * length)
+  size = samples * periods
+  miss = (period * steps - samples * length).abs()
+  if samples < 3 or size > times.size or 1000 * miss > period * steps or 4 * miss > length {
+    return false
+  }
+
+  first_step = times[1] - times[0]
+  for late in 1..times.size {
+    if 4 * (times[late] - times[late - 1] - first_step).abs() > first_step { return false }
+    for apart in 1..=min(late, size - 1) {
+      between = times[late] - times[late - apart]
+      drift = (between * samples - apart * period).abs()
+      if apart <= samples and 4 * drift * steps > length * samples { return false }
+      if 10 * drift > period * samples { return false }
+
+      slip = ((between - periods * period) * steps + length).abs()
+      if apart == size - 1 and 10 * slip > period * steps { return false }
+    }
+  }
+
+  true
+}
+
 // The height at `x` of the straight lines between `corners`, or none beyond their ends.
 pub fn plain_height(corners: [(F64, F64)], x: F64) -> F64? {
   for at in 1..corners.size {
