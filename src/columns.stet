@@ -48,11 +48,16 @@ pub fn Reader.next(edit self) -> Bool {
 
 pub fn Reader.line(self) -> Size { @rows.line }
 
-// The current row's number in one of the needed columns.
-pub fn Reader.reading(self, column: Column) -> Reading {
+// The current row's text in one of the needed columns.
+pub fn Reader.cell(self, column: Column) -> Str {
   position = @names.find(column.name) else panic("the header has every needed column")
   cell = @rows.row.get(position) else panic("the row has as many cells as the header")
-  if cell.trim().to_float() is some(number) and Reading.of(number) is some(value) { return value }
+  cell.trim()
+}
+
+// The current row's number in one of the needed columns.
+pub fn Reader.reading(self, column: Column) -> Reading {
+  if @cell(column).to_float() is some(number) and Reading.of(number) is some(value) { return value }
   fail Problem.bad_number(@line(), column)
 }
 

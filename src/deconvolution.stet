@@ -23,8 +23,10 @@ pub fn deconvolve(run: Run, settings: Settings) -> List<Point> {
 
   // The window was chosen for this run's times.
   proved require window.size <= run.size()
-  proved require windows.is_period_of(run.times, window.period, window.samples_per_period)
-  proved require windows.spans_whole_periods(run.times, window.period, window.periods, window.size)
+  proved require windows.is_period_of(run.elapsed, window.period, window.samples_per_period)
+  proved require windows.spans_whole_periods(
+    run.elapsed, window.period, window.periods, window.size,
+  )
 
   // One object serves the whole run, and its window is the whole periods that were chosen.
   claim Fourier.open.calls.size == 1

@@ -9,7 +9,7 @@ type Periods = Int where 2 <= it <= 4
 
 fn curve_of(specimen: Specimen, periods: windows.Periods) -> List<Point> {
   run = runs.parse(specimen.csv())
-  window = windows.choose(run.times, specimen.period, periods)
+  window = windows.choose(run.elapsed, specimen.period, periods)
   deconvolve(run, Settings { window, exotherm: :down })
 }
 
@@ -68,7 +68,7 @@ test "a reaction's peak isn't mistaken for heat capacity, at any window length" 
 
   run = runs.parse(text)
   (periods, tolerance) = each((2, 0.3), (5, 0.15), (8, 0.06))
-  window = windows.choose(run.times, specimen.period, periods)
+  window = windows.choose(run.elapsed, specimen.period, periods)
   for point in deconvolve(run, Settings { window, exotherm: :down }) {
     expect point.heat_capacity is some(capacity) and (F64(capacity) - 20.0).abs() < tolerance
   }
@@ -90,7 +90,7 @@ fn ramp_curve(level: F64, rise: F64, samples: Size, periods: Periods) -> List<Po
 
   run = runs.parse(text)
   deconvolve(run, Settings {
-    window: windows.choose(run.times, F64(samples), periods),
+    window: windows.choose(run.elapsed, F64(samples), periods),
     exotherm: :up,
   })
 }
@@ -137,7 +137,7 @@ test "uneven times are refused before a ramp seems to swing by a quarter of a st
 ) {
   ramp = Specimen { period: F64(samples), heating_rate: 1.0, modulation: 0.0 }
   run = run_at(wandering_times(3 * samples + 1, samples, F64(rate) / 1000.0, phase), ramp)
-  window = windows.choose(run.times, ramp.period, 2) catch _ {
+  window = windows.choose(run.elapsed, ramp.period, 2) catch _ {
     expect rate * samples >= 500
     return
   }
@@ -159,7 +159,7 @@ test "a window is refused before a wandering clock takes a tenth off its amplitu
   // allowed.
   error = F64(rate) / 500.0 / F64(samples)
   run = run_at(wandering_times(2 * size + 1, size, error, phase), specimen)
-  window = windows.choose(run.times, specimen.period, periods) catch _ {
+  window = windows.choose(run.elapsed, specimen.period, periods) catch _ {
     expect error * F64(size) / 2.0 >= 0.099 * specimen.period
     return
   }
@@ -185,7 +185,7 @@ test "a sample only affects the points whose windows hold it" (
   var lines = specimen.csv().lines().map(line => Text(line))
   lines[at + 1] = "{at},{spike},{-spike}"
   run = runs.parse(lines.join("\n"))
-  window = windows.choose(run.times, specimen.period, periods)
+  window = windows.choose(run.elapsed, specimen.period, periods)
 
   calm = curve_of(specimen, periods)
   for first, point in deconvolve(run, Settings { window, exotherm: :down }) {
@@ -205,7 +205,7 @@ test "C's rounding never trips the check on its averages" (
   for at in 0..3 * size { text.add("{at},25,{pattern[at % pattern.size]}\n") }
 
   run = runs.parse(text)
-  window = windows.choose(run.times, F64(samples), periods)
+  window = windows.choose(run.elapsed, F64(samples), periods)
   expect deconvolve(run, Settings { window, exotherm: :down }).size == 2 * size + 1
 }
 

@@ -106,6 +106,12 @@ fn read_standard(options: Options) -> Standard? {
   }
 }
 
+data BadTiming { message: Text }
+
+BadTiming is Shown {
+  fn text(self) -> Text { @message }
+}
+
 // A run's points, and the window that they were measured with.
 data Analysis { curve: List<Point>, window: Window }
 
@@ -139,7 +145,10 @@ fn analyze(input: [u8], options: Options) -> Analysis {
 
   // Instruments may write a degree sign in an older encoding, in a column that isn't needed.
   run = runs.parse(input.utf8_lossy())
-  window = windows.choose(run.times, options.period, options.window)
+  window = windows.choose(run.elapsed, options.period, options.window) catch problem {
+    fail BadTiming { message: problem.message(run.times) }
+  }
+
   settings = Settings { window, exotherm: options.exo, noise_floor: options.noise_floor }
   curve = deconvolution.deconvolve(run, settings)
   repetition.check(curve, window)

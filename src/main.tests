@@ -382,6 +382,10 @@ test "a run that can't be analyzed exits with 1, and prints no curve" with scena
       == refused("line 3: the time isn't after the one before it")
     expect run_command(piped, input: "{columns}0,1,1\n1,1,1\n2.2,1,1\n3.4,1,1\n4.2,1,1\n5,1,1\n")
       == refused("the sampling rate drifts in the period that starts at 0 s")
+    expect run_command(
+      piped,
+      input: "{columns}9,1,1\n10,1,1\n11.2,1,1\n12.4,1,1\n13.2,1,1\n14,1,1\n",
+    ) == refused("the sampling rate drifts in the period that starts at 9 s")
     expect run_command(piped, input: "{columns}0,1,1\n1,1,1\n3,1,1\n")
       == refused("line 4: the step in time differs from the first. Is a sample missing?")
     expect run_command("- -p 3.002 -w 200 --exo up", input: Specimen { count: 600 }.csv())
@@ -894,7 +898,7 @@ test "whatever happens to a standard, only its steady points give the factors an
   }
 
   run = runs.parse(standard)
-  window = windows.choose(run.times, 4.0, 2)
+  window = windows.choose(run.elapsed, 4.0, 2)
   curve = deconvolution.deconvolve(run, Settings { window, exotherm: :down, noise_floor: 0.01 })
   factors = plain_factors(plain_steady(curve, samples), [(-90.0, 0.8), (90.0, 0.8)], 3.0)
 

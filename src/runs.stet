@@ -3,6 +3,7 @@ must only panic explicitly
 
 import ./columns
 import ./fourier { Reading }
+import ./timing { WrittenTime }
 
 // How far a step in time may differ from the first step, as a share of it. That allows for rounded
 // times, but not for a missing sample.
@@ -11,11 +12,15 @@ const step_tolerance = 0.25
 // Samples that are evenly spaced in time, in seconds, degrees and milliwatts.
 pub type Run {
   pub readonly times: List<Reading> = [],
+  // The time since the first sample. The limits on timing go by this, since it's the same wherever
+  // the clock starts.
+  pub readonly elapsed: List<F64> = [],
   pub readonly temperatures: List<Reading> = [],
   pub readonly heat_flows: List<Reading> = [],
 }
   claim @temperatures.size == @times.size and @heat_flows.size == @times.size
-  claim every at in 1..@times.size { is_even_step(@times, at) }
+  claim @elapsed.size == @times.size
+  claim every at in 1..@elapsed.size { is_even_step(@elapsed, at) }
 
 // Whether the time rises to sample `at`, by the first step give or take a quarter of it. So no
 // sample is missing, repeated or out of order.
@@ -43,16 +48,21 @@ pub fn Run.size(self) -> Size { @times.size }
 
 pub fn parse(text: Str) -> Run {
   var rows = columns.reader(text, [:time, :temperature, :heat_flow])
-  var run = Run {}
+  var run = Run {}, first: WrittenTime? = none
   while rows.next() {
     // check_step extends this to each new sample, before it's kept.
-    invariant every at in 1..run.times.size { is_even_step(run.times, at) }
+    invariant every at in 1..run.elapsed.size { is_even_step(run.elapsed, at) }
 
     time = rows.reading(:time)
-    check_step(run.times, time, rows.line())
+    written = timing.written_as(rows.cell(:time), time)
+    start = first else written
+    first = start
+    elapsed = timing.seconds_between(start, written)
+    check_step(run.elapsed, elapsed, rows.line())
     temperature = rows.reading(:temperature)
     heat_flow = rows.reading(:heat_flow)
     run.times.push(time)
+    run.elapsed.push(elapsed)
     run.temperatures.push(temperature)
     run.heat_flows.push(heat_flow)
   }
@@ -60,7 +70,7 @@ pub fn parse(text: Str) -> Run {
   run
 }
 
-fn check_step(earlier: [Reading], time: Reading, line: Int) {
+fn check_step(earlier: [F64], time: F64, line: Int) {
   claim succeeds == (earlier.is_empty() or is_even_step(earlier + [time], earlier.size))
 
   previous = earlier.last() else return

@@ -58,7 +58,8 @@ test "other columns never change the run, whatever they're named and hold" (
   var writer = csv.Writer.for_programs(each(',', ';', '\t', '|'))
   writer.write_row(names)
   writer.write_row(cells)
-  expect parse(writer.take_text()) == Run { times: [7.0], temperatures: [20.5], heat_flows: [-1.0] }
+  expect parse(writer.take_text())
+    == Run { times: [7.0], elapsed: [0.0], temperatures: [20.5], heat_flows: [-1.0] }
 }
 
 test "every row is read, in order and to the last digit" (samples: List<(Reading, Reading)>) {

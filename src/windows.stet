@@ -24,33 +24,38 @@ pub type Window {
 }
   claim @size == @periods * @samples_per_period and @samples_per_period >= min_samples_per_period
 
+// `first` is the sample where the trouble starts.
 pub type Problem =
   | shorter_than_a_period
   | too_few_samples(per_period: F64)
   | fractional_period(samples: F64)
-  | rate_drifts(time: F64)
+  | rate_drifts(first: Size)
   | too_long(max_periods: Int)
-  | window_slips(time: F64, periods: F64)
-  | window_wanders(time: F64)
+  | window_slips(first: Size, periods: F64)
+  | window_wanders(first: Size)
 
-pub Problem is Shown {
-  fn text(self) -> Text {
-    match self {
-      :shorter_than_a_period => "the run is shorter than one period"
-      :too_few_samples(samples) =>
-        "a period is {samples.to_fixed(3)} samples, and has to be at least {min_samples_per_period}"
-      :fractional_period(samples) =>
-        "a period is {samples.to_fixed(3)} samples, and has to be a whole number"
-      :rate_drifts(time) => "the sampling rate drifts in the period that starts at {time} s"
-      :too_long(max_periods) =>
-        "the window is longer than the run, which has {max_periods.with_noun("whole period")}"
-      :window_slips(time, periods) =>
-        "the window that starts at {time} s spans {periods.to_fixed(3)} periods, and has to span a "
-          + "whole number. Try a shorter one"
-      :window_wanders(time) =>
-        "the sampling rate drifts too far within a window, after {time} s. Try a shorter one"
-    }
+// `times` are the run's own, by which its samples are named.
+pub fn Problem.message(self, times: [F64]) -> Text {
+  match self {
+    :shorter_than_a_period => "the run is shorter than one period"
+    :too_few_samples(samples) =>
+      "a period is {samples.to_fixed(3)} samples, and has to be at least {min_samples_per_period}"
+    :fractional_period(samples) =>
+      "a period is {samples.to_fixed(3)} samples, and has to be a whole number"
+    :rate_drifts(first) =>
+      "the sampling rate drifts in the period that starts at {time_of(first, times)} s"
+    :too_long(max_periods) =>
+      "the window is longer than the run, which has {max_periods.with_noun("whole period")}"
+    :window_slips(first, periods) => "the window that starts at {time_of(first, times)} s spans {periods.to_fixed(3)} periods, and "
+      + "has to span a whole number. Try a shorter one"
+    :window_wanders(first) =>
+      "the sampling rate drifts too far within a window, after {time_of(first, times)} s. Try a "
+        + "shorter one"
   }
+}
+
+fn time_of(sample: Size, times: [F64]) -> F64 {
+  times.get(sample) else panic("a problem is at one of its run's samples")
 }
 
 // The run's mean step in time.
@@ -83,7 +88,7 @@ spec fn lasts_whole_periods(times: [F64], period: F64, periods: Int, size: Int) 
   }
 }
 
-// `times` are those of a run's samples.
+// `times` are those of a run's samples, counted from the first.
 pub fn choose(times: [F64], period: Seconds, periods: Periods) -> Window {
   claim if succeeds { result.periods == periods and result.size <= times.size }
 
@@ -126,7 +131,7 @@ fn check_slip(times: [F64], window: Window) {
   for first in 0..times.size - window.size + 1 {
     spanned = (times[first + window.size - 1] - times[first] + step) / window.period
     if not ((spanned - F64(window.periods)).abs() <= slip_tolerance) {
-      fail Problem.window_slips(times[first], spanned)
+      fail Problem.window_slips(first, spanned)
     }
   }
 
@@ -134,7 +139,7 @@ fn check_slip(times: [F64], window: Window) {
   counted_step = window.period / F64(window.samples_per_period)
   tolerance = slip_tolerance * window.period
   if drift.find_drift(times, counted_step, window.size - 1, tolerance) is some(first) {
-    fail Problem.window_wanders(times[first])
+    fail Problem.window_wanders(first)
   }
 }
 
@@ -167,7 +172,7 @@ fn count_samples(times: [F64], period: Seconds) -> Size {
   }
 
   if drift.find_drift(times, period / F64(whole), whole, sample_tolerance * step) is some(first) {
-    fail Problem.rate_drifts(times[first])
+    fail Problem.rate_drifts(first)
   }
 
   whole

@@ -1,0 +1,54 @@
+// Keeps a float's rounding out of the limits on timing.
+must only panic explicitly
+
+import ./fourier { Reading }
+
+// A time keeps 36 significant digits, so that the difference of two fits in an i128.
+const full_digits: i128 = 100_000_000_000_000_000_000_000_000_000_000_000
+const int_digits = 1_000_000_000_000_000_000
+
+type Digits = i128 where -10 * full_digits < it < 10 * full_digits
+
+// A time as it's written, which is `digits` times 10^`exponent` seconds. A float would lose a short
+// step on a clock that reads far from 0.
+pub type WrittenTime { digits: Digits, exponent: Int }
+
+// `text` is a number, and `nearest` is the float that it reads as.
+pub fn written_as(text: Str, nearest: Reading) -> WrittenTime {
+  // Only a zero, or what's too small to tell from one, can have an exponent of any size.
+  if nearest == 0.0 { return WrittenTime { digits: 0, exponent: 0 } }
+
+  var digits: Digits = 0, exponent = 0, is_fraction = false
+  for at, byte in text.bytes {
+    if byte.to_digit(10) is some(digit) {
+      if digits < full_digits { digits = 10 * digits + digit } else { exponent += 1 }
+      if is_fraction { exponent -= 1 }
+    } else if byte == '.' {
+      is_fraction = true
+    } else if byte is 'e' | 'E' {
+      exponent += text.bytes[at + 1..].to_int() else panic("any other exponent fits in an Int")
+      break
+    }
+  }
+
+  WrittenTime { digits: if nearest < 0.0 { -digits } else { digits }, exponent }
+}
+
+// Subtracts the digits, and only then rounds to a float.
+pub fn seconds_between(start: WrittenTime, end: WrittenTime) -> F64 {
+  if start.exponent < end.exponent { return -seconds_between(end, start) }
+
+  var coarse = start, fine = end
+  while coarse.exponent > fine.exponent and coarse.digits.abs() < full_digits {
+    coarse = WrittenTime { digits: coarse.digits * 10, exponent: coarse.exponent - 1 }
+  }
+
+  // Digits that are beyond the larger time's 36 are dropped.
+  while fine.exponent < coarse.exponent and fine.digits != 0 {
+    fine = WrittenTime { digits: fine.digits / 10, exponent: fine.exponent + 1 }
+  }
+
+  difference = fine.digits - coarse.digits
+  F64.from_decimal(Int(difference / int_digits), coarse.exponent + 18)
+    + F64.from_decimal(Int(difference % int_digits), coarse.exponent)
+}
