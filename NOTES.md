@@ -26,12 +26,17 @@
 12. No printed number is further from its six-place value than one in the last place that's written.
 13. No point of the standard within a period of a disturbed one, as README.md defines them, counts
     toward a factor or the calibrated range.
+14. A run that's within every limit on timing, edges included, is never refused for its timing, wherever
+    its clock starts. That goes by the times and the period as they're written. Each limit, including
+    rule 1's, has only the margin for rounding that README.md gives.
+15. A missing sample is refused, however large the times.
 
 ## Other rules that a user would notice
 - Columns are found by name, in any order or case, and other columns are ignored. But every row has
   to be valid CSV, with as many cells as the header, and a needed column can't be named twice.
 - A reading has to be from -1e12 to 1e12, with a decimal point and not a comma.
-- Each step in time has to be within a quarter of the first step, so a missing sample is refused.
+- Each step in time has to be within a quarter of the first step.
+- A row's `time` is worked out in floats, so on a clock beyond about 1e9 s its last places may be off.
 - A period counts as a whole number of samples if it's within 0.1% of one on average, and within a
   quarter of a sample everywhere in the run. So must each part of a period be, which refuses samples
   that bunch up.

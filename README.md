@@ -40,6 +40,12 @@ That run has room for one window, so it prints one row:
 | `--standard-mass MG` | The standard's mass. |
 | `--places N` | The decimal places to write, from 0 to 6. The default is 6. |
 
+Every limit on timing includes its edge, and goes by the times and the period as they're written. Times
+are read to 36 significant digits and counted from the first sample, so it doesn't matter where the
+clock starts. To cover the arithmetic's rounding, each limit has a margin of at most 4e-15 of the run's
+length, which is 1.4e-11 s in an hour. It's never over a thousandth of the limit, so it can't hide a
+missing sample.
+
 It exits with 1 if the run can't be analyzed, and then prints no rows. It exits with 2 for a wrong
 option or a file that can't be read, with 3 if output was lost, and with 141 if its pipe was closed.
 101 means a fault in the program, such as a failed check on C.
@@ -190,8 +196,8 @@ which is the modulation's place in its cycle. Nothing is proved about C, so the 
 measurements as given. A point is one window's results, and becomes one row.
 
 **Proved of the timing.** These rules go by the `--period` that you give. Nothing proves that it's the
-modulation's real period. Their limits are worked out in floats, so a run that's exactly on a limit,
-such as one with steps of 0.4 s and 0.5 s, may be refused.
+modulation's real period. They're about the times since the first sample, as floats, and each limit has
+its margin. That those times are the written ones, and that the margin is enough, is only tested.
 - **The run.** No reading that's used is beyond 1e12. Each step in time is within a quarter of the
   first, so no sample is missing, repeated or out of order.
 - **The period.** The count of samples in a period matches `--period` and the run's times: within
@@ -256,6 +262,8 @@ rows.
 - That some wrong periods do shift the pairs, and that one within 1.5% doesn't, on simulated runs.
 - That the default floor gives no heat capacity to an evenly sampled, steady ramp that's rounded to
   0.01 K or finer, and so that such a ramp is never refused for its period.
+- That a run on any limit on timing is accepted, and one just beyond it refused, wherever its clock
+  starts. That's against a plain version in whole numbers.
 - How far the uneven times that are allowed can move an amplitude.
 - That C stays inside its buffers and frees them, where Valgrind is installed.
 - That the formulas recover a specimen's heat capacity and reaction, on simulated runs with known

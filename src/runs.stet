@@ -3,7 +3,7 @@ must only panic explicitly
 
 import ./columns
 import ./fourier { Reading }
-import ./timing { WrittenTime }
+import ./timing { WrittenTime, with_margin }
 
 // How far a step in time may differ from the first step, as a share of it. That allows for rounded
 // times, but not for a missing sample.
@@ -29,7 +29,7 @@ spec fn is_even_step(times: [F64], at: Int) -> Bool {
 
   step = times[at] - times[at - 1]
   first_step = times[1] - times[0]
-  step > 0.0 and (at == 1 or (step - first_step).abs() <= 0.25 * first_step)
+  step > 0.0 and (at == 1 or (step - first_step).abs() <= with_margin(0.25 * first_step, times[at]))
 }
 
 pub type Problem = time_does_not_rise(line: Int) | uneven_step(line: Int)
@@ -79,7 +79,7 @@ fn check_step(earlier: [F64], time: F64, line: Int) {
 
   [first, second, ..] = earlier else return
   first_step = second - first
-  if not ((step - first_step).abs() <= step_tolerance * first_step) {
+  if not ((step - first_step).abs() <= with_margin(step_tolerance * first_step, time)) {
     fail Problem.uneven_step(line)
   }
 }

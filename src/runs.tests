@@ -101,6 +101,13 @@ test "times have to rise in even steps, though they may be rounded" {
   expect at_times(["0", "2", "3"]) fails Problem.uneven_step(4)
 }
 
+test "the margin on a step covers rounding late in a long run, and nothing more" {
+  // Steps are of 0.4 s and 0.5 s by turns.
+  times = List.filled_by(100_000, at => "{17_000_000_001 + 9 * at / 2}e-1")
+  expect at_times(times.map(time => time[..])).size() == 100_000
+  expect at_times(["1", "1.4", "1.90000000000001"]) fails Problem.uneven_step(4)
+}
+
 test "damaged input is read or refused, with no panic" (position: u16, new_byte: u8?) {
   var input = copy "{header}0,20.5,-1\n1,\"21\",2e-3\r\n2,22,3\n".bytes
   index = Int(position) % input.size

@@ -3,6 +3,15 @@ must only panic explicitly
 
 import ./fourier { Reading }
 
+// Working out how far a run is from a limit takes under 20 roundings, each of up to 1.1e-16.
+const rounding_margin = 4e-15
+
+// Widens a limit by what rounding can add, so that its edge is included. `scale` is the largest
+// number that the comparison is worked out from, in the limit's own units.
+pub fn with_margin(limit: F64, scale: F64) -> F64 {
+  limit + min(rounding_margin * scale, limit / 1000.0)
+}
+
 // A time keeps 36 significant digits, so that the difference of two fits in an i128.
 const full_digits: i128 = 100_000_000_000_000_000_000_000_000_000_000_000
 const int_digits = 1_000_000_000_000_000_000

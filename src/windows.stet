@@ -3,6 +3,7 @@ must only panic explicitly
 
 import ./drift
 import ./fourier { min_periods, min_samples_per_period }
+import ./timing { with_margin }
 
 // Clocks drift and times are rounded, so a period may miss a whole number of samples by a little:
 // by this share of itself on average, and by this many samples anywhere in the run.
@@ -58,33 +59,41 @@ fn time_of(sample: Size, times: [F64]) -> F64 {
   times.get(sample) else panic("a problem is at one of its run's samples")
 }
 
+// The time from the run's first sample to its last.
+spec fn length_of(times: [F64]) -> F64 {
+  if times.size < 2 { 0.0 } else { times[times.size - 1] - times[0] }
+}
+
 // The run's mean step in time.
 spec fn step_of(times: [F64]) -> F64 {
-  if times.size < 2 { 0.0 } else { (times[times.size - 1] - times[0]) / F64(times.size - 1) }
+  if times.size < 2 { 0.0 } else { length_of(times) / F64(times.size - 1) }
 }
 
 // Whether `period` is `samples` steps of the run: to within 0.1% on average, and to within a
 // quarter of a step both on average and over any period, or any part of one.
 pub spec fn is_period_of(times: [F64], period: F64, samples: Size) -> Bool {
   step = step_of(times)
-  miss = (period / step - F64(samples)).abs()
+  exact = period / step
+  miss = (exact - F64(samples)).abs()
+  tolerance = with_margin(0.25 * step, length_of(times))
   3 <= samples <= times.size
-    and miss <= 0.001 * (period / step)
-    and miss <= 0.25
-    and drift.keeps_time(times, period / F64(samples), samples, 0.25 * step)
+    and miss <= with_margin(0.001 * exact, exact)
+    and miss <= with_margin(0.25, exact)
+    and drift.keeps_time(times, period / F64(samples), samples, tolerance)
 }
 
 // Whether each window of `size` samples is `periods` periods to within a tenth of one, both from
 // end to end and between any two of its samples.
 pub spec fn spans_whole_periods(times: [F64], period: F64, periods: Periods, size: Int) -> Bool {
+  tolerance = with_margin(0.1 * period, length_of(times))
   lasts_whole_periods(times, period, periods, size)
-    and drift.keeps_time(times, period / F64(size / periods), size - 1, 0.1 * period)
+    and drift.keeps_time(times, period / F64(size / periods), size - 1, tolerance)
 }
 
 spec fn lasts_whole_periods(times: [F64], period: F64, periods: Int, size: Int) -> Bool {
   1 <= size <= times.size and every first in 0..times.size - size + 1 {
     duration = times[first + size - 1] - times[first] + step_of(times)
-    (duration / period - F64(periods)).abs() <= 0.1
+    (duration / period - F64(periods)).abs() <= with_margin(0.1, length_of(times) / period)
   }
 }
 
@@ -128,25 +137,32 @@ fn check_slip(times: [F64], window: Window) {
   claim succeeds == spans_whole_periods(times, window.period, window.periods, window.size)
 
   step = mean_step(times)
+  max_slip = with_margin(slip_tolerance, length(times) / window.period)
   for first in 0..times.size - window.size + 1 {
     spanned = (times[first + window.size - 1] - times[first] + step) / window.period
-    if not ((spanned - F64(window.periods)).abs() <= slip_tolerance) {
+    if not ((spanned - F64(window.periods)).abs() <= max_slip) {
       fail Problem.window_slips(first, spanned)
     }
   }
 
   // A window can also slip and then slip back.
   counted_step = window.period / F64(window.samples_per_period)
-  tolerance = slip_tolerance * window.period
+  tolerance = with_margin(slip_tolerance * window.period, length(times))
   if drift.find_drift(times, counted_step, window.size - 1, tolerance) is some(first) {
     fail Problem.window_wanders(first)
   }
 }
 
+fn length(times: [F64]) -> F64 {
+  require times.size >= 2
+
+  times[times.size - 1] - times[0]
+}
+
 fn mean_step(times: [F64]) -> F64 {
   require times.size >= 2
 
-  (times[times.size - 1] - times[0]) / F64(times.size - 1)
+  length(times) / F64(times.size - 1)
 }
 
 // Returns how many samples a period has, if that's the same whole number throughout the run.
@@ -167,11 +183,13 @@ fn count_samples(times: [F64], period: Seconds) -> Size {
   whole = exact.round().to_int(0, times.size) else fail Problem.shorter_than_a_period
   if whole < min_samples_per_period { fail Problem.too_few_samples(exact) }
   miss = (exact - F64(whole)).abs()
-  if not (miss <= mean_tolerance * exact and miss <= sample_tolerance) {
+  if not (miss <= with_margin(mean_tolerance * exact, exact)
+      and miss <= with_margin(sample_tolerance, exact)) {
     fail Problem.fractional_period(exact)
   }
 
-  if drift.find_drift(times, period / F64(whole), whole, sample_tolerance * step) is some(first) {
+  tolerance = with_margin(sample_tolerance * step, length(times))
+  if drift.find_drift(times, period / F64(whole), whole, tolerance) is some(first) {
     fail Problem.rate_drifts(first)
   }
 
@@ -179,7 +197,7 @@ fn count_samples(times: [F64], period: Seconds) -> Size {
 }
 
 proof fn rounds_to_nearest(number: F64, whole: Size) {
-  require whole <= 1 << 48, (number - F64(whole)).abs() <= 0.25
+  require whole <= 1 << 48, (number - F64(whole)).abs() <= 0.26
   claim number.round().to_int() == some(whole)
 
   prove 0.0 <= F64(whole) <= 3e14
