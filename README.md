@@ -197,7 +197,8 @@ measurements as given. A point is one window's results, and becomes one row.
 
 **Proved of the timing.** These rules go by the `--period` that you give. Nothing proves that it's the
 modulation's real period. They're about the times since the first sample, as floats, and each limit has
-its margin. That those times are the written ones, and that the margin is enough, is only tested.
+its margin. That's proved to be tiny, with steps from 1e-20 s up. That those times are the written ones,
+and that the margin is enough for a run that's on a limit, is only tested.
 - **The run.** No reading that's used is beyond 1e12. Each step in time is within a quarter of the
   first, so no sample is missing, repeated or out of order.
 - **The period.** The count of samples in a period matches `--period` and the run's times: within
@@ -221,9 +222,11 @@ its margin. That those times are the written ones, and that the margin is enough
   as "A wrong period" says.
 
 **Proved of calibration and mass.** That the factors are the right ones is only tested.
-- **The calibrated range.** The standard's run is analyzed with the sample's options. Its points give a
-  calibration just when at least one is usable. The range ends one degree beyond the lowest and the
-  highest degree that has a usable point.
+- **Steady points.** The standard's run is analyzed with the sample's options. The factors and the range
+  are worked out from all of its steady points and no others, by its own count of samples in a period.
+  So no point within a period of a disturbed one counts toward either.
+- **The calibrated range.** The standard's points give a calibration just when at least one is usable.
+  The range ends one degree beyond the lowest and the highest degree that has a usable point.
 - **No extrapolation.** A point has a factor just when it's in the range. Outside, it has no heat
   capacity and a reversing part of 0. Rounding aside, its factor is between the smallest and largest
   factors of the degrees that have usable points. A sample is refused for the range just when none of
@@ -270,7 +273,8 @@ rows.
   answers. No real instrument's data was tried.
 - The degrees' factors, and the straight lines between them and between the table's rows, against a
   plain version. On a simulated instrument with a lag of 5 s, calibration recovers a specific heat and
-  a peak's area.
+  a peak's area. It also recovers a heat capacity from a simulated standard that has an opening hold, a
+  bad temperature and a cool-down.
 - The order of the failures that calibration adds, and their messages.
 - That `--places` never changes whether a run is refused.
 - Reading the command line and the files, that each CSV row becomes the sample or the table's row that

@@ -73,6 +73,11 @@ pub fn parse(text: Str) -> Run {
 fn check_step(earlier: [F64], time: F64, line: Int) {
   claim succeeds == (earlier.is_empty() or is_even_step(earlier + [time], earlier.size))
 
+  // However far into the run it is, the margin is too small to hide a missing sample.
+  claim if succeeds and earlier is [first, second, ..] and 1e-20 <= second - first <= 1e20 {
+    (time - earlier[earlier.size - 1] - (second - first)).abs() <= 0.251 * (second - first)
+  }
+
   previous = earlier.last() else return
   step = time - previous
   if not (step > 0.0) { fail Problem.time_does_not_rise(line) }

@@ -6,14 +6,52 @@ import ./points { Point, Value }
 
 const tolerance_percent = 5  // of the usual amplitude
 
+// Whether `amplitude` would be the middle one, or the lower of the middle two, if the amplitudes of
+// the points that have a heat capacity were in order.
+spec fn is_usual(amplitude: Value, curve: [Point]) -> Bool {
+  counted = curve.filter_map(point => point.heat_capacity.map(_ => point.temperature_amplitude))
+  2 * counted.count(other => other < amplitude) < counted.size
+    and 2 * counted.count(other => other <= amplitude) >= counted.size
+}
+
+// Whether every amplitude from `period` samples before `at` to as many after is within 5% of
+// `usual`.
+spec fn is_steady(curve: [Point], at: Int, usual: Value, period: Size) -> Bool {
+  every near in 0..curve.size {
+    if at - period <= near <= at + period {
+      19 * usual.units <= 20 * curve[near].temperature_amplitude.units <= 21 * usual.units
+    }
+  }
+}
+
+// The steady points among the first `count`, in order.
+spec fn steady_points(curve: [Point], count: Int, usual: Value, period: Size) -> [Point] {
+  if not (1 <= count <= curve.size) { return [] }
+  earlier = steady_points(curve, count - 1, usual, period)
+  if is_steady(curve, count - 1, usual, period) { earlier + [curve[count - 1]] } else { earlier }
+}
+
 // Keeps the points that have no disturbed point within `period` samples, themselves included.
 // That's done in place, since a long run's curve takes most of the program's memory.
 pub fn keep_steady(take curve: List<Point>, period: Size) -> List<Point> {
+  spec all = old curve
+
+  claim if every point in all { point.heat_capacity is none } {
+    result.is_empty()
+  } else {
+    any usual: Value {
+      is_usual(usual, all) and identical(result, steady_points(all, all.size, usual, period))
+    }
+  }
+
   usual = usual_amplitude(curve) else return []
-  is_steady = mark_steady(curve, usual, period)
+  marks = mark_steady(curve, usual, period)
   var kept = 0
   for at in 0..curve.size {
-    if is_steady[at] {
+    invariant 0 <= kept <= at and curve.size == all.size and identical(curve[at..], all[at..])
+    invariant identical(curve[..kept], steady_points(all, at, usual, period))
+
+    if marks[at] {
       curve[kept] = curve[at]
       kept += 1
     }
@@ -26,19 +64,46 @@ pub fn keep_steady(take curve: List<Point>, period: Size) -> List<Point> {
 // The median temperature amplitude of the points that have a heat capacity, or the lower of the
 // middle two. Returns none if there are no such points.
 fn usual_amplitude(curve: [Point]) -> Value? {
+  claim (result is none) == every point in curve { point.heat_capacity is none }
+  claim if result is some(usual) { is_usual(usual, curve) }
+
   var amplitudes =
-    curve.filter_map(point => { point.heat_capacity.map(_ => point.temperature_amplitude) })
+    curve.filter_map(point => point.heat_capacity.map(_ => point.temperature_amplitude))
 
   if amplitudes.is_empty() { return none }
   amplitudes.sort_by_int(amplitude => amplitude.units)
-  amplitudes[(amplitudes.size - 1) / 2]
+  middle = (amplitudes.size - 1) / 2
+  proof splits_counts(amplitudes, middle)
+  amplitudes[middle]
+}
+
+// In a sorted list, an item's position bounds how many are below it, and how many are no higher.
+proof fn splits_counts(rising: [Value], at: Int) {
+  require 0 <= at < rising.size, rising.is_sorted_by(amplitude => amplitude.units)
+  claim rising.count(other => other < rising[at]) <= at < rising.count(other => other <= rising[at])
+
+  prove rising[at..].count(other => other < rising[at]) == 0
+  prove rising[..at + 1].count(other => other <= rising[at]) == at + 1
 }
 
 // Says of each point whether it's steady. It looks a period ahead, and remembers only the latest
 // disturbed point, so a long period costs no more than a short one.
 fn mark_steady(curve: [Point], usual: Value, period: Size) -> List<Bool> {
+  claim result.size == curve.size
+  claim every at, mark in result { mark == is_steady(curve, at, usual, period) }
+
   var marks = List<Bool>(), steady_from = 0
   for ahead in 0..curve.size + period {
+    invariant marks.size == max(ahead - period, 0)
+    invariant every at, mark in marks { mark == is_steady(curve, at, usual, period) }
+    invariant every seen in 0..min(ahead, curve.size) {
+      if is_disturbed(curve[seen], usual) { seen + period < steady_from }
+    }
+
+    invariant steady_from == 0
+      or (0 <= steady_from - period - 1 < min(ahead, curve.size)
+        and is_disturbed(curve[steady_from - period - 1], usual))
+
     if curve.get(ahead) is some(point) and is_disturbed(point, usual) {
       steady_from = ahead + period + 1
     }

@@ -9,6 +9,11 @@ const rounding_margin = 4e-15
 // Widens a limit by what rounding can add, so that its edge is included. `scale` is the largest
 // number that the comparison is worked out from, in the limit's own units.
 pub fn with_margin(limit: F64, scale: F64) -> F64 {
+  claim if 1e-30 <= limit <= 1e30 { not (result > 1.0011 * limit) }
+  claim if 1e-30 <= limit <= 1e30 and 0.0 <= scale <= 1e30 {
+    limit <= result <= 1.000000000000001 * limit + 4.1e-15 * scale
+  }
+
   limit + min(rounding_margin * scale, limit / 1000.0)
 }
 
@@ -18,28 +23,32 @@ const int_digits = 1_000_000_000_000_000_000
 
 type Digits = i128 where -10 * full_digits < it < 10 * full_digits
 
+// This covers 36 digits of any reading that isn't 0, from 5e-324 to 1e12.
+type Exponent = Int where -360 <= it <= 12
+
 // A time as it's written, which is `digits` times 10^`exponent` seconds. A float would lose a short
 // step on a clock that reads far from 0.
-pub type WrittenTime { digits: Digits, exponent: Int }
+pub type WrittenTime { digits: Digits, exponent: Exponent }
 
 // `text` is a number, and `nearest` is the float that it reads as.
 pub fn written_as(text: Str, nearest: Reading) -> WrittenTime {
   // Only a zero, or what's too small to tell from one, can have an exponent of any size.
   if nearest == 0.0 { return WrittenTime { digits: 0, exponent: 0 } }
 
-  var digits: Digits = 0, exponent = 0, is_fraction = false
+  var digits: Digits = 0, shift = 0, power = 0, is_fraction = false
   for at, byte in text.bytes {
     if byte.to_digit(10) is some(digit) {
-      if digits < full_digits { digits = 10 * digits + digit } else { exponent += 1 }
-      if is_fraction { exponent -= 1 }
+      if digits < full_digits { digits = 10 * digits + digit } else { shift += 1 }
+      if is_fraction { shift -= 1 }
     } else if byte == '.' {
       is_fraction = true
     } else if byte is 'e' | 'E' {
-      exponent += text.bytes[at + 1..].to_int() else panic("any other exponent fits in an Int")
+      power = text.bytes[at + 1..].to_int() else panic("any other exponent fits in an Int")
       break
     }
   }
 
+  exponent = Exponent.of(i128(power) + shift) else panic("the text is that of a reading")
   WrittenTime { digits: if nearest < 0.0 { -digits } else { digits }, exponent }
 }
 
