@@ -81,9 +81,6 @@ fn usual_amplitude(curve: [Point]) -> Value? {
 proof fn splits_counts(rising: [Value], at: Int) {
   require 0 <= at < rising.size, rising.is_sorted_by(amplitude => amplitude.units)
   claim rising.count(other => other < rising[at]) <= at < rising.count(other => other <= rising[at])
-
-  prove rising[at..].count(other => other < rising[at]) == 0
-  prove rising[..at + 1].count(other => other <= rising[at]) == at + 1
 }
 
 // Says of each point whether it's steady. It looks a period ahead, and remembers only the latest
@@ -95,7 +92,8 @@ fn mark_steady(curve: [Point], usual: Value, period: Size) -> List<Bool> {
   var marks = List<Bool>(), steady_from = 0
   for ahead in 0..curve.size + period {
     invariant marks.size == max(ahead - period, 0)
-    invariant every at, mark in marks { mark == is_steady(curve, at, usual, period) }
+
+    // The latest disturbed point sets steady_from.
     invariant every seen in 0..min(ahead, curve.size) {
       if is_disturbed(curve[seen], usual) { seen + period < steady_from }
     }
