@@ -10,6 +10,8 @@ since the C half is beside the program.
 ## Running it
 The input is CSV, separated by commas, semicolons, tabs or bars. It needs the columns `time` (s),
 `temperature` (°C or K) and `heat_flow` (mW), with evenly spaced times. `-` reads standard input.
+Two kinds of damage go unnoticed. A file that's cut inside its last number gives a wrong last row. And
+ditto marks (`"`) in a column that isn't needed are read as quotes, which swallow every other row.
 
     out/mdsc - --period 4 --exo down <<END
     time,temperature,heat_flow
@@ -68,7 +70,8 @@ Coarser or noisier readings need a higher floor, and a weaker modulation needs a
 
 A sudden change in the heating rate disturbs the windows that hold it. Where a hold turns into a ramp
 of 3 K/min, with 0.5 K of modulation every 60 s, the heat capacity swings by about 25% with
-`--window 2`, and by 8% with `--window 4`.
+`--window 2`, and by 8% with `--window 4`. Such a change can even give heat capacities to a run that has
+no modulation at all.
 
 ## Calibration and mass
 An instrument's thermal lag makes heat capacities low, by 11% for a lag of 5 s and a period of 60 s.
@@ -80,7 +83,8 @@ subtracted,** from the sample or from the standard.
   floor. Its sampling rate may differ, and it may heat, cool or hold.
 - The table is CSV, read as a run is, with the columns `temperature`, on the runs' own scale, and
   `specific_heat`, in J/(g K). It needs at least two rows, strictly rising temperatures, and specific
-  heats above zero.
+  heats above zero. A table on the wrong scale, such as kelvin for runs in °C, is believed if its
+  temperatures overlap the standard's.
 
 Calibration starts from both runs' values as they'd be printed without it, to six places.
 1. The standard's usual amplitude is the median temperature amplitude of all its points that have a
@@ -100,9 +104,10 @@ Calibration starts from both runs' values as they'd be printed without it, to si
    point's temperature. Outside it, the row stays, with no heat capacity and a reversing part of 0.
 
 A last column, `calibration_factor`, is added. It's empty just where the point is outside the range.
+There all the heat flow is called non-reversing, so a plot has a step that can look like a reaction.
 
-The first step leaves out a cool-down, a bad temperature, or the turn from a hold to a ramp. It has
-limits:
+Screening the standard leaves out a cool-down, a bad temperature, or the turn from a hold to a ramp.
+It has limits:
 - It only looks at the temperature. A bad heat flow reading goes unnoticed, and so does a disturbance
   that moves the amplitude by 5% or less.
 - An amplitude that drifts narrows the range, to where it's within 5% of the usual one.
@@ -189,6 +194,9 @@ noise. The check has limits:
   With 0.5 K every 60 s, `--period 119` gives some rows a heat capacity, at amplitudes near 0.01 K.
 - A period that's far too short can pass, because too little of the modulation is seen for any pair to
   count. On the same run, `--period 11` gives some rows a heat capacity that's over 20 times too low.
+- If no pair counts, there's no warning. Such a wrong period can put everything in `non_reversing`, and
+  leave the modulation in `total`.
+- A change of period in the lesser half of a run passes, and looks like a transition.
 
 ## What's proved, checked and tested
 The part that's written in C measures each window: its averages, amplitudes, heating rate and phase,
@@ -282,5 +290,5 @@ rows.
 - That a sound run gets through from start to end. The proofs don't say that the reader accepts it,
   or that C passes the checks.
 
-A run is held in memory. Ten million samples take about 8 s and 1.3 GB. With a standard's run as long,
+A run is held in memory. Ten million samples take about 8 s and 1.4 GB. With a standard's run as long,
 and a table of two million rows, they take about twice that.
