@@ -104,7 +104,7 @@ Calibration starts from both runs' values as they'd be printed without it, to si
    point's temperature. Outside it, the row stays, with no heat capacity and a reversing part of 0.
 
 A last column, `calibration_factor`, is added. It's empty just where the point is outside the range.
-There all the heat flow is called non-reversing, so a plot has a step that can look like a reaction.
+Outside, all the heat flow is called non-reversing, which makes a step that can look like a reaction.
 
 Screening the standard leaves out a cool-down, a bad temperature, or the turn from a hold to a ramp.
 It has limits:

@@ -19,7 +19,7 @@ pub fn with_margin(limit: F64, scale: F64) -> F64 {
 
 // A time keeps 36 significant digits, so that the difference of two fits in an i128.
 const full_digits: i128 = 100_000_000_000_000_000_000_000_000_000_000_000
-const int_digits = 1_000_000_000_000_000_000
+const ten_to_the_18 = 1_000_000_000_000_000_000
 
 type Digits = i128 where -10 * full_digits < it < 10 * full_digits
 
@@ -32,7 +32,7 @@ pub type WrittenTime { digits: Digits, exponent: Exponent }
 
 // `text` is a number, and `nearest` is the float that it reads as.
 pub fn written_as(text: Str, nearest: Reading) -> WrittenTime {
-  // Only a zero, or what's too small to tell from one, can have an exponent of any size.
+  // A zero's exponent can be too large for an Int, and so can that of a number which reads as zero.
   if nearest == 0.0 { return WrittenTime { digits: 0, exponent: 0 } }
 
   var digits: Digits = 0, shift = 0, power = 0, is_fraction = false
@@ -43,7 +43,7 @@ pub fn written_as(text: Str, nearest: Reading) -> WrittenTime {
     } else if byte == '.' {
       is_fraction = true
     } else if byte is 'e' | 'E' {
-      power = text.bytes[at + 1..].to_int() else panic("any other exponent fits in an Int")
+      power = text.bytes[at + 1..].to_int() else panic("only a zero has a huge exponent")
       break
     }
   }
@@ -66,7 +66,8 @@ pub fn seconds_between(start: WrittenTime, end: WrittenTime) -> F64 {
     fine = WrittenTime { digits: fine.digits / 10, exponent: fine.exponent + 1 }
   }
 
+  // F64.from_decimal takes an Int, so it gets 18 digits at a time.
   difference = fine.digits - coarse.digits
-  F64.from_decimal(Int(difference / int_digits), coarse.exponent + 18)
-    + F64.from_decimal(Int(difference % int_digits), coarse.exponent)
+  F64.from_decimal(Int(difference / ten_to_the_18), coarse.exponent + 18)
+    + F64.from_decimal(Int(difference % ten_to_the_18), coarse.exponent)
 }

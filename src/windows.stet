@@ -47,8 +47,9 @@ pub fn Problem.message(self, times: [F64]) -> Text {
       "the sampling rate drifts in the period that starts at {time_of(first, times)} s"
     :too_long(max_periods) =>
       "the window is longer than the run, which has {max_periods.with_noun("whole period")}"
-    :window_slips(first, periods) => "the window that starts at {time_of(first, times)} s spans {periods.to_fixed(3)} periods, and "
-      + "has to span a whole number. Try a shorter one"
+    :window_slips(first, periods) =>
+      "the window that starts at {time_of(first, times)} s spans {periods.to_fixed(3)} periods, "
+        + "and has to span a whole number. Try a shorter one"
     :window_wanders(first) =>
       "the sampling rate drifts too far within a window, after {time_of(first, times)} s. Try a "
         + "shorter one"
