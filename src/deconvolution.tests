@@ -1,16 +1,27 @@
 import sim
 import tasks
 import ./fourier { Fit, Frame }
-import ./points { Value }
-import ./specimens { Specimen }
+import ./points { Exotherm, NoiseFloor, Value }
+import ./specimens { Specimen, run_by_second }
 
 type Period = Int where 3 <= it <= 30
 type Periods = Int where 2 <= it <= 4
 
-fn curve_of(specimen: Specimen, periods: windows.Periods) -> List<Point> {
-  run = runs.parse(specimen.csv())
-  window = windows.choose(run.elapsed, specimen.period, periods)
-  deconvolve(run, Settings { window, exotherm: :down })
+// A run's points, before the check on its period. There's no noise floor unless one is given.
+pub fn curve_of(
+  csv: Str,
+  period: windows.Seconds,
+  periods: windows.Periods = 2,
+  exotherm: Exotherm = :down,
+  noise_floor: NoiseFloor = 0,
+) -> List<Point> {
+  run = runs.parse(csv)
+  window = windows.choose(run.elapsed, period, periods)
+  deconvolve(run, Settings { window, exotherm, noise_floor })
+}
+
+fn Specimen.curve(self, periods: windows.Periods = 2) -> List<Point> {
+  curve_of(@csv(), @period, periods)
 }
 
 fn is_near(value: Value?, expected: F64) -> Bool {
@@ -35,7 +46,7 @@ test "a specimen's heat capacity and reaction are recovered, on heating or cooli
     reaction: F64(reaction),
   }
 
-  curve = curve_of(specimen, periods)
+  curve = specimen.curve(periods)
   expect curve.size == Int(extra_samples) + 1
   for first, point in curve {
     time = 0.5 * (F64(first) + F64(size - 1) / 2.0)
@@ -51,7 +62,7 @@ test "a specimen's heat capacity and reaction are recovered, on heating or cooli
 test "the window carries on from one batch to the next" {
   count = each(batch_size, batch_size + 1, 2 * batch_size + 7)
   periods = each(2, 68)
-  curve = curve_of(Specimen { count, reaction: -3.0 }, periods)
+  curve = Specimen { count, reaction: -3.0 }.curve(periods)
   expect curve.size == count - 60 * periods + 1
   expect curve.all(point => point.heat_capacity == some(20) and point.non_reversing == -3)
 }
@@ -59,40 +70,30 @@ test "the window carries on from one batch to the next" {
 // A reaction of 4 mW, which is four times the reversing heat flow, peaks over a few periods.
 test "a reaction's peak isn't mistaken for heat capacity, at any window length" {
   specimen = Specimen { count: 1500 }
-  var text = "time,temperature,heat_flow\n"
-  for at in 0..specimen.count {
-    time = F64(at)
-    reaction = -4.0 * (-((time - 750.0) / 100.0).powi(2) / 2.0).exp()
-    text.add("{time},{specimen.temperature(time)},{specimen.heat_flow(time) + reaction}\n")
-  }
+  heat_flows = specimen.times().map(time => {
+    specimen.heat_flow(time) - 4.0 * (-((time - 750.0) / 100.0).powi(2) / 2.0).exp()
+  })
 
-  run = runs.parse(text)
   (periods, tolerance) = each((2, 0.3), (5, 0.15), (8, 0.06))
-  window = windows.choose(run.elapsed, specimen.period, periods)
-  for point in deconvolve(run, Settings { window, exotherm: :down }) {
+  for point in curve_of(
+    run_by_second(specimen.temperatures(), heat_flows),
+    specimen.period,
+    periods,
+  ) {
     expect point.heat_capacity is some(capacity) and (F64(capacity) - 20.0).abs() < tolerance
   }
 }
 
 test "a ramp with no modulation gets no heat capacity" {
-  curve = curve_of(Specimen { modulation: 0.0, heating_rate: each(0.0, 0.05, -7.0) }, each(2, 3))
+  curve = Specimen { modulation: 0.0, heating_rate: each(0.0, 0.05, -7.0) }.curve(each(2, 3))
   expect curve.all(point => point.heat_capacity is none and point.non_reversing == point.total)
 }
 
 type Level = Int where -900_000_000_000 <= it <= 900_000_000_000
 
 fn ramp_curve(level: F64, rise: F64, samples: Size, periods: Periods) -> List<Point> {
-  var text = "time,temperature,heat_flow\n"
-  for at in 0..samples * (periods + 1) {
-    reading = level + rise * F64(at)
-    text.add("{at},{reading},{-reading}\n")
-  }
-
-  run = runs.parse(text)
-  deconvolve(run, Settings {
-    window: windows.choose(run.elapsed, F64(samples), periods),
-    exotherm: :up,
-  })
+  readings = List.filled_by(samples * (periods + 1), at => level + rise * F64(at))
+  curve_of(run_by_second(readings, readings.map(reading => -reading)), F64(samples), periods, :up)
 }
 
 fn has_no_modulation(point: Point) -> Bool {
@@ -118,12 +119,6 @@ test "rounding isn't mistaken for modulation, with large readings or long period
 
 type Thousandths = Int where 0 <= it <= 100
 
-// The specimen's readings at these times, which needn't be even.
-fn run_at(times: [F64], specimen: Specimen) -> Run {
-  rows = times.map(time => "{time},{specimen.temperature(time)},{specimen.heat_flow(time)}\n")
-  runs.parse("time,temperature,heat_flow\n" + rows.join(""))
-}
-
 // Times a second apart on average, which lose `rate` on each step for half of each `cycle` samples,
 // and gain it back in the other half.
 fn wandering_times(count: Size, cycle: Int, rate: F64, phase: Int) -> List<F64> {
@@ -136,13 +131,12 @@ test "uneven times are refused before a ramp seems to swing by a quarter of a st
   phase: u8,
 ) {
   ramp = Specimen { period: F64(samples), heating_rate: 1.0, modulation: 0.0 }
-  run = run_at(wandering_times(3 * samples + 1, samples, F64(rate) / 1000.0, phase), ramp)
-  window = windows.choose(run.elapsed, ramp.period, 2) catch _ {
+  times = wandering_times(3 * samples + 1, samples, F64(rate) / 1000.0, phase)
+  curve = curve_of(ramp.csv_at(times), ramp.period) catch windows.Problem(_) {
     expect rate * samples >= 500
     return
   }
 
-  curve = deconvolve(run, Settings { window, exotherm: :down })
   expect curve.all(point => point.temperature_amplitude <= 0.25)
 }
 
@@ -158,19 +152,18 @@ test "a window is refused before a wandering clock takes a tenth off its amplitu
   // The clock is off by at most a fifth of a sample in each period, so the period itself is
   // allowed.
   error = F64(rate) / 500.0 / F64(samples)
-  run = run_at(wandering_times(2 * size + 1, size, error, phase), specimen)
-  window = windows.choose(run.elapsed, specimen.period, periods) catch _ {
+  times = wandering_times(2 * size + 1, size, error, phase)
+  curve = curve_of(specimen.csv_at(times), specimen.period, periods) catch windows.Problem(_) {
     expect error * F64(size) / 2.0 >= 0.099 * specimen.period
     return
   }
 
-  curve = deconvolve(run, Settings { window, exotherm: :down })
   expect curve.all(point => 0.45 <= point.temperature_amplitude <= 0.55)
 }
 
 test "the smallest modulation that can be written still counts, in a furnace at 2000 degrees" {
   specimen = Specimen { count: 12_000, step: 0.01, heating_rate: 2000.0 / 60.0, modulation: 1e-6 }
-  expect curve_of(specimen, 2).all(point => point.temperature_amplitude == 0.000001)
+  expect specimen.curve().all(point => point.temperature_amplitude == 0.000001)
 }
 
 test "a sample only affects the points whose windows hold it" (
@@ -182,13 +175,12 @@ test "a sample only affects the points whose windows hold it" (
   size = samples * periods
   specimen = Specimen { count: 3 * size, period: F64(samples) }
   at = Int(position) % specimen.count
-  var lines = specimen.csv().lines().map(line => Text(line))
-  lines[at + 1] = "{at},{spike},{-spike}"
-  run = runs.parse(lines.join("\n"))
-  window = windows.choose(run.elapsed, specimen.period, periods)
+  var temperatures = specimen.temperatures(), heat_flows = specimen.heat_flows()
+  temperatures[at] = F64(spike)
+  heat_flows[at] = F64(-spike)
 
-  calm = curve_of(specimen, periods)
-  for first, point in deconvolve(run, Settings { window, exotherm: :down }) {
+  calm = specimen.curve(periods)
+  for first, point in curve_of(run_by_second(temperatures, heat_flows), specimen.period, periods) {
     expect (point == calm[first]) == not (first <= at < first + size)
   }
 }
@@ -201,12 +193,9 @@ test "C's rounding never trips the check on its averages" (
 ) {
   pattern = levels.map(level => (F64(level) + 0.1) / F64(1 << (scale % 60))) + [0.0000005]
   size = samples * periods
-  var text = "time,temperature,heat_flow\n"
-  for at in 0..3 * size { text.add("{at},25,{pattern[at % pattern.size]}\n") }
-
-  run = runs.parse(text)
-  window = windows.choose(run.elapsed, F64(samples), periods)
-  expect deconvolve(run, Settings { window, exotherm: :down }).size == 2 * size + 1
+  heat_flows = List.filled_by(3 * size, at => pattern[at % pattern.size])
+  run = run_by_second(List.filled(3 * size, 25.0), heat_flows)
+  expect curve_of(run, F64(samples), periods).size == 2 * size + 1
 }
 
 // Nine samples at 25 degrees and 3 mW, so its windows of eight start at samples 0 and 1.
@@ -231,7 +220,7 @@ fn steady_frame(
 // This shows that the next two tests stop for the reasons that they give.
 test "the right frames are used, wherever they come from" {
   Fourier.feed.answer_next([steady_frame(0), steady_frame(1)])
-  expect curve_of(steady, 2).map(point => point.total) == [3, 3]
+  expect steady.curve().map(point => point.total) == [3, 3]
 }
 
 test "frames that aren't the run's windows are never used" {
@@ -239,7 +228,7 @@ test "frames that aren't the run's windows are never used" {
   spans: List<(Size, Size)> =
     each([(0, 8)], [(0, 8), (1, 7)], [(0, 8), (0, 8)], [(0, 8), (1, 8), (2, 8)])
   Fourier.feed.answer_next(spans.map(((first, size)) => steady_frame(first, size)))
-  expect tasks.isolated(() => curve_of(steady, 2)) fails tasks.StopReport { .. }
+  expect tasks.isolated(() => steady.curve()) fails tasks.StopReport { .. }
 }
 
 test "a frame whose average isn't its window's is never used" {
@@ -249,7 +238,7 @@ test "a frame whose average isn't its window's is never used" {
   wrong = each(0, 1)
   frames[wrong] = steady_frame(wrong, 8, temperature, heat_flow)
   Fourier.feed.answer_next(frames)
-  expect tasks.isolated(() => curve_of(steady, 2)) fails tasks.StopReport { .. }
+  expect tasks.isolated(() => steady.curve()) fails tasks.StopReport { .. }
 }
 
 test "a mean or a slope that isn't finite stops the program, and isn't blamed on the run" {
@@ -263,5 +252,5 @@ test "a mean or a slope that isn't finite stops the program, and isn't blamed on
   )
 
   Fourier.feed.answer_next([steady_frame(0), bad])
-  expect tasks.isolated(() => curve_of(steady, 2)) fails tasks.StopReport { .. }
+  expect tasks.isolated(() => steady.curve()) fails tasks.StopReport { .. }
 }

@@ -1,8 +1,9 @@
 import csv
+import ./specimens { flat_run }
 
 const header = "time,temperature,heat_flow\n"
 
-fn at_times(times: [Str]) -> Run { parse(header + times.map(time => "{time},20,1\n").join("")) }
+fn at_times(times: [Str]) -> Run { parse(flat_run(times)) }
 
 test "columns are found by name, however they're typed and separated" {
   text = "\u{feff} Heat_Flow |note|TIME|temperature\r\n-1.5|a|0| 20 \r\n\r\n2e-3||0.5|20.25\r\n"
@@ -104,7 +105,7 @@ test "times have to rise in even steps, though they may be rounded" {
 test "the margin on a step covers rounding late in a long run, and nothing more" {
   // Steps are of 0.4 s and 0.5 s by turns.
   times = List.filled_by(100_000, at => "{17_000_000_001 + 9 * at / 2}e-1")
-  expect at_times(times.map(time => time[..])).size() == 100_000
+  expect parse(flat_run(times)).size() == 100_000
   expect at_times(["1", "1.4", "1.90000000000001"]) fails Problem.uneven_step(4)
 }
 

@@ -4,6 +4,23 @@ import ./fourier { Fit, Frame }
 import ./points { NoiseFloor, Point, Settings }
 import ./windows
 
+// Writes a run. A time or a temperature may be given as text, where its spelling matters.
+pub fn run_csv<T: Shown, U: Shown>(times: [T], temperatures: [U], heat_flows: [F64]) -> Text {
+  var text = "time,temperature,heat_flow\n"
+  for at, time in times { text.add("{time},{temperatures[at]},{heat_flows[at]}\n") }
+  text
+}
+
+// A run with a sample each second, from 0.
+pub fn run_by_second<U: Shown>(temperatures: [U], heat_flows: [F64]) -> Text {
+  run_csv(List.filled_by(temperatures.size, at => at), temperatures, heat_flows)
+}
+
+// A run that stays at 20 degrees and 1 mW, for when only its times matter.
+pub fn flat_run<T: Shown>(times: [T]) -> Text {
+  run_csv(times, List.filled(times.size, 20.0), List.filled(times.size, 1.0))
+}
+
 // A sample on a modulated ramp, recorded with exotherms pointing down.
 pub data Specimen {
   count: Size = 600,
@@ -24,14 +41,17 @@ pub fn Specimen.heat_flow(self, time: F64) -> F64 {
   @heat_capacity * rate + @reaction
 }
 
-pub fn Specimen.csv(self) -> Text {
-  var text = "time,temperature,heat_flow\n"
-  for at in 0..@count {
-    time = F64(at) * @step
-    text.add("{time},{@temperature(time)},{@heat_flow(time)}\n")
-  }
+pub fn Specimen.times(self) -> List<F64> { List.filled_by(@count, at => F64(at) * @step) }
 
-  text
+pub fn Specimen.temperatures(self) -> List<F64> { @times().map(time => @temperature(time)) }
+
+pub fn Specimen.heat_flows(self) -> List<F64> { @times().map(time => @heat_flow(time)) }
+
+pub fn Specimen.csv(self) -> Text { @csv_at(@times()) }
+
+// The specimen's run if it's read at these times, which needn't be even.
+pub fn Specimen.csv_at(self, times: [F64]) -> Text {
+  run_csv(times, times.map(time => @temperature(time)), times.map(time => @heat_flow(time)))
 }
 
 // A point at 7 s with a total of 3 mW. It's heated at 0.5 K/s, so half of its heat capacity
