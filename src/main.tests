@@ -1,7 +1,10 @@
-// These tests run the real main, and the real C code, on a simulated machine.
 import math { tau }
 import random
-import server/scenarios { CommandResult, run_command, start_command }
+import server/scenarios { CommandResult, start_command }
+import ./commands {
+  does_not_repeat, mdsc, mdsc_with_standard, no_usable_point, on_machine, per_gram_header, printed,
+  printed_under, calibrated_header, calibrated_per_gram_header, refused, uneven_step, usual_header,
+}
 import ./plain {
   plain_factors, plain_height, plain_is_refused, plain_is_well_timed, plain_rounded_row, plain_row,
   plain_steady,
@@ -12,59 +15,30 @@ import ./specimens { Specimen }
 type Period = Int where 3 <= it <= 12
 type FewPeriods = Int where 2 <= it <= 5
 
-fn with_tool(scene: fn()) {
-  run = Specimen { count: 121, reaction: -0.25 }.csv()
-  scenarios.run(main, autostart: false, files: [("run.csv", run.bytes)], scene)
-}
-
-const header = "time,temperature,total,reversing,non_reversing,heat_capacity,"
-  + "temperature_amplitude,heat_flow_amplitude\n"
-
-fn printed(rows: [Str]) -> CommandResult {
-  CommandResult { stdout: header + rows.join("\n") + "\n" }
-}
-
-fn refused(message: Str) -> CommandResult {
-  CommandResult { exit_code: 1, stderr: "mdsc: {message}\n" }
-}
-
-fn refused_for(period: F64) -> CommandResult {
-  refused(
-    "the temperature doesn't repeat every {period} s. Check --period, or raise --noise-floor if much "
-      + "of the run is unmodulated noise"
-  )
-}
-
 test "a run is deconvolved, with a window of two periods unless another is given" with scenarios {
-  with_tool(() => {
-    expect run_command("run.csv --period 60 --exo down") == printed([
-      "59.500000,27.975000,0.750000,1.000000,-0.250000,20.000000,0.500000,1.047198",
-      "60.500000,28.025000,0.750000,1.000000,-0.250000,20.000000,0.500000,1.047198",
-    ])
+  expect mdsc("run.csv --period 60 --exo down") == printed([
+    "59.500000,27.975000,0.750000,1.000000,-0.250000,20.000000,0.500000,1.047198",
+    "60.500000,28.025000,0.750000,1.000000,-0.250000,20.000000,0.500000,1.047198",
+  ])
 
-    expect run_command("- -p 60 -w 3 --exo up", input: Specimen { count: 180 }.csv())
-      == printed(["89.500000,29.475000,1.000000,-1.000000,2.000000,20.000000,0.500000,1.047198"])
-  })
+  expect mdsc("- -p 60 -w 3 --exo up", Specimen { count: 180 }.csv())
+    == printed(["89.500000,29.475000,1.000000,-1.000000,2.000000,20.000000,0.500000,1.047198"])
 }
 
 test "a point with no temperature amplitude has an empty heat capacity" with scenarios {
-  with_tool(() => {
-    input = Specimen { count: 120, modulation: 0.0 }.csv()
-    expect run_command("- -p 60 --exo down", input: input)
-      == printed(["59.500000,27.975000,1.000000,0.000000,1.000000,,0.000000,0.000000"])
-  })
+  input = Specimen { count: 120, modulation: 0.0 }.csv()
+  expect mdsc("- -p 60 --exo down", input)
+    == printed(["59.500000,27.975000,1.000000,0.000000,1.000000,,0.000000,0.000000"])
 }
 
 test "a noise floor keeps a trace of modulation from giving a heat capacity" with scenarios {
-  with_tool(() => {
-    input = Specimen { count: 120, modulation: 0.001 }.csv()
-    expect run_command("- -p 60 --exo down --noise-floor 0.005", input: input)
-      == printed(["59.500000,27.975000,1.000000,0.000000,1.000000,,0.001000,0.002094"])
+  input = Specimen { count: 120, modulation: 0.001 }.csv()
+  expect mdsc("- -p 60 --exo down --noise-floor 0.005", input)
+    == printed(["59.500000,27.975000,1.000000,0.000000,1.000000,,0.001000,0.002094"])
 
-    stronger = Specimen { count: 120, modulation: 0.02 }.csv()
-    expect run_command("- -p 60 --exo down --noise-floor 0.05", input: stronger)
-      == printed(["59.500000,27.975000,1.000000,0.000000,1.000000,,0.020000,0.041888"])
-  })
+  stronger = Specimen { count: 120, modulation: 0.02 }.csv()
+  expect mdsc("- -p 60 --exo down --noise-floor 0.05", stronger)
+    == printed(["59.500000,27.975000,1.000000,0.000000,1.000000,,0.020000,0.041888"])
 }
 
 // A run with a sample each second.
@@ -81,17 +55,15 @@ test "a ramp that's recorded to 0.001 K gets no heat capacity, unless the floor 
     [0.667, 0.665, 0.668, 0.666, 0.669, 0.667, 0.664, 0.668, 0.666],
   )
 
-  with_tool(() => {
-    expect run_command("- -p 4 --exo down", input: input) == printed([
-      "3.500000,25.116625,0.666750,0.000000,0.666750,,0.000419,0.000839",
-      "4.500000,25.150000,0.666625,0.000000,0.666625,,0.000265,0.002431",
-    ])
+  expect mdsc("- -p 4 --exo down", input) == printed([
+    "3.500000,25.116625,0.666750,0.000000,0.666750,,0.000419,0.000839",
+    "4.500000,25.150000,0.666625,0.000000,0.666625,,0.000265,0.002431",
+  ])
 
-    expect run_command("- -p 4 --exo down --noise-floor 0", input: input) == printed([
-      "3.500000,25.116625,0.666750,0.042415,0.624335,1.273240,0.000419,0.000839",
-      "4.500000,25.150000,0.666625,0.194798,0.471827,5.836646,0.000265,0.002431",
-    ])
-  })
+  expect mdsc("- -p 4 --exo down --noise-floor 0", input) == printed([
+    "3.500000,25.116625,0.666750,0.042415,0.624335,1.273240,0.000419,0.000839",
+    "4.500000,25.150000,0.666625,0.194798,0.471827,5.836646,0.000265,0.002431",
+  ])
 }
 
 test "an amplitude has to be above the floor, which is 0.01 K unless it's given" with scenarios {
@@ -100,17 +72,13 @@ test "an amplitude has to be above the floor, which is 0.01 K unless it's given"
     [2.3, 2.0, 1.7, 2.0, 2.3, 2.0, 1.7, 2.0],
   )
 
-  with_tool(() => {
-    expect run_command("- -p 4 --exo down", input: input)
-      == printed(["3.500000,25.350000,2.000000,0.000000,2.000000,,0.010000,0.300000"])
-    expect run_command("- -p 4 --exo down --noise-floor 0.009999", input: input)
-      == printed(["3.500000,25.350000,2.000000,1.909859,0.090141,19.098593,0.010000,0.300000"])
-    expect run_command(
-      "- -p 60 --exo down",
-      input: Specimen { count: 120, modulation: 0.010001 }.csv(),
-    ) == printed(["59.500000,27.975000,1.000000,1.000000,0.000000,20.000000,0.010001,0.020946"])
-    expect run_command("--help").stdout.contains("up to this (0.010000 by default)")
-  })
+  expect mdsc("- -p 4 --exo down", input)
+    == printed(["3.500000,25.350000,2.000000,0.000000,2.000000,,0.010000,0.300000"])
+  expect mdsc("- -p 4 --exo down --noise-floor 0.009999", input)
+    == printed(["3.500000,25.350000,2.000000,1.909859,0.090141,19.098593,0.010000,0.300000"])
+  expect mdsc("- -p 60 --exo down", Specimen { count: 120, modulation: 0.010001 }.csv())
+    == printed(["59.500000,27.975000,1.000000,1.000000,0.000000,20.000000,0.010001,0.020946"])
+  expect mdsc("--help").stdout.contains("up to this (0.010000 by default)")
 }
 
 type ReadingPlaces = Int where 2 <= it <= 6
@@ -123,15 +91,13 @@ fn expect_no_modulation(level: F64, rise: F64, places: ReadingPlaces, samples: I
     input.add("{at},{(level + rise * F64(at)).to_fixed(places)},{at % 7}\n")
   }
 
-  with_tool(() => {
-    outcome = run_command("- -p {samples} -w {periods} --exo down", input: input)
-    rows = outcome.stdout.lines()
-    expect outcome.exit_code == 0 and rows.size == 4 * size + 2
-    for row in rows[1..] {
-      cells = row.split(',').list()
-      expect cells[5] == "" and cells[3] == "0.000000"
-    }
-  })
+  outcome = mdsc("- -p {samples} -w {periods} --exo down", input)
+  rows = outcome.stdout.lines()
+  expect outcome.exit_code == 0 and rows.size == 4 * size + 2
+  for row in rows[1..] {
+    cells = row.split(',').list()
+    expect cells[5] == "" and cells[3] == "0.000000"
+  }
 }
 
 test "by default, a ramp that's rounded to 0.01 K or finer is accepted with no heat capacity" (
@@ -161,23 +127,21 @@ test "the printed rows keep the rules, whatever the samples" (
   for at in 0..temperatures.size by 3 { temperatures[at] += modulation }
   input = csv_from(temperatures, List.filled(6, 0.0) + samples.map(sample => F64(sample.1) / 7.0))
 
-  with_tool(() => {
-    outcome = run_command("- -p 3 --exo {if is_exo_up { "up" } else { "down" }}", input: input)
-    if plain_is_refused(temperatures, 3, 2) {
-      expect outcome == refused_for(3.0) and modulation == 0.0
-      return
-    }
+  outcome = mdsc("- -p 3 --exo {if is_exo_up { "up" } else { "down" }}", input)
+  if plain_is_refused(temperatures, 3, 2) {
+    expect outcome == refused(does_not_repeat(3.0)) and modulation == 0.0
+    return
+  }
 
-    rows = outcome.stdout.lines()
-    expect outcome.exit_code == 0 and rows.size == samples.size + 2
-    for row in rows[1..] {
-      cells = row.split(',').map(cell => Value.read(cell))
-      [_, _, some(total), some(reversing), some(rest), capacity, some(swing), some(flow)] =
-        cells else panic("only the heat capacity may be empty")
-      expect reversing + rest == total and swing >= 0 and flow >= 0
-      expect (capacity is none) == (swing == 0)
-    }
-  })
+  rows = outcome.stdout.lines()
+  expect outcome.exit_code == 0 and rows.size == samples.size + 2
+  for row in rows[1..] {
+    cells = row.split(',').map(cell => Value.read(cell))
+    [_, _, some(total), some(reversing), some(rest), capacity, some(swing), some(flow)] =
+      cells else panic("only the heat capacity may be empty")
+    expect reversing + rest == total and swing >= 0 and flow >= 0
+    expect (capacity is none) == (swing == 0)
+  }
 }
 
 test "every printed number is the plain version's, on a run of noise" (
@@ -208,26 +172,24 @@ test "every printed number is the plain version's, on a run of noise" (
     input.add("{sign * heat_flows[at]},{time},{temperatures[at]}\n")
   }
 
-  with_tool(() => {
-    outcome = run_command("- -p {step * F64(samples)} -w {periods} --exo {exo}", input: input)
-    if plain_is_refused(temperatures, samples, periods) {
-      expect outcome == refused_for(step * F64(samples)) and modulation < 1e4
-      return
-    }
+  outcome = mdsc("- -p {step * F64(samples)} -w {periods} --exo {exo}", input)
+  if plain_is_refused(temperatures, samples, periods) {
+    expect outcome == refused(does_not_repeat(step * F64(samples))) and modulation < 1e4
+    return
+  }
 
-    rows = outcome.stdout.lines()
-    expect outcome.exit_code == 0 and rows.size == count - size + 2
-    for first, row in rows[1..] {
-      end = first + size
-      expected =
-        plain_row(times[first..end], temperatures[first..end], heat_flows[first..end], samples)
-      cells = row.split(',').map(cell => cell.to_float())
-      expect cells.size == expected.size
-      for at, cell in cells {
-        expect cell is some(number) and (number - signs[at] * expected[at]).abs() <= 1.1e-6
-      }
+  rows = outcome.stdout.lines()
+  expect outcome.exit_code == 0 and rows.size == count - size + 2
+  for first, row in rows[1..] {
+    end = first + size
+    expected =
+      plain_row(times[first..end], temperatures[first..end], heat_flows[first..end], samples)
+    cells = row.split(',').map(cell => cell.to_float())
+    expect cells.size == expected.size
+    for at, cell in cells {
+      expect cell is some(number) and (number - signs[at] * expected[at]).abs() <= 1.1e-6
     }
-  })
+  }
 }
 
 // A ramp of 0.5 K/s, which is modulated every 6 s.
@@ -241,23 +203,18 @@ fn six_second_run(count: Size) -> Text {
 }
 
 test "a run is refused if its temperature doesn't repeat at the period" with scenarios {
-  with_tool(() => {
-    expect run_command("- -p 5 --exo down", input: six_second_run(15)) == refused_for(5.0)
-    for period in [50.0, 90.0] {
-      expect run_command("- -p {period} --exo down", input: Specimen {}.csv())
-        == refused_for(period)
-    }
-  })
+  expect mdsc("- -p 5 --exo down", six_second_run(15)) == refused(does_not_repeat(5.0))
+  for period in [50.0, 90.0] {
+    expect mdsc("- -p {period} --exo down", Specimen {}.csv()) == refused(does_not_repeat(period))
+  }
 }
 
 test "a result that's too large is reported before a wrong period" with scenarios {
   input = Specimen { modulation: 1e-5 }.csv()
   arguments = "- -p 90 --exo down --noise-floor 0"
-  with_tool(() => {
-    expect run_command(arguments, input: input) == refused_for(90.0)
-    expect run_command(arguments, input: input + "600,55,1e12\n")
-      == refused("a result at 510.5 s is too large to write")
-  })
+  expect mdsc(arguments, input) == refused(does_not_repeat(90.0))
+  expect mdsc(arguments, input + "600,55,1e12\n")
+    == refused("a result at 510.5 s is too large to write")
 }
 
 type LongPeriod = Int where 10 <= it <= 40
@@ -271,15 +228,13 @@ fn expect_no_heat_capacity(samples: Int, periods: Int, percent: Int, rate: i8) {
     heating_rate: F64(rate) / 600.0,
   }
 
-  with_tool(() => {
-    outcome = run_command("- -p {samples} -w {periods} --exo down", input: specimen.csv())
+  outcome = mdsc("- -p {samples} -w {periods} --exo down", specimen.csv())
 
-    // A long window can cancel a modulation of another period.
-    expect outcome == refused_for(F64(samples))
-      or (outcome.exit_code == 0
-        and periods > 2
-        and outcome.stdout.lines()[1..].all(row => row.split(',').get(5) == some("")))
-  })
+  // A long window can cancel a modulation of another period.
+  expect outcome == refused(does_not_repeat(F64(samples)))
+    or (outcome.exit_code == 0
+      and periods > 2
+      and outcome.stdout.lines()[1..].all(row => row.split(',').get(5) == some("")))
 }
 
 test "a period that's 3% to 90% too long, or 3% to 45% too short, gives no heat capacity" (
@@ -312,34 +267,27 @@ test "a period that's within 1.5% is accepted, wherever the cycle starts" (
     times.map(time => specimen.temperature(time)),
     times.map(time => specimen.heat_flow(time)),
   )
-  with_tool(() => {
-    outcome = run_command("- -p {samples} -w {periods} --exo down", input: input)
-    expect outcome.exit_code == 0 and outcome.stdout.lines().size == 3 * samples + 2
-  })
+  outcome = mdsc("- -p {samples} -w {periods} --exo down", input)
+  expect outcome.exit_code == 0 and outcome.stdout.lines().size == 3 * samples + 2
 }
 
 test "the same run is accepted with its own period" with scenarios {
   rows = List.filled_by(7, at => {
     "{at + 5}.500000,{(22.75 + 0.5 * F64(at)).to_fixed(6)},"
-      + "1.000000,0.992392,0.007608,1.984784,1.154701,2.400000\n"
+      + "1.000000,0.992392,0.007608,1.984784,1.154701,2.400000"
   })
 
-  with_tool(() => {
-    expect run_command("- -p 6 --exo down", input: six_second_run(18))
-      == CommandResult { stdout: header + rows.join("") }
-  })
+  expect mdsc("- -p 6 --exo down", six_second_run(18)) == printed(rows)
 }
 
 test "a run that's too short for a pair isn't checked against the period" with scenarios {
-  with_tool(() => {
-    expect run_command("- -p 5 --exo down", input: six_second_run(14)) == printed([
-      "4.500000,22.450000,1.000000,1.040696,-0.040696,2.081391,0.837771,2.191234",
-      "5.500000,22.850000,0.640000,0.797380,-0.157380,1.476630,1.004520,1.863975",
-      "6.500000,23.150000,0.640000,0.797380,-0.157380,1.476630,1.004520,1.863975",
-      "7.500000,23.550000,1.000000,1.040696,-0.040696,2.081391,0.837771,2.191234",
-      "8.500000,24.150000,1.360000,0.679250,0.680750,1.476630,1.004520,1.863975",
-    ])
-  })
+  expect mdsc("- -p 5 --exo down", six_second_run(14)) == printed([
+    "4.500000,22.450000,1.000000,1.040696,-0.040696,2.081391,0.837771,2.191234",
+    "5.500000,22.850000,0.640000,0.797380,-0.157380,1.476630,1.004520,1.863975",
+    "6.500000,23.150000,0.640000,0.797380,-0.157380,1.476630,1.004520,1.863975",
+    "7.500000,23.550000,1.000000,1.040696,-0.040696,2.081391,0.837771,2.191234",
+    "8.500000,24.150000,1.360000,0.679250,0.680750,1.476630,1.004520,1.863975",
+  ])
 }
 
 test "one shifted pair in two is accepted, and two in three are refused" with scenarios {
@@ -347,61 +295,52 @@ test "one shifted pair in two is accepted, and two in three are refused" with sc
     20.0, 22.0, 22.0, 22.0, 24.0, 26.0, 26.0, 26.0, 28.0, 30.0, 30.0, 30.0, 40.0, 42.0,
   ]
   heat_flows = List.filled_by(14, at => [3.0, 1.0, -1.0, 1.0][at % 4])
-  with_tool(() => {
-    expect run_command("- -p 4 --exo down", input: csv_from(temperatures[..13], heat_flows))
-      == printed([
-        "3.500000,23.500000,1.000000,1.273240,-0.273240,1.273240,1.000000,2.000000",
-        "4.500000,24.500000,1.000000,1.273240,-0.273240,1.273240,1.000000,2.000000",
-        "5.500000,25.500000,1.000000,1.273240,-0.273240,1.273240,1.000000,2.000000",
-        "6.500000,26.500000,1.000000,1.273240,-0.273240,1.273240,1.000000,2.000000",
-        "7.500000,27.500000,1.000000,1.273240,-0.273240,1.273240,1.000000,2.000000",
-        "8.500000,29.500000,1.000000,1.708230,-0.708230,1.138820,1.118034,2.000000",
-      ])
+  expect mdsc("- -p 4 --exo down", csv_from(temperatures[..13], heat_flows)) == printed([
+    "3.500000,23.500000,1.000000,1.273240,-0.273240,1.273240,1.000000,2.000000",
+    "4.500000,24.500000,1.000000,1.273240,-0.273240,1.273240,1.000000,2.000000",
+    "5.500000,25.500000,1.000000,1.273240,-0.273240,1.273240,1.000000,2.000000",
+    "6.500000,26.500000,1.000000,1.273240,-0.273240,1.273240,1.000000,2.000000",
+    "7.500000,27.500000,1.000000,1.273240,-0.273240,1.273240,1.000000,2.000000",
+    "8.500000,29.500000,1.000000,1.708230,-0.708230,1.138820,1.118034,2.000000",
+  ])
 
-    expect run_command("- -p 4 --exo down", input: csv_from(temperatures, heat_flows))
-      == refused_for(4.0)
-  })
+  expect mdsc("- -p 4 --exo down", csv_from(temperatures, heat_flows))
+    == refused(does_not_repeat(4.0))
 }
 
 test "a run that can't be analyzed exits with 1, and prints no curve" with scenarios {
-  with_tool(() => {
-    expect run_command("run.csv -p 60 -w 3 --exo up")
-      == refused("the window is longer than the run, which has 2 whole periods")
-    expect run_command("run.csv -p 30.5 --exo up")
-      == refused("a period is 30.500 samples, and has to be a whole number")
-    expect run_command("run.csv -p 2 --exo up")
-      == refused("a period is 2.000 samples, and has to be at least 3")
+  expect mdsc("run.csv -p 60 -w 3 --exo up")
+    == refused("the window is longer than the run, which has 2 whole periods")
+  expect mdsc("run.csv -p 30.5 --exo up")
+    == refused("a period is 30.500 samples, and has to be a whole number")
+  expect mdsc("run.csv -p 2 --exo up")
+    == refused("a period is 2.000 samples, and has to be at least 3")
 
-    columns = "time,temperature,heat_flow\n"
-    piped = "- -p 3 --exo up"
-    expect run_command(piped, input: "") == refused("the first row has no column named time")
-    expect run_command(piped, input: columns) == refused("the run is shorter than one period")
-    expect run_command(piped, input: "{columns}0,hot,1\n")
-      == refused("line 2: temperature has to be a number from -1e12 to 1e12")
-    expect run_command(piped, input: "{columns}0,1,1\n0,1,1\n")
-      == refused("line 3: the time isn't after the one before it")
-    expect run_command(piped, input: "{columns}0,1,1\n1,1,1\n2.2,1,1\n3.4,1,1\n4.2,1,1\n5,1,1\n")
-      == refused("the sampling rate drifts in the period that starts at 0 s")
-    expect run_command(
-      piped,
-      input: "{columns}9,1,1\n10,1,1\n11.2,1,1\n12.4,1,1\n13.2,1,1\n14,1,1\n",
-    ) == refused("the sampling rate drifts in the period that starts at 9 s")
-    expect run_command(piped, input: "{columns}0,1,1\n1,1,1\n3,1,1\n")
-      == refused("line 4: the step in time differs from the first. Is a sample missing?")
-    expect run_command("- -p 3.002 -w 200 --exo up", input: Specimen { count: 600 }.csv())
-      == refused(
-        "the window that starts at 0 s spans 199.867 periods, and has to span a whole number. "
-          + "Try a shorter one"
-      )
+  columns = "time,temperature,heat_flow\n"
+  piped = "- -p 3 --exo up"
+  expect mdsc(piped, "") == refused("the first row has no column named time")
+  expect mdsc(piped, columns) == refused("the run is shorter than one period")
+  expect mdsc(piped, "{columns}0,hot,1\n")
+    == refused("line 2: temperature has to be a number from -1e12 to 1e12")
+  expect mdsc(piped, "{columns}0,1,1\n0,1,1\n")
+    == refused("line 3: the time isn't after the one before it")
+  expect mdsc(piped, "{columns}0,1,1\n1,1,1\n2.2,1,1\n3.4,1,1\n4.2,1,1\n5,1,1\n")
+    == refused("the sampling rate drifts in the period that starts at 0 s")
+  expect mdsc(piped, "{columns}9,1,1\n10,1,1\n11.2,1,1\n12.4,1,1\n13.2,1,1\n14,1,1\n")
+    == refused("the sampling rate drifts in the period that starts at 9 s")
+  expect mdsc(piped, "{columns}0,1,1\n1,1,1\n3,1,1\n") == refused(uneven_step(4))
+  expect mdsc("- -p 3.002 -w 200 --exo up", Specimen { count: 600 }.csv()) == refused(
+    "the window that starts at 0 s spans 199.867 periods, and has to span a whole number. "
+      + "Try a shorter one"
+  )
 
-    rows = List.filled_by(61, at => "{F64(at) + 0.05 * F64((at - 30).abs()) - 1.5},1,1\n")
-    expect run_command("- -p 3 -w 20 --exo up", input: columns + rows.join(""))
-      == refused("the sampling rate drifts too far within a window, after 0 s. Try a shorter one")
+  rows = List.filled_by(61, at => "{F64(at) + 0.05 * F64((at - 30).abs()) - 1.5},1,1\n")
+  expect mdsc("- -p 3 -w 20 --exo up", columns + rows.join(""))
+    == refused("the sampling rate drifts too far within a window, after 0 s. Try a shorter one")
 
-    spike = "{columns}0,0,0\n1,0,0\n2,0,0\n3,1e-5,1e12\n4,0,0\n5,0,0\n"
-    expect run_command("{piped} --noise-floor 0", input: spike)
-      == refused("a result at 2.5 s is too large to write")
-  })
+  spike = "{columns}0,0,0\n1,0,0\n2,0,0\n3,1e-5,1e12\n4,0,0\n5,0,0\n"
+  expect mdsc("{piped} --noise-floor 0", spike)
+    == refused("a result at 2.5 s is too large to write")
 }
 
 // A run from 1 s with 12 samples every 5 s, whose times are rounded to 0.1 s. So a step is 0.4 s or
@@ -420,24 +359,19 @@ fn run_with_rounded_times() -> Text {
 
 test "a step may be exactly a quarter from the first, but no more" with scenarios {
   input = run_with_rounded_times()
-  with_tool(() => {
-    expect run_command("- -p 5 --exo down", input: input) == printed([
-      "5.800000,25.479167,0.200000,0.200000,0.000000,2.000000,0.500000,1.256637",
-      "6.200000,25.520833,0.200000,0.200000,0.000000,2.000000,0.500000,1.256637",
-    ])
+  expect mdsc("- -p 5 --exo down", input) == printed([
+    "5.800000,25.479167,0.200000,0.200000,0.000000,2.000000,0.500000,1.256637",
+    "6.200000,25.520833,0.200000,0.200000,0.000000,2.000000,0.500000,1.256637",
+  ])
 
-    expect run_command("- -p 5 --exo down", input: input.replace("\n2.7,", "\n2.701,"))
-      == refused("line 6: the step in time differs from the first. Is a sample missing?")
-  })
+  expect mdsc("- -p 5 --exo down", input.replace("\n2.7,", "\n2.701,")) == refused(uneven_step(6))
 }
 
 test "a period may be exactly 0.1% from a whole number of samples" with scenarios {
   input = "time,temperature,heat_flow\n60.000,20,2.570796327\n61.001,22,1\n62.002,22,-0.570796327\n"
     + "63.003,22,1\n64.004,24,2.570796327\n65.005,26,1\n66.006,26,-0.570796327\n67.007,26,1\n"
-  with_tool(() => {
-    expect run_command("- -p 4 --exo down", input: input)
-      == printed(["63.503500,23.500000,1.000000,1.000000,0.000000,1.000000,1.000000,1.570796"])
-  })
+  expect mdsc("- -p 4 --exo down", input)
+    == printed(["63.503500,23.500000,1.000000,1.000000,0.000000,1.000000,1.000000,1.570796"])
 }
 
 // Near 1e12, floats are 0.00012 apart.
@@ -446,11 +380,8 @@ test "a sound run is told from one with a missing sample, however large the time
   rows = List.filled_by(9, at => "999999999999.{zeros}{at},20,1\n")
   input = "time,temperature,heat_flow\n" + rows.join("")
   arguments = "- -p 0.{zeros}4 --exo down"
-  with_tool(() => {
-    expect run_command(arguments, input: input).exit_code == 0
-    expect run_command(arguments, input: input.replace(rows[4], ""))
-      == refused("line 6: the step in time differs from the first. Is a sample missing?")
-  })
+  expect mdsc(arguments, input).exit_code == 0
+  expect mdsc(arguments, input.replace(rows[4], "")) == refused(uneven_step(6))
 }
 
 // A run's times and its period, in ticks of any length, and its window.
@@ -516,9 +447,7 @@ test "a run is refused for its timing just when it's beyond a limit, wherever it
 
   arguments = "- -p {written_time(period, places, false)} -w {edge.periods} --exo up"
   is_sound = plain_is_well_timed(times, period, edge.periods)
-  with_tool(() => {
-    expect run_command(arguments, input: input).exit_code == if is_sound { 0 } else { 1 }
-  })
+  expect mdsc(arguments, input).exit_code == if is_sound { 0 } else { 1 }
 }
 
 test "a wrong command line or a missing file exits with 2" with scenarios {
@@ -540,22 +469,17 @@ test "a wrong command line or a missing file exits with 2" with scenarios {
     "run.csv -p 60 --exo up --mass 5mg",
   )
 
-  with_tool(() => {
-    outcome = run_command(arguments)
-    expect outcome.exit_code == 2 and outcome.stdout == ""
-  })
+  outcome = mdsc(arguments)
+  expect outcome.exit_code == 2 and outcome.stdout == ""
 }
 
 test "a reader that goes away ends the tool with 141" with scenarios {
-  with_tool(() => {
+  on_machine([], () => {
     process = start_command("run.csv -p 60 --exo up")
     process.close_output()
     expect process.wait_for_exit(1m) == 141
   })
 }
-
-const per_gram_header = "time,temperature,total_per_g,reversing_per_g,non_reversing_per_g,"
-  + "heat_capacity_per_g,temperature_amplitude,heat_flow_amplitude_per_g\n"
 
 // A run at 1 K/s from `start`, which is modulated by 1 K every 4 s.
 fn four_second_run(count: Size, start: F64, heat_flows: [F64; 4]) -> Text {
@@ -567,54 +491,29 @@ fn four_second_run(count: Size, start: F64, heat_flows: [F64; 4]) -> Text {
 
 test "a mass gives results per gram, whose parts still add up" with scenarios {
   input = four_second_run(8, 20.0, [3.570796327, 2.0, 0.429203673, 2.0])
-  with_tool(() => {
-    expect run_command("- --period 4 --exo down --mass 3", input: input) == CommandResult {
-      stdout: per_gram_header
-        + "3.500000,23.500000,0.666667,0.333333,0.333334,0.333333,1.000000,0.523599\n",
-    }
+  expect mdsc("- --period 4 --exo down --mass 3", input) == printed_under(per_gram_header, [
+    "3.500000,23.500000,0.666667,0.333333,0.333334,0.333333,1.000000,0.523599",
+  ])
 
-    expect run_command("- -p 4 --exo down --mass 0.5 --noise-floor 1", input: input).stdout
-      == per_gram_header + "3.500000,23.500000,4.000000,0.000000,4.000000,,1.000000,3.141592\n"
-  })
+  expect mdsc("- -p 4 --exo down --mass 0.5 --noise-floor 1", input)
+    == printed_under(per_gram_header, [
+      "3.500000,23.500000,4.000000,0.000000,4.000000,,1.000000,3.141592",
+    ])
 }
 
 test "a mass of 1 changes no digit, even of a large value" with scenarios {
   input = four_second_run(9, 20.0, [987654321098.7, 3e11, -123456789012.3, 3e11])
-  with_tool(() => {
-    plain = run_command("- -p 4 --exo down", input: input).stdout
-    expect run_command("- -p 4 --exo down --mass 1", input: input).stdout
-      == plain.replace(header, per_gram_header)
-  })
+  plain = mdsc("- -p 4 --exo down", input).stdout
+  expect mdsc("- -p 4 --exo down --mass 1", input).stdout
+    == plain.replace(usual_header, per_gram_header)
 }
 
 test "a result per gram that's too large to write is refused" with scenarios {
   // At 2e-13 mg, each part fits by itself, but not the rest of the total.
   mass = each("2e-13", "1e-13", "5e-324")
   input = four_second_run(8, 20.0, [2.570796327, 1.0, -0.570796327, 1.0])
-  with_tool(() => {
-    expect run_command("- -p 4 --exo up --mass {mass}", input: input)
-      == refused("a result at 3.5 s is too large to write")
-  })
-}
-
-const calibrating = "--standard-run standard.csv --standard-table table.csv --standard-mass"
-
-// Runs the tool on a sample, with a standard's run and table in the files that `calibrating` names.
-fn expect_calibrated(
-  arguments: Str,
-  sample: Str,
-  standard: Str,
-  heats: Str,
-  expected: CommandResult,
-) {
-  files = [("standard.csv", standard.bytes), ("table.csv", heats.bytes)]
-  scenarios.run(main, autostart: false, files: files, () => {
-    expect run_command(arguments, input: sample) == expected
-  })
-}
-
-fn calibrated(plain_header: Str, rows: [Str]) -> CommandResult {
-  CommandResult { stdout: "{plain_header.trim()},calibration_factor\n{rows.join("\n")}\n" }
+  expect mdsc("- -p 4 --exo up --mass {mass}", input)
+    == refused("a result at 3.5 s is too large to write")
 }
 
 // These have heat capacities of 1 mJ/K from 22.5 to 28.5 degrees, and 2 mJ/K from 23.5 to 26.5.
@@ -623,12 +522,9 @@ const sapphire = four_second_run(11, 20.0, [5.141592654, 2.0, -1.141592654, 2.0]
 const sapphire_table = "temperature,specific_heat\n20,0.8\n30,1.0\n"
 
 test "a sample is calibrated within a degree of the standard's points" with scenarios {
-  expect_calibrated(
-    "- --period 4 --exo down {calibrating} 2.5",
-    resin,
-    sapphire,
-    sapphire_table,
-    calibrated(header, [
+  arguments = "- --period 4 --exo down --standard-mass 2.5"
+  expect mdsc_with_standard(arguments, resin, sapphire, sapphire_table)
+    == printed_under(calibrated_header, [
       "3.500000,22.500000,1.500000,0.000000,1.500000,,1.000000,1.570796,",
       "4.500000,23.500000,1.500000,1.087500,0.412500,1.087500,1.000000,1.570796,1.087500",
       "5.500000,24.500000,1.500000,1.100000,0.400000,1.100000,1.000000,1.570796,1.100000",
@@ -636,8 +532,7 @@ test "a sample is calibrated within a degree of the standard's points" with scen
       "7.500000,26.500000,1.500000,1.150000,0.350000,1.150000,1.000000,1.570796,1.150000",
       "8.500000,27.500000,1.500000,1.162500,0.337500,1.162500,1.000000,1.570796,1.162500",
       "9.500000,28.500000,1.500000,0.000000,1.500000,,1.000000,1.570796,",
-    ]),
-  )
+    ])
 }
 
 test "a standard may cool at another sampling rate, and the results be per gram" with scenarios {
@@ -651,7 +546,7 @@ test "a standard may cool at another sampling rate, and the results be per gram"
 
   sample = four_second_run(13, 16.5, [0.141592654, -3.0, -6.141592654, -3.0])
   heats = "Specific_Heat;source;Temperature\n1.0;a;21.25\n1.2;a;22.25\n1.6;b;23.25\n"
-  expected = calibrated(per_gram_header, [
+  expected = printed_under(calibrated_per_gram_header, [
     "3.500000,20.000000,-0.750000,-0.500000,-0.250000,0.500000,1.000000,0.785398,1.000000",
     "4.500000,21.000000,-0.750000,-0.500000,-0.250000,0.500000,1.000000,0.785398,1.000000",
     "5.500000,22.000000,-0.750000,-0.575000,-0.175000,0.575000,1.000000,0.785398,1.150000",
@@ -660,7 +555,8 @@ test "a standard may cool at another sampling rate, and the results be per gram"
     "8.500000,25.000000,-0.750000,0.000000,-0.750000,,1.000000,0.785398,",
   ])
 
-  expect_calibrated("- -p 4 --exo up --mass 4 {calibrating} 2", sample, cooling, heats, expected)
+  expect mdsc_with_standard("- -p 4 --exo up --mass 4 --standard-mass 2", sample, cooling, heats)
+    == expected
 }
 
 test "a standard may hold, and a point under the noise floor still has a factor" with scenarios {
@@ -675,19 +571,14 @@ test "a standard may hold, and a point under the noise floor still has a factor"
   )
 
   heats = "temperature,specific_heat\n-10,1\n10,1\n"
-  expected = calibrated(header, [
+  expected = printed_under(calibrated_header, [
     "3.500000,-1.000000,1.000000,0.000000,1.000000,,0.500000,0.785398,1.500000",
     "4.500000,0.000000,1.000000,0.000000,1.000000,,0.500000,0.785398,1.500000",
     "5.500000,1.000000,1.000000,0.000000,1.000000,,0.500000,0.785398,1.500000",
   ])
 
-  expect_calibrated(
-    "- -p 4 --exo down --noise-floor 0.5 {calibrating} 3",
-    sample,
-    holding,
-    heats,
-    expected,
-  )
+  arguments = "- -p 4 --exo down --noise-floor 0.5 --standard-mass 3"
+  expect mdsc_with_standard(arguments, sample, holding, heats) == expected
 }
 
 test "of several reasons to refuse a calibrated run, the first is reported" with scenarios {
@@ -696,23 +587,16 @@ test "of several reasons to refuse a calibrated run, the first is reported" with
   repeated = "{sapphire_table}30,1.1\n"
   far = "temperature,specific_heat\n293,0.8\n303.5,1.0\n"
   other_period = six_second_run(14)
-  wrong_period = refused_for(4.0).stderr.trim().trim_prefix("mdsc: ")
   (sample, standard, heats, message) = each(
-    (other_period, other_period, repeated, "{wrong_period}"),
+    (other_period, other_period, repeated, does_not_repeat(4.0)),
     (
       in_kelvin,
       other_period,
       repeated,
       "--standard-table: line 4: the temperature isn't above the one before it",
     ),
-    (in_kelvin, other_period, far, "--standard-run: {wrong_period}"),
-    (
-      in_kelvin,
-      sapphire,
-      far,
-      "--standard-run: it has no usable point. One needs a heat capacity above 0, at a "
-        + "temperature within the table, from 293 to 303.5, and the modulation has to be steady around it",
-    ),
+    (in_kelvin, other_period, far, "--standard-run: {does_not_repeat(4.0)}"),
+    (in_kelvin, sapphire, far, no_usable_point(293.0, 303.5)),
     (
       in_kelvin,
       sapphire,
@@ -723,29 +607,15 @@ test "of several reasons to refuse a calibrated run, the first is reported" with
     (resin, sapphire, sapphire_table, "a result at 3.5 s is too large to write"),
   )
 
-  arguments = "- -p 4 --exo down --mass 1e-20 {calibrating} 2.5"
-  expect_calibrated(arguments, sample, standard, heats, refused(message))
+  arguments = "- -p 4 --exo down --mass 1e-20 --standard-mass 2.5"
+  expect mdsc_with_standard(arguments, sample, standard, heats) == refused(message)
 }
 
 test "the standard's run has the sample's window and noise floor" with scenarios {
   too_short = "--standard-run: the window is longer than the run, which has 2 whole periods"
-  expect_calibrated(
-    "- -p 4 -w 3 --exo down {calibrating} 2.5",
-    resin,
-    sapphire,
-    sapphire_table,
-    refused(too_short),
-  )
-
-  too_weak = "--standard-run: it has no usable point. One needs a heat capacity above 0, at a "
-    + "temperature within the table, from 20 to 30, and the modulation has to be steady around it"
-  expect_calibrated(
-    "- -p 4 --noise-floor 1 --exo down {calibrating} 2.5",
-    resin,
-    sapphire,
-    sapphire_table,
-    refused(too_weak),
-  )
+  (option, message) = each(("-w 3", too_short), ("--noise-floor 1", no_usable_point(20.0, 30.0)))
+  arguments = "- -p 4 {option} --exo down --standard-mass 2.5"
+  expect mdsc_with_standard(arguments, resin, sapphire, sapphire_table) == refused(message)
 }
 
 const flat_table = "temperature,specific_heat\n0,0.8\n2000,0.8\n"
@@ -761,38 +631,38 @@ fn unit_sample(count: Size, start: F64, rate: F64) -> Text {
 test "a cool-down at the end of the standard's run isn't calibrated against" with scenarios {
   cool_down = "20,40,-14\n21,34,-9.8\n22,29.8,-6.86\n23,26.86,-4.8\n24,24.8,-3.36\n25,23.36,-2.35\n"
     + "26,22.35,-1.65\n27,21.65,-1.15\n28,21.15,-0.81\n29,20.81,-0.56\n30,20.56,-0.4\n31,20.4,-0.28\n"
-  expect_calibrated(
-    "- -p 4 --exo down {calibrating} 3",
+  outcome = mdsc_with_standard(
+    "- -p 4 --exo down --standard-mass 3",
     unit_sample(13, 27.0, 1.0),
     four_second_run(20, 20.0, [5.141592654, 2.0, -1.141592654, 2.0]) + cool_down,
     flat_table,
-    calibrated(header, [
-      "3.500000,30.500000,1.000000,1.200000,-0.200000,1.200000,1.000000,1.570796,1.200000",
-      "4.500000,31.500000,1.000000,1.200000,-0.200000,1.200000,1.000000,1.570796,1.200000",
-      "5.500000,32.500000,1.000000,1.200000,-0.200000,1.200000,1.000000,1.570796,1.200000",
-      "6.500000,33.500000,1.000000,1.200000,-0.200000,1.200000,1.000000,1.570796,1.200000",
-      "7.500000,34.500000,1.000000,0.000000,1.000000,,1.000000,1.570796,",
-      "8.500000,35.500000,1.000000,0.000000,1.000000,,1.000000,1.570796,",
-    ]),
   )
+  expect outcome == printed_under(calibrated_header, [
+    "3.500000,30.500000,1.000000,1.200000,-0.200000,1.200000,1.000000,1.570796,1.200000",
+    "4.500000,31.500000,1.000000,1.200000,-0.200000,1.200000,1.000000,1.570796,1.200000",
+    "5.500000,32.500000,1.000000,1.200000,-0.200000,1.200000,1.000000,1.570796,1.200000",
+    "6.500000,33.500000,1.000000,1.200000,-0.200000,1.200000,1.000000,1.570796,1.200000",
+    "7.500000,34.500000,1.000000,0.000000,1.000000,,1.000000,1.570796,",
+    "8.500000,35.500000,1.000000,0.000000,1.000000,,1.000000,1.570796,",
+  ])
 }
 
 test "one bad temperature in the standard doesn't stretch the range" with scenarios {
   var temperatures = List.filled_by(36, at => 20.0 + F64(at) / 4.0 + [0.0, 1.0, 0.0, -1.0][at % 4])
   temperatures[18] = 999.0
-  expect_calibrated(
-    "- -p 4 --exo down {calibrating} 3",
+  outcome = mdsc_with_standard(
+    "- -p 4 --exo down --standard-mass 3",
     unit_sample(12, 16.0, 2.0),
     csv_from(temperatures, List.filled_by(36, at => [3.641592654, 0.5, -2.641592654, 0.5][at % 4])),
     "temperature,specific_heat\n0,0.8\n200,1.2\n",
-    calibrated(header, [
-      "3.500000,23.000000,2.000000,2.538000,-0.538000,1.269000,1.000000,1.570796,1.269000",
-      "4.500000,25.000000,2.000000,2.550000,-0.550000,1.275000,1.000000,1.570796,1.275000",
-      "5.500000,27.000000,2.000000,2.562000,-0.562000,1.281000,1.000000,1.570796,1.281000",
-      "6.500000,29.000000,2.000000,2.566500,-0.566500,1.283250,1.000000,1.570796,1.283250",
-      "7.500000,31.000000,2.000000,0.000000,2.000000,,1.000000,1.570796,",
-    ]),
   )
+  expect outcome == printed_under(calibrated_header, [
+    "3.500000,23.000000,2.000000,2.538000,-0.538000,1.269000,1.000000,1.570796,1.269000",
+    "4.500000,25.000000,2.000000,2.550000,-0.550000,1.275000,1.000000,1.570796,1.275000",
+    "5.500000,27.000000,2.000000,2.562000,-0.562000,1.281000,1.000000,1.570796,1.281000",
+    "6.500000,29.000000,2.000000,2.566500,-0.566500,1.283250,1.000000,1.570796,1.283250",
+    "7.500000,31.000000,2.000000,0.000000,2.000000,,1.000000,1.570796,",
+  ])
 }
 
 test "a standard's opening hold puts no dip in the sample" with scenarios {
@@ -803,18 +673,18 @@ test "a standard's opening hold puts no dip in the sample" with scenarios {
     }),
   )
 
-  expect_calibrated(
-    "- -p 4 --exo down {calibrating} 3",
+  outcome = mdsc_with_standard(
+    "- -p 4 --exo down --standard-mass 3",
     unit_sample(11, 14.0, 3.0),
     standard,
     flat_table,
-    calibrated(header, [
-      "3.500000,24.500000,3.000000,3.600000,-0.600000,1.200000,1.000000,1.570796,1.200000",
-      "4.500000,27.500000,3.000000,3.600000,-0.600000,1.200000,1.000000,1.570796,1.200000",
-      "5.500000,30.500000,3.000000,3.600000,-0.600000,1.200000,1.000000,1.570796,1.200000",
-      "6.500000,33.500000,3.000000,3.600000,-0.600000,1.200000,1.000000,1.570796,1.200000",
-    ]),
   )
+  expect outcome == printed_under(calibrated_header, [
+    "3.500000,24.500000,3.000000,3.600000,-0.600000,1.200000,1.000000,1.570796,1.200000",
+    "4.500000,27.500000,3.000000,3.600000,-0.600000,1.200000,1.000000,1.570796,1.200000",
+    "5.500000,30.500000,3.000000,3.600000,-0.600000,1.200000,1.000000,1.570796,1.200000",
+    "6.500000,33.500000,3.000000,3.600000,-0.600000,1.200000,1.000000,1.570796,1.200000",
+  ])
 }
 
 test "a standard's amplitude may be exactly 5% from its usual one" with scenarios {
@@ -826,15 +696,15 @@ test "a standard's amplitude may be exactly 5% from its usual one" with scenario
     List.filled_by(29, at => [3.141592654, 0.0, -3.141592654, 0.0][at % 4]),
   )
 
-  expect_calibrated(
-    "- -p 4 --exo down {calibrating} 3",
+  outcome = mdsc_with_standard(
+    "- -p 4 --exo down --standard-mass 3",
     unit_sample(8, 21.5, 1.0),
     standard,
     flat_table,
-    calibrated(header, [
-      "3.500000,25.000000,1.000000,1.213228,-0.213228,1.213228,1.000000,1.570796,1.213228",
-    ]),
   )
+  expect outcome == printed_under(calibrated_header, [
+    "3.500000,25.000000,1.000000,1.213228,-0.213228,1.213228,1.000000,1.570796,1.213228",
+  ])
 }
 
 test "a standard whose amplitude never settles is refused" with scenarios {
@@ -843,16 +713,13 @@ test "a standard whose amplitude never settles is refused" with scenarios {
     List.filled_by(12, at => tau / 2.0 * (1.0 + 0.05 * F64(at)) * [1.0, 0.0, -1.0, 0.0][at % 4]),
   )
 
-  expect_calibrated(
-    "- -p 4 --exo down {calibrating} 3",
+  outcome = mdsc_with_standard(
+    "- -p 4 --exo down --standard-mass 3",
     unit_sample(8, 21.5, 1.0),
     standard,
     flat_table,
-    refused(
-      "--standard-run: it has no usable point. One needs a heat capacity above 0, at a "
-        + "temperature within the table, from 0 to 2000, and the modulation has to be steady around it"
-    ),
   )
+  expect outcome == refused(no_usable_point(0.0, 2000.0))
 }
 
 // What can happen to a standard's run.
@@ -903,26 +770,29 @@ test "whatever happens to a standard, only its steady points give the factors an
   factors = plain_factors(plain_steady(curve, samples), [(-90.0, 0.8), (90.0, 0.8)], 3.0)
 
   heats = "temperature,specific_heat\n-90,0.8\n90,0.8\n"
-  files = [("standard.csv", standard.bytes), ("table.csv", heats.bytes)]
-  scenarios.run(main, autostart: false, files: files, () => {
-    // The sample's points are at every whole degree from -95 to 95.
-    outcome = run_command("- -p 4 --exo down {calibrating} 3", input: unit_sample(198, -98.5, 1.0))
-    is_wrong_period = plain_is_refused(temperatures, samples, 2)
-    reason = if is_wrong_period { "doesn't repeat" } else { "has to be steady" }
-    if is_wrong_period or factors.is_empty() {
-      expect outcome.exit_code == 1 and outcome.stdout == "" and outcome.stderr.contains(reason)
-      return
-    }
 
-    rows = outcome.stdout.lines()
-    expect outcome.exit_code == 0 and rows.size == 192
-    for at, row in rows[1..] {
-      factor = row.cut_last(',').1?.to_float()
-      expected = plain_height(factors, F64(at - 95))
-      expect (factor is none) == (expected is none)
-      expect ((factor else 0.0) - (expected else 0.0)).abs() <= 5.1e-7
-    }
-  })
+  // The sample's points are at every whole degree from -95 to 95.
+  outcome = mdsc_with_standard(
+    "- -p 4 --exo down --standard-mass 3",
+    unit_sample(198, -98.5, 1.0),
+    standard,
+    heats,
+  )
+  is_wrong_period = plain_is_refused(temperatures, samples, 2)
+  reason = if is_wrong_period { "doesn't repeat" } else { "has to be steady" }
+  if is_wrong_period or factors.is_empty() {
+    expect outcome.exit_code == 1 and outcome.stdout == "" and outcome.stderr.contains(reason)
+    return
+  }
+
+  rows = outcome.stdout.lines()
+  expect outcome.exit_code == 0 and rows.size == 192
+  for at, row in rows[1..] {
+    factor = row.cut_last(',').1?.to_float()
+    expected = plain_height(factors, F64(at - 95))
+    expect (factor is none) == (expected is none)
+    expect ((factor else 0.0) - (expected else 0.0)).abs() <= 5.1e-7
+  }
 }
 
 test "only some of the standard's options exits with 2, and names the rest" with scenarios {
@@ -935,10 +805,8 @@ test "only some of the standard's options exits with 2, and names the rest" with
     ("--standard-mass 1", "--standard-run and --standard-table"),
   )
 
-  with_tool(() => {
-    expect run_command("run.csv -p 60 --exo up {given}")
-      == CommandResult { exit_code: 2, stderr: "mdsc: calibration also needs {missing}\n" }
-  })
+  expect mdsc("run.csv -p 60 --exo up {given}")
+    == CommandResult { exit_code: 2, stderr: "mdsc: calibration also needs {missing}\n" }
 }
 
 test "a standard's wrong mass or unreadable file exits with 2, ahead of any refusal"
@@ -955,25 +823,15 @@ test "a standard's wrong mass or unreadable file exits with 2, ahead of any refu
   )
 
   standard = "--standard-run {run} --standard-table {heats} --standard-mass {mass}"
-  with_tool(() => {
-    outcome = run_command("run.csv -p 2 --exo up {standard}")
-    expect outcome.exit_code == 2 and outcome.stdout == ""
-  })
+  outcome = mdsc("run.csv -p 2 --exo up {standard}")
+  expect outcome.exit_code == 2 and outcome.stdout == ""
 }
 
 test "the help explains calibration, with an example" with scenarios {
-  with_tool(() => {
-    help = run_command("--help").stdout
-    for words in [
-      "calibration_factor",
-      "_per_g",
-      "calibrated range",
-      "5%",
-      "--standard-mass 25.4",
-    ] {
-      expect help.contains(words)
-    }
-  })
+  help = mdsc("--help").stdout
+  for words in ["calibration_factor", "_per_g", "calibrated range", "5%", "--standard-mass 25.4"] {
+    expect help.contains(words)
+  }
 }
 
 // A ramp of 0.05 K/s, which is modulated by 0.5 K every 4 s.
@@ -985,18 +843,16 @@ fn slow_ramp(count: Size) -> Text {
 }
 
 test "every number has the places that are asked for, and six unless they're given" with scenarios {
-  with_tool(() => {
-    expect run_command("- -p 4 --exo up --places 3", input: slow_ramp(10)) == printed([
-      "3.500,25.298,-0.731,-0.617,-0.114,12.345,0.500,9.696",
-      "4.500,25.348,-0.731,-0.617,-0.114,12.345,0.500,9.696",
-      "5.500,25.398,-0.731,-0.617,-0.114,12.345,0.500,9.696",
-    ])
+  expect mdsc("- -p 4 --exo up --places 3", slow_ramp(10)) == printed([
+    "3.500,25.298,-0.731,-0.617,-0.114,12.345,0.500,9.696",
+    "4.500,25.348,-0.731,-0.617,-0.114,12.345,0.500,9.696",
+    "5.500,25.398,-0.731,-0.617,-0.114,12.345,0.500,9.696",
+  ])
 
-    for option in ["", " --places 6"] {
-      expect run_command("- -p 4 --exo up{option}", input: slow_ramp(8))
-        == printed(["3.500000,25.298400,-0.731200,-0.617235,-0.113965,12.344700,0.500000,9.695505"])
-    }
-  })
+  for option in ["", " --places 6"] {
+    expect mdsc("- -p 4 --exo up{option}", slow_ramp(8))
+      == printed(["3.500000,25.298400,-0.731200,-0.617235,-0.113965,12.344700,0.500000,9.695505"])
+  }
 }
 
 test "with no places there's no decimal point" with scenarios {
@@ -1005,20 +861,16 @@ test "with no places there's no decimal point" with scenarios {
     List.filled_by(10, at => [19.850441064, 3.2, -13.450441064, 3.2][at % 4]),
   )
 
-  with_tool(() => {
-    expect run_command("- -p 4 --exo down --places 0", input: input)
-      == printed(["4,-24,3,2,1,11,1,17", "5,-23,3,2,1,11,1,17", "6,-23,3,2,1,11,1,17"])
-  })
+  expect mdsc("- -p 4 --exo down --places 0", input)
+    == printed(["4,-24,3,2,1,11,1,17", "5,-23,3,2,1,11,1,17", "6,-23,3,2,1,11,1,17"])
 }
 
 test "rounding starts from six places, and a half goes away from zero" with scenarios {
   input = csv_from(List.filled_by(9, at => -10.345 + 0.1 * F64(at)), List.filled(9, 0.1249996))
-  with_tool(() => {
-    expect run_command("- -p 4 --exo down --places 2", input: input) == printed([
-      "3.50,-10.00,0.13,0.00,0.13,,0.00,0.00",
-      "4.50,-9.90,0.13,0.00,0.13,,0.00,0.00",
-    ])
-  })
+  expect mdsc("- -p 4 --exo down --places 2", input) == printed([
+    "3.50,-10.00,0.13,0.00,0.13,,0.00,0.00",
+    "4.50,-9.90,0.13,0.00,0.13,,0.00,0.00",
+  ])
 }
 
 test "a number that's rounded to zero has no minus sign" with scenarios {
@@ -1027,66 +879,54 @@ test "a number that's rounded to zero has no minus sign" with scenarios {
     List.filled_by(8, at => [2.462150233, -0.004, -2.470150233, -0.004][at % 4]),
   )
 
-  with_tool(() => {
-    expect run_command("- -p 4 --exo down --places 2", input: input)
-      == printed(["3.50,40.00,0.00,0.00,0.00,3.14,0.50,2.47"])
-  })
+  expect mdsc("- -p 4 --exo down --places 2", input)
+    == printed(["3.50,40.00,0.00,0.00,0.00,3.14,0.50,2.47"])
 }
 
 test "rounding comes after calibration and mass" with scenarios {
-  expect_calibrated(
-    "- -p 4 --exo down --mass 3 {calibrating} 2.5 --places 4",
+  outcome = mdsc_with_standard(
+    "- -p 4 --exo down --mass 3 --standard-mass 2.5 --places 4",
     four_second_run(12, 20.0, [4.970353756, 2.3, -0.370353756, 2.3]),
     four_second_run(8, 20.0, [5.141592654, 2.0, -1.141592654, 2.0]),
     sapphire_table,
-    calibrated(per_gram_header, [
-      "3.5000,23.5000,0.7667,0.6163,0.1504,0.6163,1.0000,0.8901,1.0875",
-      "4.5000,24.5000,0.7667,0.6163,0.1504,0.6163,1.0000,0.8901,1.0875",
-      "5.5000,25.5000,0.7667,0.0000,0.7667,,1.0000,0.8901,",
-      "6.5000,26.5000,0.7667,0.0000,0.7667,,1.0000,0.8901,",
-      "7.5000,27.5000,0.7667,0.0000,0.7667,,1.0000,0.8901,",
-    ]),
   )
+  expect outcome == printed_under(calibrated_per_gram_header, [
+    "3.5000,23.5000,0.7667,0.6163,0.1504,0.6163,1.0000,0.8901,1.0875",
+    "4.5000,24.5000,0.7667,0.6163,0.1504,0.6163,1.0000,0.8901,1.0875",
+    "5.5000,25.5000,0.7667,0.0000,0.7667,,1.0000,0.8901,",
+    "6.5000,26.5000,0.7667,0.0000,0.7667,,1.0000,0.8901,",
+    "7.5000,27.5000,0.7667,0.0000,0.7667,,1.0000,0.8901,",
+  ])
 }
 
 test "the rounded parts add up to the rounded total" with scenarios {
   // At six places, the parts of 0.666667 are 0.333333 and 0.333334.
   input = four_second_run(8, 20.0, [3.570796327, 2.0, 0.429203673, 2.0])
-  with_tool(() => {
-    expect run_command("- -p 4 --exo down --mass 3 --places 2", input: input).stdout
-      == per_gram_header + "3.50,23.50,0.67,0.33,0.34,0.33,1.00,0.52\n"
-  })
+  expect mdsc("- -p 4 --exo down --mass 3 --places 2", input)
+    == printed_under(per_gram_header, ["3.50,23.50,0.67,0.33,0.34,0.33,1.00,0.52"])
 }
 
 test "rows that come to look alike are all printed" with scenarios {
   rows = List.filled_by(9, at => "{F64(at) / 100.0},20,1\n")
-  with_tool(() => {
-    input = "time,temperature,heat_flow\n{rows.join("")}"
-    expect run_command("- -p 0.04 --exo down --places 0", input: input)
-      == printed(["0,20,1,0,1,,0,0", "0,20,1,0,1,,0,0"])
-  })
+  input = "time,temperature,heat_flow\n{rows.join("")}"
+  expect mdsc("- -p 0.04 --exo down --places 0", input)
+    == printed(["0,20,1,0,1,,0,0", "0,20,1,0,1,,0,0"])
 }
 
 test "a run with a wrong period is refused with any places" with scenarios {
   input = Specimen { count: 14, period: 5.0 }.csv()
   places = each(0..7)
-  with_tool(() => {
-    expect run_command("- -p 4 --exo down --places {places}", input: input) == refused_for(4.0)
-  })
+  expect mdsc("- -p 4 --exo down --places {places}", input) == refused(does_not_repeat(4.0))
 }
 
 test "wrong places exit with 2, and the message names the option" with scenarios {
   places = each("7", "-1", "2.5", "3.0", "two", "99999999999999999999", "")
-  with_tool(() => {
-    outcome = run_command("run.csv -p 60 --exo up --places {places}")
-    expect outcome.exit_code == 2 and outcome.stdout == "" and outcome.stderr.contains("--places")
-  })
+  outcome = mdsc("run.csv -p 60 --exo up --places {places}")
+  expect outcome.exit_code == 2 and outcome.stdout == "" and outcome.stderr.contains("--places")
 }
 
 test "the help covers --places" with scenarios {
-  with_tool(() => {
-    expect run_command("--help").stdout.contains("places to write, from 0 to 6 (6 by default)")
-  })
+  expect mdsc("--help").stdout.contains("places to write, from 0 to 6 (6 by default)")
 }
 
 test "rounding never puts a heat capacity beside an amplitude within the floor" with scenarios {
@@ -1099,9 +939,7 @@ test "rounding never puts a heat capacity beside an amplitude within the floor" 
   )
 
   input = Specimen { count: 120, modulation }.csv()
-  with_tool(() => {
-    expect run_command("- -p 60 --exo down {options}", input: input) == printed([row])
-  })
+  expect mdsc("- -p 60 --exo down {options}", input) == printed([row])
 }
 
 test "an amplitude is rounded alike inside and outside the calibrated range" with scenarios {
@@ -1110,13 +948,12 @@ test "an amplitude is rounded alike inside and outside the calibrated range" wit
     List.filled_by(9, at => [3.785398163, 3.0, 2.214601837, 3.0][at % 4]),
   )
 
-  expect_calibrated(
-    "- -p 4 --exo down {calibrating} 2.5 --places 0",
-    sample,
-    sapphire,
-    sapphire_table,
-    calibrated(header, ["4,23,3,0,3,,1,1,", "5,24,3,2,1,2,1,1,1"]),
-  )
+  arguments = "- -p 4 --exo down --standard-mass 2.5 --places 0"
+  expect mdsc_with_standard(arguments, sample, sapphire, sapphire_table)
+    == printed_under(calibrated_header, [
+      "4,23,3,0,3,,1,1,",
+      "5,24,3,2,1,2,1,1,1",
+    ])
 }
 
 test "fewer places give the plain version's rounding of the six-place rows" (
@@ -1135,21 +972,16 @@ test "fewer places give the plain version's rounding of the six-place rows" (
   )
 
   arguments = "- -p 4 --exo {each("up", "down")} --noise-floor {noise_floor}"
-  with_tool(() => {
-    six = run_command(arguments, input: input).stdout.lines()
-    expect six.size == 8
-    expect run_command("{arguments} --places {places}", input: input) == printed(
-      six[1..].map(row => plain_rounded_row(row, places, noise_floor)).map(row => row[..])
-    )
-  })
+  six = mdsc(arguments, input).stdout.lines()
+  expect six.size == 8
+  expect mdsc("{arguments} --places {places}", input)
+    == printed(six[1..].map(row => plain_rounded_row(row, places, noise_floor)))
 }
 
 test "a result that only just fits is still written once it's rounded up" with scenarios {
   input = csv_from(List.filled(6, 20.0), List.filled(6, -1.0))
   arguments = "- -p 3 --exo down --mass 1.08420217248552e-13"
-  with_tool(() => {
-    expect run_command(arguments, input: input).stdout.contains(",-9223372036854.6")
-    expect run_command("{arguments} --places 0", input: input).stdout
-      == per_gram_header + "3,20,-9223372036855,0,-9223372036855,,0,0\n"
-  })
+  expect mdsc(arguments, input).stdout.contains(",-9223372036854.6")
+  expect mdsc("{arguments} --places 0", input)
+    == printed_under(per_gram_header, ["3,20,-9223372036855,0,-9223372036855,,0,0"])
 }
