@@ -2,15 +2,16 @@ import math { tau }
 import random
 import server/scenarios { CommandResult, start_command }
 import ./commands {
-  does_not_repeat, mdsc, mdsc_with_standard, no_usable_point, on_machine, per_gram_header, printed,
-  printed_under, calibrated_header, calibrated_per_gram_header, refused, uneven_step, usual_header,
+  calibrated_header, calibrated_per_gram_header, does_not_repeat, mdsc, mdsc_with_standard,
+  no_usable_point, on_machine, per_gram_header, printed, printed_under, refused, uneven_step,
+  usual_header,
 }
 import ./plain {
   plain_factors, plain_height, plain_is_refused, plain_is_well_timed, plain_rounded_row, plain_row,
   plain_steady,
 }
 import ./points { Value }
-import ./specimens { Specimen }
+import ./specimens { Specimen, flat_run, run_by_second, run_csv, wave }
 
 type Period = Int where 3 <= it <= 12
 type FewPeriods = Int where 2 <= it <= 5
@@ -41,16 +42,9 @@ test "a noise floor keeps a trace of modulation from giving a heat capacity" wit
     == printed(["59.500000,27.975000,1.000000,0.000000,1.000000,,0.020000,0.041888"])
 }
 
-// A run with a sample each second.
-fn csv_from(temperatures: [F64], heat_flows: [F64]) -> Text {
-  var text = "time,temperature,heat_flow\n"
-  for at, temperature in temperatures { text.add("{at},{temperature},{heat_flows[at]}\n") }
-  text
-}
-
 test "a ramp that's recorded to 0.001 K gets no heat capacity, unless the floor is 0"
     with scenarios {
-  input = csv_from(
+  input = run_by_second(
     [25.0, 25.033, 25.067, 25.1, 25.133, 25.167, 25.2, 25.233, 25.267],
     [0.667, 0.665, 0.668, 0.666, 0.669, 0.667, 0.664, 0.668, 0.666],
   )
@@ -67,7 +61,7 @@ test "a ramp that's recorded to 0.001 K gets no heat capacity, unless the floor 
 }
 
 test "an amplitude has to be above the floor, which is 0.01 K unless it's given" with scenarios {
-  input = csv_from(
+  input = run_by_second(
     [25.0, 25.11, 25.2, 25.29, 25.4, 25.51, 25.6, 25.69],
     [2.3, 2.0, 1.7, 2.0, 2.3, 2.0, 1.7, 2.0],
   )
@@ -86,10 +80,10 @@ type ReadingPlaces = Int where 2 <= it <= 6
 // Runs five windows of a steady ramp, with its temperatures rounded to `places`.
 fn expect_no_modulation(level: F64, rise: F64, places: ReadingPlaces, samples: Int, periods: Int) {
   size = samples * periods
-  var input = "time,temperature,heat_flow\n"
-  for at in 0..5 * size {
-    input.add("{at},{(level + rise * F64(at)).to_fixed(places)},{at % 7}\n")
-  }
+  input = run_by_second(
+    List.filled_by(5 * size, at => (level + rise * F64(at)).to_fixed(places)),
+    List.filled_by(5 * size, at => F64(at % 7)),
+  )
 
   outcome = mdsc("- -p {samples} -w {periods} --exo down", input)
   rows = outcome.stdout.lines()
@@ -125,7 +119,8 @@ test "the printed rows keep the rules, whatever the samples" (
   modulation = each(0.0, 1e5)
   var temperatures = List.filled(6, 0.0) + samples.map(sample => F64(sample.0) / 3.0)
   for at in 0..temperatures.size by 3 { temperatures[at] += modulation }
-  input = csv_from(temperatures, List.filled(6, 0.0) + samples.map(sample => F64(sample.1) / 7.0))
+  input =
+    run_by_second(temperatures, List.filled(6, 0.0) + samples.map(sample => F64(sample.1) / 7.0))
 
   outcome = mdsc("- -p 3 --exo {if is_exo_up { "up" } else { "down" }}", input)
   if plain_is_refused(temperatures, 3, 2) {
@@ -142,6 +137,15 @@ test "the printed rows keep the rules, whatever the samples" (
     expect reversing + rest == total and swing >= 0 and flow >= 0
     expect (capacity is none) == (swing == 0)
   }
+}
+
+fn with_last_column_first(csv: Str) -> Text {
+  rows = csv.lines().map(line => {
+    (others, some(last)) = line.cut_last(',') else panic("a run has three columns")
+    "{last},{others}\n"
+  })
+
+  rows.join("")
 }
 
 test "every printed number is the plain version's, on a run of noise" (
@@ -167,10 +171,7 @@ test "every printed number is the plain version's, on a run of noise" (
   // An instrument whose exotherms point up records the same heat flows with the other sign.
   (exo, sign) = if is_exo_up { ("up", -1.0) } else { ("down", 1.0) }
   signs = [1.0, 1.0, sign, sign, sign, 1.0, 1.0, 1.0]
-  var input = "heat_flow,time,temperature\n"
-  for at, time in times {
-    input.add("{sign * heat_flows[at]},{time},{temperatures[at]}\n")
-  }
+  input = with_last_column_first(run_csv(times, temperatures, heat_flows.map(flow => sign * flow)))
 
   outcome = mdsc("- -p {step * F64(samples)} -w {periods} --exo {exo}", input)
   if plain_is_refused(temperatures, samples, periods) {
@@ -196,7 +197,7 @@ test "every printed number is the plain version's, on a run of noise" (
 fn six_second_run(count: Size) -> Text {
   swing = [0.0, 1.0, 1.0, 0.0, -1.0, -1.0]
   flow = [3.4, 2.2, -0.2, -1.4, -0.2, 2.2]
-  csv_from(
+  run_by_second(
     List.filled_by(count, at => 20.0 + 0.5 * F64(at) + swing[at % 6]),
     List.filled_by(count, at => flow[at % 6]),
   )
@@ -263,7 +264,7 @@ test "a period that's within 1.5% is accepted, wherever the cycle starts" (
   specimen = Specimen { period: F64(1000 * samples) / F64(1000 + error) }
   times =
     List.filled_by(samples * (periods + 3), at => F64(at) + specimen.period * F64(start) / 256.0)
-  input = csv_from(
+  input = run_by_second(
     times.map(time => specimen.temperature(time)),
     times.map(time => specimen.heat_flow(time)),
   )
@@ -295,7 +296,7 @@ test "one shifted pair in two is accepted, and two in three are refused" with sc
     20.0, 22.0, 22.0, 22.0, 24.0, 26.0, 26.0, 26.0, 28.0, 30.0, 30.0, 30.0, 40.0, 42.0,
   ]
   heat_flows = List.filled_by(14, at => [3.0, 1.0, -1.0, 1.0][at % 4])
-  expect mdsc("- -p 4 --exo down", csv_from(temperatures[..13], heat_flows)) == printed([
+  expect mdsc("- -p 4 --exo down", run_by_second(temperatures[..13], heat_flows)) == printed([
     "3.500000,23.500000,1.000000,1.273240,-0.273240,1.273240,1.000000,2.000000",
     "4.500000,24.500000,1.000000,1.273240,-0.273240,1.273240,1.000000,2.000000",
     "5.500000,25.500000,1.000000,1.273240,-0.273240,1.273240,1.000000,2.000000",
@@ -304,7 +305,7 @@ test "one shifted pair in two is accepted, and two in three are refused" with sc
     "8.500000,29.500000,1.000000,1.708230,-0.708230,1.138820,1.118034,2.000000",
   ])
 
-  expect mdsc("- -p 4 --exo down", csv_from(temperatures, heat_flows))
+  expect mdsc("- -p 4 --exo down", run_by_second(temperatures, heat_flows))
     == refused(does_not_repeat(4.0))
 }
 
@@ -334,8 +335,8 @@ test "a run that can't be analyzed exits with 1, and prints no curve" with scena
       + "Try a shorter one"
   )
 
-  rows = List.filled_by(61, at => "{F64(at) + 0.05 * F64((at - 30).abs()) - 1.5},1,1\n")
-  expect mdsc("- -p 3 -w 20 --exo up", columns + rows.join(""))
+  wandering = List.filled_by(61, at => F64(at) + 0.05 * F64((at - 30).abs()) - 1.5)
+  expect mdsc("- -p 3 -w 20 --exo up", flat_run(wandering))
     == refused("the sampling rate drifts too far within a window, after 0 s. Try a shorter one")
 
   spike = "{columns}0,0,0\n1,0,0\n2,0,0\n3,1e-5,1e12\n4,0,0\n5,0,0\n"
@@ -346,15 +347,17 @@ test "a run that can't be analyzed exits with 1, and prints no curve" with scena
 // A run from 1 s with 12 samples every 5 s, whose times are rounded to 0.1 s. So a step is 0.4 s or
 // 0.5 s.
 fn run_with_rounded_times() -> Text {
-  specimen = Specimen { period: 5.0, heating_rate: 0.1, heat_capacity: 2.0 }
-  first_period = [1.0, 1.4, 1.8, 2.2, 2.7, 3.1, 3.5, 3.9, 4.3, 4.8, 5.2, 5.6]
-  rows = List.filled_by(25, at => {
-    time = F64(at) / 2.4
-    written = 5.0 * F64(at / 12) + first_period[at % 12]
-    "{written.to_fixed(1)},{specimen.temperature(time)},{specimen.heat_flow(time)}\n"
-  })
+  specimen = Specimen {
+    count: 25,
+    step: 1.0 / 2.4,
+    period: 5.0,
+    heating_rate: 0.1,
+    heat_capacity: 2.0,
+  }
 
-  "time,temperature,heat_flow\n" + rows.join("")
+  first_period = [1.0, 1.4, 1.8, 2.2, 2.7, 3.1, 3.5, 3.9, 4.3, 4.8, 5.2, 5.6]
+  times = List.filled_by(25, at => (5.0 * F64(at / 12) + first_period[at % 12]).to_fixed(1))
+  run_csv(times, specimen.temperatures(), specimen.heat_flows())
 }
 
 test "a step may be exactly a quarter from the first, but no more" with scenarios {
@@ -368,8 +371,8 @@ test "a step may be exactly a quarter from the first, but no more" with scenario
 }
 
 test "a period may be exactly 0.1% from a whole number of samples" with scenarios {
-  input = "time,temperature,heat_flow\n60.000,20,2.570796327\n61.001,22,1\n62.002,22,-0.570796327\n"
-    + "63.003,22,1\n64.004,24,2.570796327\n65.005,26,1\n66.006,26,-0.570796327\n67.007,26,1\n"
+  times = ["60.000", "61.001", "62.002", "63.003", "64.004", "65.005", "66.006", "67.007"]
+  input = run_csv(times, wave(8).temperatures(), wave(8).heat_flows())
   expect mdsc("- -p 4 --exo down", input)
     == printed(["63.503500,23.500000,1.000000,1.000000,0.000000,1.000000,1.000000,1.570796"])
 }
@@ -377,11 +380,10 @@ test "a period may be exactly 0.1% from a whole number of samples" with scenario
 // Near 1e12, floats are 0.00012 apart.
 test "a sound run is told from one with a missing sample, however large the times" with scenarios {
   zeros = "0".repeat(each(0..9))
-  rows = List.filled_by(9, at => "999999999999.{zeros}{at},20,1\n")
-  input = "time,temperature,heat_flow\n" + rows.join("")
+  times = List.filled_by(9, at => "999999999999.{zeros}{at}")
   arguments = "- -p 0.{zeros}4 --exo down"
-  expect mdsc(arguments, input).exit_code == 0
-  expect mdsc(arguments, input.replace(rows[4], "")) == refused(uneven_step(6))
+  expect mdsc(arguments, flat_run(times)).exit_code == 0
+  expect mdsc(arguments, flat_run(times[..4] + times[5..])) == refused(uneven_step(6))
 }
 
 // A run's times and its period, in ticks of any length, and its window.
@@ -440,14 +442,14 @@ test "a run is refused for its timing just when it's beyond a limit, wherever it
   places = rng.below(19)
   seconds = i128(rng.below(10.pow(rng.below(13)))) * 99 / 100
   start = (seconds * 10.pow(places) + rng.below(10.pow(places))) * (rng.below(3) - 1)
-  var input = "time,temperature,heat_flow\n"
+  var written = List<Text>()
   for time in times {
-    input.add("{written_time(start + time, places, rng.below(2) == 0)},20,1\n")
+    written.push(written_time(start + time, places, rng.below(2) == 0))
   }
 
   arguments = "- -p {written_time(period, places, false)} -w {edge.periods} --exo up"
   is_sound = plain_is_well_timed(times, period, edge.periods)
-  expect mdsc(arguments, input).exit_code == if is_sound { 0 } else { 1 }
+  expect mdsc(arguments, flat_run(written)).exit_code == if is_sound { 0 } else { 1 }
 }
 
 test "a wrong command line or a missing file exits with 2" with scenarios {
@@ -481,16 +483,8 @@ test "a reader that goes away ends the tool with 141" with scenarios {
   })
 }
 
-// A run at 1 K/s from `start`, which is modulated by 1 K every 4 s.
-fn four_second_run(count: Size, start: F64, heat_flows: [F64; 4]) -> Text {
-  csv_from(
-    List.filled_by(count, at => start + F64(at) + [0.0, 1.0, 0.0, -1.0][at % 4]),
-    List.filled_by(count, at => heat_flows[at % 4]),
-  )
-}
-
 test "a mass gives results per gram, whose parts still add up" with scenarios {
-  input = four_second_run(8, 20.0, [3.570796327, 2.0, 0.429203673, 2.0])
+  input = wave(8, total: 2.0).csv()
   expect mdsc("- --period 4 --exo down --mass 3", input) == printed_under(per_gram_header, [
     "3.500000,23.500000,0.666667,0.333333,0.333334,0.333333,1.000000,0.523599",
   ])
@@ -502,7 +496,8 @@ test "a mass gives results per gram, whose parts still add up" with scenarios {
 }
 
 test "a mass of 1 changes no digit, even of a large value" with scenarios {
-  input = four_second_run(9, 20.0, [987654321098.7, 3e11, -123456789012.3, 3e11])
+  heat_flows = List.filled_by(9, at => [987654321098.7, 3e11, -123456789012.3, 3e11][at % 4])
+  input = run_by_second(wave(9).temperatures(), heat_flows)
   plain = mdsc("- -p 4 --exo down", input).stdout
   expect mdsc("- -p 4 --exo down --mass 1", input).stdout
     == plain.replace(usual_header, per_gram_header)
@@ -511,14 +506,14 @@ test "a mass of 1 changes no digit, even of a large value" with scenarios {
 test "a result per gram that's too large to write is refused" with scenarios {
   // At 2e-13 mg, each part fits by itself, but not the rest of the total.
   mass = each("2e-13", "1e-13", "5e-324")
-  input = four_second_run(8, 20.0, [2.570796327, 1.0, -0.570796327, 1.0])
+  input = wave(8).csv()
   expect mdsc("- -p 4 --exo up --mass {mass}", input)
     == refused("a result at 3.5 s is too large to write")
 }
 
 // These have heat capacities of 1 mJ/K from 22.5 to 28.5 degrees, and 2 mJ/K from 23.5 to 26.5.
-const resin = four_second_run(14, 19.0, [3.070796327, 1.5, -0.070796327, 1.5])
-const sapphire = four_second_run(11, 20.0, [5.141592654, 2.0, -1.141592654, 2.0])
+const resin = wave(14, start: 19.0, total: 1.5).csv()
+const sapphire = wave(11, heat_capacity: 2.0, total: 2.0).csv()
 const sapphire_table = "temperature,specific_heat\n20,0.8\n30,1.0\n"
 
 test "a sample is calibrated within a degree of the standard's points" with scenarios {
@@ -536,15 +531,12 @@ test "a sample is calibrated within a degree of the standard's points" with scen
 }
 
 test "a standard may cool at another sampling rate, and the results be per gram" with scenarios {
-  swing = [0.0, 0.707106781, 1.0, 0.707106781, 0.0, -0.707106781, -1.0, -0.707106781]
-  flow = [5.141592654, 4.221441469, 2.0, -0.221441469, -1.141592654, -0.221441469, 2.0, 4.221441469]
-  var cooling = "time,temperature,heat_flow\n"
-  for at in 0..25 {
-    time = F64(at) / 2.0
-    cooling.add("{time},{(28.0 - time + swing[at % 8]).to_fixed(9)},{flow[at % 8]}\n")
-  }
+  cooling = Specimen {
+    ..wave(25, start: 28.0, rate: -1.0, heat_capacity: 2.0, total: 2.0),
+    step: 0.5,
+  }.csv()
 
-  sample = four_second_run(13, 16.5, [0.141592654, -3.0, -6.141592654, -3.0])
+  sample = wave(13, start: 16.5, heat_capacity: 2.0, total: -3.0).csv()
   heats = "Specific_Heat;source;Temperature\n1.0;a;21.25\n1.2;a;22.25\n1.6;b;23.25\n"
   expected = printed_under(calibrated_per_gram_header, [
     "3.500000,20.000000,-0.750000,-0.500000,-0.250000,0.500000,1.000000,0.785398,1.000000",
@@ -560,16 +552,8 @@ test "a standard may cool at another sampling rate, and the results be per gram"
 }
 
 test "a standard may hold, and a point under the noise floor still has a factor" with scenarios {
-  holding = csv_from(
-    List.filled_by(9, at => [-0.5, 0.5, -0.5, -1.5][at % 4]),
-    List.filled_by(9, at => [3.141592654, 0.0, -3.141592654, 0.0][at % 4]),
-  )
-
-  sample = csv_from(
-    [-4.5, -3.0, -2.5, -2.0, -0.5, 1.0, 1.5, 2.0, 3.5, 5.0],
-    List.filled_by(10, at => [1.785398163, 1.0, 0.214601837, 1.0][at % 4]),
-  )
-
+  standard = wave(9, start: -0.5, rate: 0.0, heat_capacity: 2.0, total: 0.0).csv()
+  sample = wave(10, start: -4.5, modulation: 0.5).csv()
   heats = "temperature,specific_heat\n-10,1\n10,1\n"
   expected = printed_under(calibrated_header, [
     "3.500000,-1.000000,1.000000,0.000000,1.000000,,0.500000,0.785398,1.500000",
@@ -578,12 +562,12 @@ test "a standard may hold, and a point under the noise floor still has a factor"
   ])
 
   arguments = "- -p 4 --exo down --noise-floor 0.5 --standard-mass 3"
-  expect mdsc_with_standard(arguments, sample, holding, heats) == expected
+  expect mdsc_with_standard(arguments, sample, standard, heats) == expected
 }
 
 test "of several reasons to refuse a calibrated run, the first is reported" with scenarios {
   // Each case mends the fault that the one before it reported.
-  in_kelvin = four_second_run(8, 293.0, [2.570796327, 1.0, -0.570796327, 1.0])
+  in_kelvin = wave(8, start: 293.0).csv()
   repeated = "{sapphire_table}30,1.1\n"
   far = "temperature,specific_heat\n293,0.8\n303.5,1.0\n"
   other_period = six_second_run(14)
@@ -620,21 +604,13 @@ test "the standard's run has the sample's window and noise floor" with scenarios
 
 const flat_table = "temperature,specific_heat\n0,0.8\n2000,0.8\n"
 
-// A sample of 1 mJ/K that's heated at `rate` K/s from `start`, and modulated by 1 K every 4 s.
-fn unit_sample(count: Size, start: F64, rate: F64) -> Text {
-  csv_from(
-    List.filled_by(count, at => start + rate * F64(at) + [0.0, 1.0, 0.0, -1.0][at % 4]),
-    List.filled_by(count, at => rate + [1.570796327, 0.0, -1.570796327, 0.0][at % 4]),
-  )
-}
-
 test "a cool-down at the end of the standard's run isn't calibrated against" with scenarios {
   cool_down = "20,40,-14\n21,34,-9.8\n22,29.8,-6.86\n23,26.86,-4.8\n24,24.8,-3.36\n25,23.36,-2.35\n"
     + "26,22.35,-1.65\n27,21.65,-1.15\n28,21.15,-0.81\n29,20.81,-0.56\n30,20.56,-0.4\n31,20.4,-0.28\n"
   outcome = mdsc_with_standard(
     "- -p 4 --exo down --standard-mass 3",
-    unit_sample(13, 27.0, 1.0),
-    four_second_run(20, 20.0, [5.141592654, 2.0, -1.141592654, 2.0]) + cool_down,
+    wave(13, start: 27.0).csv(),
+    wave(20, heat_capacity: 2.0, total: 2.0).csv() + cool_down,
     flat_table,
   )
   expect outcome == printed_under(calibrated_header, [
@@ -648,12 +624,13 @@ test "a cool-down at the end of the standard's run isn't calibrated against" wit
 }
 
 test "one bad temperature in the standard doesn't stretch the range" with scenarios {
-  var temperatures = List.filled_by(36, at => 20.0 + F64(at) / 4.0 + [0.0, 1.0, 0.0, -1.0][at % 4])
+  standard = wave(36, rate: 0.25, heat_capacity: 2.0, total: 0.5)
+  var temperatures = standard.temperatures()
   temperatures[18] = 999.0
   outcome = mdsc_with_standard(
     "- -p 4 --exo down --standard-mass 3",
-    unit_sample(12, 16.0, 2.0),
-    csv_from(temperatures, List.filled_by(36, at => [3.641592654, 0.5, -2.641592654, 0.5][at % 4])),
+    wave(12, start: 16.0, rate: 2.0, total: 2.0).csv(),
+    run_by_second(temperatures, standard.heat_flows()),
     "temperature,specific_heat\n0,0.8\n200,1.2\n",
   )
   expect outcome == printed_under(calibrated_header, [
@@ -665,17 +642,20 @@ test "one bad temperature in the standard doesn't stretch the range" with scenar
   ])
 }
 
+// A standard of 2 mJ/K that stays at 25 degrees.
+const holding = wave(29, start: 25.0, rate: 0.0, heat_capacity: 2.0, total: 0.0)
+
 test "a standard's opening hold puts no dip in the sample" with scenarios {
-  standard = csv_from(
-    List.filled_by(29, at => 20.0 + 2.0 * F64(max(at - 14, 0)) + [0.0, 1.0, 0.0, -1.0][at % 4]),
-    List.filled_by(29, at => {
-      2.0 * F64((at - 13).clamp(0, 2)) + [3.141592654, 0.0, -3.141592654, 0.0][at % 4]
-    }),
+  // It holds at 20 degrees for 14 s, and then heats at 2 K/s.
+  held = Specimen { ..holding, start: 20.0 }
+  standard = run_by_second(
+    held.times().map(time => held.temperature(time) + 2.0 * max(time - 14.0, 0.0)),
+    held.times().map(time => held.heat_flow(time) + 2.0 * (time - 13.0).clamp(0.0, 2.0)),
   )
 
   outcome = mdsc_with_standard(
     "- -p 4 --exo down --standard-mass 3",
-    unit_sample(11, 14.0, 3.0),
+    wave(11, start: 14.0, rate: 3.0, total: 3.0).csv(),
     standard,
     flat_table,
   )
@@ -688,17 +668,12 @@ test "a standard's opening hold puts no dip in the sample" with scenarios {
 }
 
 test "a standard's amplitude may be exactly 5% from its usual one" with scenarios {
-  standard = csv_from(
-    List.filled_by(
-      29,
-      at => 25.0 + [0.0, 1.0, 0.0, -1.0][at % 4] * if at < 20 { 1.0 } else { 1.05 },
-    ),
-    List.filled_by(29, at => [3.141592654, 0.0, -3.141592654, 0.0][at % 4]),
-  )
-
+  stronger = Specimen { ..holding, modulation: 1.05 }
+  temperatures = holding.temperatures()[..20] + stronger.temperatures()[20..]
+  standard = run_by_second(temperatures, holding.heat_flows())
   outcome = mdsc_with_standard(
     "- -p 4 --exo down --standard-mass 3",
-    unit_sample(8, 21.5, 1.0),
+    wave(8, start: 21.5).csv(),
     standard,
     flat_table,
   )
@@ -708,14 +683,14 @@ test "a standard's amplitude may be exactly 5% from its usual one" with scenario
 }
 
 test "a standard whose amplitude never settles is refused" with scenarios {
-  standard = csv_from(
+  standard = run_by_second(
     [25.0, 26.05, 25.0, 23.85, 25.0, 26.25, 25.0, 23.65, 25.0, 26.45, 25.0, 23.45],
-    List.filled_by(12, at => tau / 2.0 * (1.0 + 0.05 * F64(at)) * [1.0, 0.0, -1.0, 0.0][at % 4]),
+    List.filled_by(12, at => (1.0 + 0.05 * F64(at)) * holding.heat_flow(F64(at))),
   )
 
   outcome = mdsc_with_standard(
     "- -p 4 --exo down --standard-mass 3",
-    unit_sample(8, 21.5, 1.0),
+    wave(8, start: 21.5).csv(),
     standard,
     flat_table,
   )
@@ -758,15 +733,11 @@ test "whatever happens to a standard, only its steady points give the factors an
   var rng = random.new(seed)
   samples = [3, 4, 5, 8][rng.below(4)]
   temperatures = temperatures_after(mishaps, samples, edit rng)
-  var standard = "time,temperature,heat_flow\n"
-  for at, temperature in temperatures {
-    heat_flow = 3.0 * (tau * F64(at) / F64(samples)).cos() + rng.float()
-    standard.add("{4.0 * F64(at) / F64(samples)},{temperature},{heat_flow}\n")
-  }
+  times = List.filled_by(temperatures.size, at => 4.0 * F64(at) / F64(samples))
+  heat_flows = times.map(time => 3.0 * (tau * time / 4.0).cos() + rng.float())
+  standard = run_csv(times, temperatures, heat_flows)
 
-  run = runs.parse(standard)
-  window = windows.choose(run.elapsed, 4.0, 2)
-  curve = deconvolution.deconvolve(run, Settings { window, exotherm: :down, noise_floor: 0.01 })
+  curve = deconvolution.curve_of(standard, 4.0, noise_floor: 0.01)
   factors = plain_factors(plain_steady(curve, samples), [(-90.0, 0.8), (90.0, 0.8)], 3.0)
 
   heats = "temperature,specific_heat\n-90,0.8\n90,0.8\n"
@@ -774,7 +745,7 @@ test "whatever happens to a standard, only its steady points give the factors an
   // The sample's points are at every whole degree from -95 to 95.
   outcome = mdsc_with_standard(
     "- -p 4 --exo down --standard-mass 3",
-    unit_sample(198, -98.5, 1.0),
+    wave(198, start: -98.5).csv(),
     standard,
     heats,
   )
@@ -834,39 +805,30 @@ test "the help explains calibration, with an example" with scenarios {
   }
 }
 
-// A ramp of 0.05 K/s, which is modulated by 0.5 K every 4 s.
-fn slow_ramp(count: Size) -> Text {
-  csv_from(
-    List.filled_by(count, at => 25.1234 + 0.05 * F64(at) + [0.0, 0.5, 0.0, -0.5][at % 4]),
-    List.filled_by(count, at => [8.964304708, -0.7312, -10.426704708, -0.7312][at % 4]),
-  )
-}
+const slow_ramp =
+  wave(10, start: 25.1234, rate: 0.05, modulation: 0.5, heat_capacity: 12.3447, total: -0.7312)
 
 test "every number has the places that are asked for, and six unless they're given" with scenarios {
-  expect mdsc("- -p 4 --exo up --places 3", slow_ramp(10)) == printed([
+  expect mdsc("- -p 4 --exo up --places 3", slow_ramp.csv()) == printed([
     "3.500,25.298,-0.731,-0.617,-0.114,12.345,0.500,9.696",
     "4.500,25.348,-0.731,-0.617,-0.114,12.345,0.500,9.696",
     "5.500,25.398,-0.731,-0.617,-0.114,12.345,0.500,9.696",
   ])
 
   for option in ["", " --places 6"] {
-    expect mdsc("- -p 4 --exo up{option}", slow_ramp(8))
+    expect mdsc("- -p 4 --exo up{option}", Specimen { ..slow_ramp, count: 8 }.csv())
       == printed(["3.500000,25.298400,-0.731200,-0.617235,-0.113965,12.344700,0.500000,9.695505"])
   }
 }
 
 test "with no places there's no decimal point" with scenarios {
-  input = csv_from(
-    [-24.2, -23.0, -23.8, -24.6, -23.4, -22.2, -23.0, -23.8, -22.6, -21.4],
-    List.filled_by(10, at => [19.850441064, 3.2, -13.450441064, 3.2][at % 4]),
-  )
-
+  input = wave(10, start: -24.2, rate: 0.2, heat_capacity: 10.6, total: 3.2).csv()
   expect mdsc("- -p 4 --exo down --places 0", input)
     == printed(["4,-24,3,2,1,11,1,17", "5,-23,3,2,1,11,1,17", "6,-23,3,2,1,11,1,17"])
 }
 
 test "rounding starts from six places, and a half goes away from zero" with scenarios {
-  input = csv_from(List.filled_by(9, at => -10.345 + 0.1 * F64(at)), List.filled(9, 0.1249996))
+  input = run_by_second(List.filled_by(9, at => -10.345 + 0.1 * F64(at)), List.filled(9, 0.1249996))
   expect mdsc("- -p 4 --exo down --places 2", input) == printed([
     "3.50,-10.00,0.13,0.00,0.13,,0.00,0.00",
     "4.50,-9.90,0.13,0.00,0.13,,0.00,0.00",
@@ -874,11 +836,7 @@ test "rounding starts from six places, and a half goes away from zero" with scen
 }
 
 test "a number that's rounded to zero has no minus sign" with scenarios {
-  input = csv_from(
-    List.filled_by(8, at => [40.0, 40.5, 40.0, 39.5][at % 4]),
-    List.filled_by(8, at => [2.462150233, -0.004, -2.470150233, -0.004][at % 4]),
-  )
-
+  input = wave(8, start: 40.0, rate: 0.0, modulation: 0.5, heat_capacity: 3.14, total: -0.004).csv()
   expect mdsc("- -p 4 --exo down --places 2", input)
     == printed(["3.50,40.00,0.00,0.00,0.00,3.14,0.50,2.47"])
 }
@@ -886,8 +844,8 @@ test "a number that's rounded to zero has no minus sign" with scenarios {
 test "rounding comes after calibration and mass" with scenarios {
   outcome = mdsc_with_standard(
     "- -p 4 --exo down --mass 3 --standard-mass 2.5 --places 4",
-    four_second_run(12, 20.0, [4.970353756, 2.3, -0.370353756, 2.3]),
-    four_second_run(8, 20.0, [5.141592654, 2.0, -1.141592654, 2.0]),
+    wave(12, heat_capacity: 1.7, total: 2.3).csv(),
+    wave(8, heat_capacity: 2.0, total: 2.0).csv(),
     sapphire_table,
   )
   expect outcome == printed_under(calibrated_per_gram_header, [
@@ -901,14 +859,13 @@ test "rounding comes after calibration and mass" with scenarios {
 
 test "the rounded parts add up to the rounded total" with scenarios {
   // At six places, the parts of 0.666667 are 0.333333 and 0.333334.
-  input = four_second_run(8, 20.0, [3.570796327, 2.0, 0.429203673, 2.0])
+  input = wave(8, total: 2.0).csv()
   expect mdsc("- -p 4 --exo down --mass 3 --places 2", input)
     == printed_under(per_gram_header, ["3.50,23.50,0.67,0.33,0.34,0.33,1.00,0.52"])
 }
 
 test "rows that come to look alike are all printed" with scenarios {
-  rows = List.filled_by(9, at => "{F64(at) / 100.0},20,1\n")
-  input = "time,temperature,heat_flow\n{rows.join("")}"
+  input = flat_run(List.filled_by(9, at => F64(at) / 100.0))
   expect mdsc("- -p 0.04 --exo down --places 0", input)
     == printed(["0,20,1,0,1,,0,0", "0,20,1,0,1,,0,0"])
 }
@@ -943,11 +900,7 @@ test "rounding never puts a heat capacity beside an amplitude within the floor" 
 }
 
 test "an amplitude is rounded alike inside and outside the calibrated range" with scenarios {
-  sample = csv_from(
-    List.filled_by(9, at => 19.0 + F64(at) + [0.0, 0.25, 0.0, -0.25][at % 4]),
-    List.filled_by(9, at => [3.785398163, 3.0, 2.214601837, 3.0][at % 4]),
-  )
-
+  sample = wave(9, start: 19.0, modulation: 0.25, heat_capacity: 2.0, total: 3.0).csv()
   arguments = "- -p 4 --exo down --standard-mass 2.5 --places 0"
   expect mdsc_with_standard(arguments, sample, sapphire, sapphire_table)
     == printed_under(calibrated_header, [
@@ -966,8 +919,8 @@ test "fewer places give the plain version's rounding of the six-place rows" (
   level = F64(rng.below(2001) - 1000) / scales[0]
   swing = F64(rng.below(30)) / scales[1]
   noise_floor = Value.units(rng.below(3) * 10.pow(rng.below(6)))
-  input = csv_from(
-    List.filled_by(14, at => level + F64(at) / scales[2] + swing * [0.0, 1.0, 0.0, -1.0][at % 4]),
+  input = run_by_second(
+    wave(14, start: level, rate: 1.0 / scales[2], modulation: swing).temperatures(),
     List.filled_by(14, _ => F64(rng.below(201) - 100) / scales[3]),
   )
 
@@ -979,7 +932,7 @@ test "fewer places give the plain version's rounding of the six-place rows" (
 }
 
 test "a result that only just fits is still written once it's rounded up" with scenarios {
-  input = csv_from(List.filled(6, 20.0), List.filled(6, -1.0))
+  input = run_by_second(List.filled(6, 20.0), List.filled(6, -1.0))
   arguments = "- -p 3 --exo down --mass 1.08420217248552e-13"
   expect mdsc(arguments, input).stdout.contains(",-9223372036854.6")
   expect mdsc("{arguments} --places 0", input)

@@ -26,14 +26,29 @@ pub data Specimen {
   count: Size = 600,
   step: F64 = 1.0,            // s
   period: F64 = 60.0,         // s
+  start: F64 = 25.0,          // degrees
   heating_rate: F64 = 0.05,   // K/s
   modulation: F64 = 0.5,      // K
   heat_capacity: F64 = 20.0,  // mJ/K
   reaction: F64 = 0.0,        // mW
 }
 
+// A specimen with a sample each second and a period of 4 s, whose rows can be worked out by hand.
+// `total` is its mean heat flow.
+pub fn wave(
+  count: Size,
+  start: F64 = 20.0,
+  rate: F64 = 1.0,
+  modulation: F64 = 1.0,
+  heat_capacity: F64 = 1.0,
+  total: F64 = 1.0,
+) -> Specimen {
+  reaction = total - heat_capacity * rate
+  Specimen { count, period: 4.0, start, heating_rate: rate, modulation, heat_capacity, reaction }
+}
+
 pub fn Specimen.temperature(self, time: F64) -> F64 {
-  25.0 + @heating_rate * time + @modulation * (tau * time / @period).sin()
+  @start + @heating_rate * time + @modulation * (tau * time / @period).sin()
 }
 
 pub fn Specimen.heat_flow(self, time: F64) -> F64 {
