@@ -3,11 +3,8 @@ must only panic explicitly
 
 import ./columns
 import ./fourier { Reading }
-import ./timing { WrittenTime, with_margin }
-
-// How far a step in time may differ from the first step, as a share of it. That allows for rounded
-// times, but not for a missing sample.
-const step_tolerance = 0.25
+import ./timing { step_tolerance, with_margin }
+import ./written_times { WrittenTime }
 
 // Samples that are evenly spaced in time, in seconds, degrees and milliwatts.
 pub type Run {
@@ -54,10 +51,10 @@ pub fn parse(text: Str) -> Run {
     invariant every at in 1..run.elapsed.size { is_even_step(run.elapsed, at) }
 
     time = rows.reading(:time)
-    written = timing.written_as(rows.cell(:time), time)
+    written = written_times.parse(rows.cell(:time), time)
     start = first else written
     first = start
-    elapsed = timing.seconds_between(start, written)
+    elapsed = written_times.seconds_between(start, written)
     check_step(run.elapsed, elapsed, rows.line())
     temperature = rows.reading(:temperature)
     heat_flow = rows.reading(:heat_flow)
@@ -73,7 +70,8 @@ pub fn parse(text: Str) -> Run {
 fn check_step(earlier: [F64], time: F64, line: Int) {
   claim succeeds == (earlier.is_empty() or is_even_step(earlier + [time], earlier.size))
 
-  // However far into the run it is, the margin is too small to hide a missing sample.
+  // However far into the run it is, the margin is too small to hide a missing sample. With the
+  // largest margin, a quarter comes to 0.25025, and 0.251 leaves room for rounding.
   claim if succeeds and earlier is [first, second, ..] and 1e-20 <= second - first <= 1e20 {
     (time - earlier[earlier.size - 1] - (second - first)).abs() <= 0.251 * (second - first)
   }

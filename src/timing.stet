@@ -1,7 +1,19 @@
-// Keeps a float's rounding out of the limits on timing.
+// The limits on a run's timing, and the margin that keeps a float's rounding out of them. runs.stet
+// checks each step, and windows.stet checks the period and the window.
 must only panic explicitly
 
-import ./fourier { Reading }
+// How far a step in time may differ from the first step, as a share of it. That allows for rounded
+// times, but not for a missing sample.
+pub const step_tolerance = 0.25
+
+// Clocks drift and times are rounded, so a period may miss a whole number of samples by a little:
+// by this share of itself on average, and by this many samples anywhere in the run.
+pub const mean_tolerance = 0.001
+pub const sample_tolerance = 0.25
+
+// Those misses add up over a window, and its later periods then cancel its earlier ones. A slip of
+// this share of a period takes under 2% off an amplitude.
+pub const slip_tolerance = 0.1
 
 // Working out how far a run is from a limit takes under 20 roundings, each of up to 1.1e-16.
 const rounding_margin = 4e-15
@@ -9,65 +21,11 @@ const rounding_margin = 4e-15
 // Widens a limit by what rounding can add, so that its edge is included. `scale` is the largest
 // number that the comparison is worked out from, in the limit's own units.
 pub fn with_margin(limit: F64, scale: F64) -> F64 {
+  // The margin is at most a thousandth of the limit. The last digit allows for the sum's rounding.
   claim if 1e-30 <= limit <= 1e30 { not (result > 1.0011 * limit) }
   claim if 1e-30 <= limit <= 1e30 and 0.0 <= scale <= 1e30 {
     limit <= result <= 1.000000000000001 * limit + 4.1e-15 * scale
   }
 
   limit + min(rounding_margin * scale, limit / 1000.0)
-}
-
-// A time keeps 36 significant digits, so that the difference of two fits in an i128.
-const full_digits: i128 = 100_000_000_000_000_000_000_000_000_000_000_000
-const ten_to_the_18 = 1_000_000_000_000_000_000
-
-type Digits = i128 where -10 * full_digits < it < 10 * full_digits
-
-// This covers 36 digits of any reading that isn't 0, from 5e-324 to 1e12.
-type Exponent = Int where -360 <= it <= 12
-
-// A time as it's written, which is `digits` times 10^`exponent` seconds. A float would lose a short
-// step on a clock that reads far from 0.
-pub type WrittenTime { digits: Digits, exponent: Exponent }
-
-// `text` is a number, and `nearest` is the float that it reads as.
-pub fn written_as(text: Str, nearest: Reading) -> WrittenTime {
-  // A zero's exponent can be too large for an Int, and so can that of a number which reads as zero.
-  if nearest == 0.0 { return WrittenTime { digits: 0, exponent: 0 } }
-
-  var digits: Digits = 0, shift = 0, power = 0, is_fraction = false
-  for at, byte in text.bytes {
-    if byte.to_digit(10) is some(digit) {
-      if digits < full_digits { digits = 10 * digits + digit } else { shift += 1 }
-      if is_fraction { shift -= 1 }
-    } else if byte == '.' {
-      is_fraction = true
-    } else if byte is 'e' | 'E' {
-      power = text.bytes[at + 1..].to_int() else panic("only a zero has a huge exponent")
-      break
-    }
-  }
-
-  exponent = Exponent.of(i128(power) + shift) else panic("the text is that of a reading")
-  WrittenTime { digits: if nearest < 0.0 { -digits } else { digits }, exponent }
-}
-
-// Subtracts the digits, and only then rounds to a float.
-pub fn seconds_between(start: WrittenTime, end: WrittenTime) -> F64 {
-  if start.exponent < end.exponent { return -seconds_between(end, start) }
-
-  var coarse = start, fine = end
-  while coarse.exponent > fine.exponent and coarse.digits.abs() < full_digits {
-    coarse = WrittenTime { digits: coarse.digits * 10, exponent: coarse.exponent - 1 }
-  }
-
-  // Digits that are beyond the larger time's 36 are dropped.
-  while fine.exponent < coarse.exponent and fine.digits != 0 {
-    fine = WrittenTime { digits: fine.digits / 10, exponent: fine.exponent + 1 }
-  }
-
-  // F64.from_decimal takes an Int, so it gets 18 digits at a time.
-  difference = fine.digits - coarse.digits
-  F64.from_decimal(Int(difference / ten_to_the_18), coarse.exponent + 18)
-    + F64.from_decimal(Int(difference % ten_to_the_18), coarse.exponent)
 }

@@ -3,16 +3,7 @@ must only panic explicitly
 
 import ./drift
 import ./fourier { min_periods, min_samples_per_period }
-import ./timing { with_margin }
-
-// Clocks drift and times are rounded, so a period may miss a whole number of samples by a little:
-// by this share of itself on average, and by this many samples anywhere in the run.
-const mean_tolerance = 0.001
-const sample_tolerance = 0.25
-
-// Those misses add up over a window, and its later periods then cancel its earlier ones. A slip of
-// this share of a period takes under 2% off an amplitude.
-const slip_tolerance = 0.1
+import ./timing { mean_tolerance, sample_tolerance, slip_tolerance, with_margin }
 
 pub type Seconds = F64 where it > 0.0 and it.is_finite(), "has to be above 0"
 pub type Periods = Int where it >= min_periods, "has to be at least 2"

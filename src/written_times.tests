@@ -1,5 +1,5 @@
 fn time_in(text: Str) -> WrittenTime {
-  written_as(text, Reading(text.to_float() else panic("it's a number")))
+  parse(text, Reading(text.to_float() else panic("it's a number")))
 }
 
 fn between(start: Str, end: Str) -> F64 { seconds_between(time_in(start), time_in(end)) }
