@@ -7,11 +7,10 @@ import ./commands {
   usual_header,
 }
 import ./plain {
-  plain_factors, plain_height, plain_is_refused, plain_is_well_timed, plain_rounded_row, plain_row,
-  plain_steady,
+  plain_factors, plain_height, plain_is_refused, plain_rounded_row, plain_row, plain_steady,
 }
 import ./points { Value }
-import ./specimens { Specimen, flat_run, run_by_second, run_csv, wave }
+import ./specimens { Specimen, flat_run, run_by_second, run_csv, six_second_run, wave }
 
 type Period = Int where 3 <= it <= 12
 type FewPeriods = Int where 2 <= it <= 5
@@ -193,122 +192,6 @@ test "every printed number is the plain version's, on a run of noise" (
   }
 }
 
-// A ramp of 0.5 K/s, which is modulated every 6 s.
-fn six_second_run(count: Size) -> Text {
-  swing = [0.0, 1.0, 1.0, 0.0, -1.0, -1.0]
-  flow = [3.4, 2.2, -0.2, -1.4, -0.2, 2.2]
-  run_by_second(
-    List.filled_by(count, at => 20.0 + 0.5 * F64(at) + swing[at % 6]),
-    List.filled_by(count, at => flow[at % 6]),
-  )
-}
-
-test "a run is refused if its temperature doesn't repeat at the period" with scenarios {
-  expect mdsc("- -p 5 --exo down", six_second_run(15)) == refused(does_not_repeat(5.0))
-  for period in [50.0, 90.0] {
-    expect mdsc("- -p {period} --exo down", Specimen {}.csv()) == refused(does_not_repeat(period))
-  }
-}
-
-test "a result that's too large is reported before a wrong period" with scenarios {
-  input = Specimen { modulation: 1e-5 }.csv()
-  arguments = "- -p 90 --exo down --noise-floor 0"
-  expect mdsc(arguments, input) == refused(does_not_repeat(90.0))
-  expect mdsc(arguments, input + "600,55,1e12\n")
-    == refused("a result at 510.5 s is too large to write")
-}
-
-type LongPeriod = Int where 10 <= it <= 40
-type PercentOff = Int where 3 <= it <= 90
-
-// `percent` is the period that's given, as a share of the true one.
-fn expect_no_heat_capacity(samples: Int, periods: Int, percent: Int, rate: i8) {
-  specimen = Specimen {
-    count: samples * (periods + 3),
-    period: F64(100 * samples) / F64(percent),
-    heating_rate: F64(rate) / 600.0,
-  }
-
-  outcome = mdsc("- -p {samples} -w {periods} --exo down", specimen.csv())
-
-  // A long window can cancel a modulation of another period.
-  expect outcome == refused(does_not_repeat(F64(samples)))
-    or (outcome.exit_code == 0
-      and periods > 2
-      and outcome.stdout.lines()[1..].all(row => row.split(',').get(5) == some("")))
-}
-
-test "a period that's 3% to 90% too long, or 3% to 45% too short, gives no heat capacity" (
-  samples: LongPeriod,
-  periods: FewPeriods,
-  error: PercentOff,
-  is_too_long: Bool,
-  rate: i8,
-) with scenarios {
-  percent = if is_too_long { 100 + error } else { 100 - max(error / 2, 3) }
-  expect_no_heat_capacity(samples, periods, percent, rate)
-}
-
-test "a window that cancels a modulation of another period gives no heat capacity" with scenarios {
-  expect_no_heat_capacity(20, 3, 150, 30)
-}
-
-type Thousandths = Int where -15 <= it <= 15
-
-test "a period that's within 1.5% is accepted, wherever the cycle starts" (
-  samples: LongPeriod,
-  periods: FewPeriods,
-  error: Thousandths,
-  start: u8,
-) with scenarios {
-  specimen = Specimen { period: F64(1000 * samples) / F64(1000 + error) }
-  times =
-    List.filled_by(samples * (periods + 3), at => F64(at) + specimen.period * F64(start) / 256.0)
-  input = run_by_second(
-    times.map(time => specimen.temperature(time)),
-    times.map(time => specimen.heat_flow(time)),
-  )
-  outcome = mdsc("- -p {samples} -w {periods} --exo down", input)
-  expect outcome.exit_code == 0 and outcome.stdout.lines().size == 3 * samples + 2
-}
-
-test "the same run is accepted with its own period" with scenarios {
-  rows = List.filled_by(7, at => {
-    "{at + 5}.500000,{(22.75 + 0.5 * F64(at)).to_fixed(6)},"
-      + "1.000000,0.992392,0.007608,1.984784,1.154701,2.400000"
-  })
-
-  expect mdsc("- -p 6 --exo down", six_second_run(18)) == printed(rows)
-}
-
-test "a run that's too short for a pair isn't checked against the period" with scenarios {
-  expect mdsc("- -p 5 --exo down", six_second_run(14)) == printed([
-    "4.500000,22.450000,1.000000,1.040696,-0.040696,2.081391,0.837771,2.191234",
-    "5.500000,22.850000,0.640000,0.797380,-0.157380,1.476630,1.004520,1.863975",
-    "6.500000,23.150000,0.640000,0.797380,-0.157380,1.476630,1.004520,1.863975",
-    "7.500000,23.550000,1.000000,1.040696,-0.040696,2.081391,0.837771,2.191234",
-    "8.500000,24.150000,1.360000,0.679250,0.680750,1.476630,1.004520,1.863975",
-  ])
-}
-
-test "one shifted pair in two is accepted, and two in three are refused" with scenarios {
-  temperatures = [
-    20.0, 22.0, 22.0, 22.0, 24.0, 26.0, 26.0, 26.0, 28.0, 30.0, 30.0, 30.0, 40.0, 42.0,
-  ]
-  heat_flows = List.filled_by(14, at => [3.0, 1.0, -1.0, 1.0][at % 4])
-  expect mdsc("- -p 4 --exo down", run_by_second(temperatures[..13], heat_flows)) == printed([
-    "3.500000,23.500000,1.000000,1.273240,-0.273240,1.273240,1.000000,2.000000",
-    "4.500000,24.500000,1.000000,1.273240,-0.273240,1.273240,1.000000,2.000000",
-    "5.500000,25.500000,1.000000,1.273240,-0.273240,1.273240,1.000000,2.000000",
-    "6.500000,26.500000,1.000000,1.273240,-0.273240,1.273240,1.000000,2.000000",
-    "7.500000,27.500000,1.000000,1.273240,-0.273240,1.273240,1.000000,2.000000",
-    "8.500000,29.500000,1.000000,1.708230,-0.708230,1.138820,1.118034,2.000000",
-  ])
-
-  expect mdsc("- -p 4 --exo down", run_by_second(temperatures, heat_flows))
-    == refused(does_not_repeat(4.0))
-}
-
 test "a run that can't be analyzed exits with 1, and prints no curve" with scenarios {
   expect mdsc("run.csv -p 60 -w 3 --exo up")
     == refused("the window is longer than the run, which has 2 whole periods")
@@ -342,114 +225,6 @@ test "a run that can't be analyzed exits with 1, and prints no curve" with scena
   spike = "{columns}0,0,0\n1,0,0\n2,0,0\n3,1e-5,1e12\n4,0,0\n5,0,0\n"
   expect mdsc("{piped} --noise-floor 0", spike)
     == refused("a result at 2.5 s is too large to write")
-}
-
-// A run from 1 s with 12 samples every 5 s, whose times are rounded to 0.1 s. So a step is 0.4 s or
-// 0.5 s.
-fn run_with_rounded_times() -> Text {
-  specimen = Specimen {
-    count: 25,
-    step: 1.0 / 2.4,
-    period: 5.0,
-    heating_rate: 0.1,
-    heat_capacity: 2.0,
-  }
-
-  first_period = [1.0, 1.4, 1.8, 2.2, 2.7, 3.1, 3.5, 3.9, 4.3, 4.8, 5.2, 5.6]
-  times = List.filled_by(25, at => (5.0 * F64(at / 12) + first_period[at % 12]).to_fixed(1))
-  run_csv(times, specimen.temperatures(), specimen.heat_flows())
-}
-
-test "a step may be exactly a quarter from the first, but no more" with scenarios {
-  input = run_with_rounded_times()
-  expect mdsc("- -p 5 --exo down", input) == printed([
-    "5.800000,25.479167,0.200000,0.200000,0.000000,2.000000,0.500000,1.256637",
-    "6.200000,25.520833,0.200000,0.200000,0.000000,2.000000,0.500000,1.256637",
-  ])
-
-  expect mdsc("- -p 5 --exo down", input.replace("\n2.7,", "\n2.701,")) == refused(uneven_step(6))
-}
-
-test "a period may be exactly 0.1% from a whole number of samples" with scenarios {
-  times = ["60.000", "61.001", "62.002", "63.003", "64.004", "65.005", "66.006", "67.007"]
-  input = run_csv(times, wave(8).temperatures(), wave(8).heat_flows())
-  expect mdsc("- -p 4 --exo down", input)
-    == printed(["63.503500,23.500000,1.000000,1.000000,0.000000,1.000000,1.000000,1.570796"])
-}
-
-// Near 1e12, floats are 0.00012 apart.
-test "a sound run is told from one with a missing sample, however large the times" with scenarios {
-  zeros = "0".repeat(each(0..9))
-  times = List.filled_by(9, at => "999999999999.{zeros}{at}")
-  arguments = "- -p 0.{zeros}4 --exo down"
-  expect mdsc(arguments, flat_run(times)).exit_code == 0
-  expect mdsc(arguments, flat_run(times[..4] + times[5..])) == refused(uneven_step(6))
-}
-
-// A run's times and its period, in ticks of any length, and its window.
-data Timing { times: List<Int>, period: Int, periods: Int }
-
-type TimingLimit = step | mean_share | mean_samples | part_of_period | window | part_of_window
-
-// A run that's exactly on the limit. Its times are late if `sign` is 1, and early if it's -1.
-fn timing_on(limit: TimingLimit, sign: Int) -> Timing {
-  (count, step, period, periods) = match limit {
-    :step | :part_of_period => (41, 80, 640, 2)
-    :mean_share => (41, 1000 + sign, 4000, 2)
-    :mean_samples => (601, 4, 1200 - sign, 2)
-    :window => (380, 1250 + sign, 3750, 125)
-    :part_of_window => (65, 100, 400, 4)
-  }
-
-  times = List.filled_by(count, at => {
-    lag = match limit {
-      :step => if at == 11 { 15 } else if at == 12 { -5 } else { 0 }
-      :part_of_period => 5 * (4 - (at % 8 - 4).abs())
-      :part_of_window => 5 * (8 - (at % 16 - 8).abs())
-      :mean_share | :mean_samples | :window => 0
-    }
-
-    at * step + sign * lag
-  })
-
-  Timing { times, period, periods }
-}
-
-// A count of ticks of 10^-`places` s, with a decimal point or an exponent.
-fn written_time(ticks: i128, places: Int, has_exponent: Bool) -> Text {
-  if has_exponent { return "{ticks}e-{places}" }
-  digits = "{ticks.abs()}".pad_start(places + 1, '0')
-  point = digits.size - places
-  "{if ticks < 0 { "-" } else { "" }}{digits[..point]}.{digits[point..]}"
-}
-
-test "a run is refused for its timing just when it's beyond a limit, wherever its clock starts" (
-  seed: u64,
-) with scenarios {
-  var rng = random.new(seed)
-  edge = timing_on(each(TimingLimit.all), 2 * rng.below(2) - 1)
-  expect plain_is_well_timed(edge.times, edge.period, edge.periods)
-
-  // With finer ticks, the period or one time may be just to either side of the limit.
-  scale = 1000 + rng.below(1000)
-  var times = edge.times.map(time => time * scale), period = edge.period * scale
-  match rng.below(3) {
-    0 => period += 2 * rng.below(2) - 1
-    1 => times[rng.below(times.size)] += 2 * rng.below(2) - 1
-    else => {}
-  }
-
-  places = rng.below(19)
-  seconds = i128(rng.below(10.pow(rng.below(13)))) * 99 / 100
-  start = (seconds * 10.pow(places) + rng.below(10.pow(places))) * (rng.below(3) - 1)
-  var written = List<Text>()
-  for time in times {
-    written.push(written_time(start + time, places, rng.below(2) == 0))
-  }
-
-  arguments = "- -p {written_time(period, places, false)} -w {edge.periods} --exo up"
-  is_sound = plain_is_well_timed(times, period, edge.periods)
-  expect mdsc(arguments, flat_run(written)).exit_code == if is_sound { 0 } else { 1 }
 }
 
 test "a wrong command line or a missing file exits with 2" with scenarios {

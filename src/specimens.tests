@@ -69,6 +69,16 @@ pub fn Specimen.csv_at(self, times: [F64]) -> Text {
   run_csv(times, times.map(time => @temperature(time)), times.map(time => @heat_flow(time)))
 }
 
+// A ramp of 0.5 K/s, which is modulated every 6 s.
+pub fn six_second_run(count: Size) -> Text {
+  swing = [0.0, 1.0, 1.0, 0.0, -1.0, -1.0]
+  flow = [3.4, 2.2, -0.2, -1.4, -0.2, 2.2]
+  run_by_second(
+    List.filled_by(count, at => 20.0 + 0.5 * F64(at) + swing[at % 6]),
+    List.filled_by(count, at => flow[at % 6]),
+  )
+}
+
 // A point at 7 s with a total of 3 mW. It's heated at 0.5 K/s, so half of its heat capacity
 // reverses.
 pub fn point_at(temperature: F64, heat_capacity: F64?) -> Point {
