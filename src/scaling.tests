@@ -1,8 +1,10 @@
 import random
+import server/scenarios
+import ./commands { mdsc, per_gram_header, printed_under, refused, usual_header }
 import ./plain { plain_factors, plain_scaled }
 import ./points { TooLarge, Value }
 import ./specific_heats
-import ./specimens { point_at }
+import ./specimens { point_at, run_by_second, wave }
 
 // The calibrated range is from 19 to 21.
 fn calibration_by(factor: Milligrams) -> Calibration {
@@ -109,4 +111,32 @@ test "every calibrated number is the plain version's" (seed: u64, is_per_gram: B
 fn is_rounded_from(value: Value?, number: F64?) -> Bool {
   exact = number else return value is none
   value is some(written) and (F64(written) - exact).abs() <= 5e-7 + 1e-13 * exact.abs()
+}
+
+test "a mass gives results per gram, whose parts still add up" with scenarios {
+  input = wave(8, total: 2.0).csv()
+  expect mdsc("- --period 4 --exo down --mass 3", input) == printed_under(per_gram_header, [
+    "3.500000,23.500000,0.666667,0.333333,0.333334,0.333333,1.000000,0.523599",
+  ])
+
+  expect mdsc("- -p 4 --exo down --mass 0.5 --noise-floor 1", input)
+    == printed_under(per_gram_header, [
+      "3.500000,23.500000,4.000000,0.000000,4.000000,,1.000000,3.141592",
+    ])
+}
+
+test "a mass of 1 changes no digit, even of a large value" with scenarios {
+  heat_flows = List.filled_by(9, at => [987654321098.7, 3e11, -123456789012.3, 3e11][at % 4])
+  input = run_by_second(wave(9).temperatures(), heat_flows)
+  plain = mdsc("- -p 4 --exo down", input).stdout
+  expect mdsc("- -p 4 --exo down --mass 1", input).stdout
+    == plain.replace(usual_header, per_gram_header)
+}
+
+test "a result per gram that's too large to write is refused" with scenarios {
+  // At 2e-13 mg, each part fits by itself, but not the rest of the total.
+  mass = each("2e-13", "1e-13", "5e-324")
+  input = wave(8).csv()
+  expect mdsc("- -p 4 --exo up --mass {mass}", input)
+    == refused("a result at 3.5 s is too large to write")
 }

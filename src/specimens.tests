@@ -69,6 +69,10 @@ pub fn Specimen.csv_at(self, times: [F64]) -> Text {
   run_csv(times, times.map(time => @temperature(time)), times.map(time => @heat_flow(time)))
 }
 
+// A standard that reads 2 mJ/K from 23.5 to 26.5 degrees, and its specific heats.
+pub const sapphire = wave(11, heat_capacity: 2.0, total: 2.0).csv()
+pub const sapphire_table = "temperature,specific_heat\n20,0.8\n30,1.0\n"
+
 // A ramp of 0.5 K/s, which is modulated every 6 s.
 pub fn six_second_run(count: Size) -> Text {
   swing = [0.0, 1.0, 1.0, 0.0, -1.0, -1.0]
