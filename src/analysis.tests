@@ -19,6 +19,57 @@ test "a run is deconvolved, with a window of two periods unless another is given
     == printed(["89.500000,29.475000,1.000000,-1.000000,2.000000,20.000000,0.500000,1.047198"])
 }
 
+test "a file may have semicolons, other columns and any order, and a step of 2 s" with scenarios {
+  run = """
+    Heat_Flow;gas;TIME;Temperature
+    4.119911184;N2, dry;0;40
+    1.514966623;N2, dry;2;40.575528258
+    -2.699922215;N2, dry;4;40.493892626
+    -2.699922215;N2, dry;6;40.006107374
+    1.514966623;N2, dry;8;39.924471742
+    4.119911184;N2, dry;10;40.5
+    1.514966623;N2, dry;12;41.075528258
+    -2.699922215;N2, dry;14;40.993892626
+    -2.699922215;N2, dry;16;40.506107374
+    1.514966623;N2, dry;18;40.424471742
+    4.119911184;N2, dry;20;41
+    1.514966623;N2, dry;22;41.575528258
+    -2.699922215;N2, dry;24;41.493892626
+    -2.699922215;N2, dry;26;41.006107374
+    1.514966623;N2, dry;28;40.924471742
+    4.119911184;N2, dry;30;41.5
+    1.514966623;N2, dry;32;42.075528258
+    """
+
+  expect mdsc("semicolons.csv -p 10 --exo down --window 3", files: [("semicolons.csv", run.bytes)])
+    == printed([
+      "14.000000,40.700000,0.350000,0.600000,-0.250000,12.000000,0.500000,3.769911",
+      "16.000000,40.800000,0.350000,0.600000,-0.250000,12.000000,0.500000,3.769911",
+      "18.000000,40.900000,0.350000,0.600000,-0.250000,12.000000,0.500000,3.769911",
+    ])
+}
+
+test "a run may cool on a clock that started a day ago, and have tabs and CRLF" with scenarios {
+  run = """
+    time,temperature,heat_flow
+    86400,80,-4.783185307
+    86400.5,80.375,1.5
+    86401,79.75,7.783185307
+    86401.5,79.125,1.5
+    86402,79.5,-4.783185307
+    86402.5,79.875,1.5
+    86403,79.25,7.783185307
+    86403.5,78.625,1.5
+    86404,79,-4.783185307
+    """
+
+  input = "{run}\n".replace(",", "\t").replace("\n", "\r\n")
+  expect mdsc("- -p 2 --exo up", input) == printed([
+    "86401.750000,79.562500,1.500000,1.000000,0.500000,4.000000,0.500000,6.283185",
+    "86402.250000,79.437500,1.500000,1.000000,0.500000,4.000000,0.500000,6.283185",
+  ])
+}
+
 test "a point with no temperature amplitude has an empty heat capacity" with scenarios {
   input = Specimen { count: 120, modulation: 0.0 }.csv()
   expect mdsc("- -p 60 --exo down", input)

@@ -1,7 +1,7 @@
 // The command's exit codes. Each topic's tests of the command are beside that topic's module.
 import server/scenarios { start_command }
 import ./commands { mdsc, on_machine, refused, uneven_step }
-import ./specimens { Specimen, flat_run }
+import ./specimens { Specimen, flat_run, wave }
 
 test "a run that can't be analyzed exits with 1, and prints no curve" with scenarios {
   expect mdsc("run.csv -p 60 -w 3 --exo up")
@@ -36,6 +36,23 @@ test "a run that can't be analyzed exits with 1, and prints no curve" with scena
   spike = "{columns}0,0,0\n1,0,0\n2,0,0\n3,1e-5,1e12\n4,0,0\n5,0,0\n"
   expect mdsc("{piped} --noise-floor 0", spike)
     == refused("a result at 2.5 s is too large to write")
+}
+
+test "one bad option or cell in a sound run is refused, with its reason" with scenarios {
+  run = wave(9)
+  expect mdsc("- -p 4 --exo down -w 3", run.csv())
+    == refused("the window is longer than the run, which has 2 whole periods")
+  expect mdsc("- -p 4 --exo down --mass 1e-13", run.csv())
+    == refused("a result at 3.5 s is too large to write")
+
+  damaged = run.csv().replace("\n3,22,{run.heat_flow(3.0)}\n", "\n3,22,n/a\n")
+  expect mdsc("- -p 4 --exo down", damaged)
+    == refused("line 5: heat_flow has to be a number from -1e12 to 1e12")
+}
+
+test "--exo has no default, and the message names it" with scenarios {
+  outcome = mdsc("- -p 4", wave(9).csv())
+  expect outcome.exit_code == 2 and outcome.stdout == "" and outcome.stderr.contains("--exo")
 }
 
 test "a wrong command line or a missing file exits with 2" with scenarios {

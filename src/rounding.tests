@@ -138,6 +138,12 @@ test "rounding never puts a heat capacity beside an amplitude within the floor" 
   expect mdsc("- -p 60 --exo down {options}", input) == printed([row])
 }
 
+test "a row per gram may have both its parts and its amplitude rounded specially" with scenarios {
+  input = wave(8, modulation: 0.012, total: 2.0).csv()
+  expect mdsc("- -p 4 --exo down --mass 3 --places 2", input)
+    == printed_under(per_gram_header, ["3.50,23.50,0.67,0.33,0.34,0.33,0.02,0.01"])
+}
+
 test "an amplitude is rounded alike inside and outside the calibrated range" with scenarios {
   sample = wave(9, start: 19.0, modulation: 0.25, heat_capacity: 2.0, total: 3.0).csv()
   arguments = "- -p 4 --exo down --standard-mass 2.5 --places 0"

@@ -3,7 +3,7 @@ import ./commands {
   calibrated_header, calibrated_per_gram_header, does_not_repeat, mdsc, mdsc_with_standard,
   no_usable_point, printed_under, refused,
 }
-import ./specimens { Specimen, sapphire, sapphire_table, six_second_run, wave }
+import ./specimens { Specimen, run_csv, sapphire, sapphire_table, six_second_run, wave }
 
 // It has a heat capacity of 1 mJ/K from 22.5 to 28.5 degrees.
 const resin = wave(14, start: 19.0, total: 1.5).csv()
@@ -92,6 +92,15 @@ test "the standard's run has the sample's window and noise floor" with scenarios
   (option, message) = each(("-w 3", too_short), ("--noise-floor 1", no_usable_point(20.0, 30.0)))
   arguments = "- -p 4 {option} --exo down --standard-mass 2.5"
   expect mdsc_with_standard(arguments, resin, sapphire, sapphire_table) == refused(message)
+}
+
+test "a standard's timing is checked too, and the message goes by its own clock" with scenarios {
+  standard = wave(9, heat_capacity: 2.0, total: 2.0)
+  times = [600.0, 601.0, 602.2, 603.4, 604.2, 605.0, 606.0, 607.0, 608.0]
+  drifting = run_csv(times, standard.temperatures(), standard.heat_flows())
+  arguments = "- -p 4 --exo down --standard-mass 2.5"
+  expect mdsc_with_standard(arguments, wave(9).csv(), drifting, sapphire_table)
+    == refused("--standard-run: the sampling rate drifts in the period that starts at 600 s")
 }
 
 test "only some of the standard's options exits with 2, and names the rest" with scenarios {
