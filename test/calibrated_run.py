@@ -3,13 +3,12 @@
 # low. Calibration has to recover a sample's specific heat and the area of its crystallization peak.
 # The runs and the table are long enough that searching the table for each point would never end.
 import cmath
-import csv
 import math
-import os
-import subprocess
 from decimal import Decimal
 
-RATE, MODULATION, OMEGA, LAG = 0.005, 0.5, math.tau / 60, 5
+from helpers import MODULATION, OMEGA, printed_rows, standard_options, write_run, write_table
+
+RATE, LAG = 0.005, 5
 MASS, STANDARD_MASS, PEAK_AREA = 10, 25, -350
 
 
@@ -25,46 +24,37 @@ def crystallization(time):
     return PEAK_AREA * math.exp(-((time - 15_000) / 500) ** 2 / 2) / (500 * math.sqrt(math.tau))
 
 
-def write_run(name, count, step, start, rate, heat_capacity, reaction):
-    with open(name, "w") as run:
-        run.write("time,temperature,heat_flow\n")
-        for at in range(count):
-            time = at * step
-            ramp = start + rate * time
-            swing = MODULATION * cmath.exp(1j * OMEGA * time)
-            lagging_rate = rate + (1j * OMEGA * swing / (1 + 1j * OMEGA * LAG)).real
-            heat_flow = heat_capacity(ramp) * lagging_rate + reaction(time)
-            run.write(f"{time:.3f},{ramp + swing.real:.6f},{heat_flow:.6f}\n")
+def lagging_readings(time, start, rate, heat_capacity, reaction=0):
+    ramp = start + rate * time
+    swing = MODULATION * cmath.exp(1j * OMEGA * time)
+    lagging_rate = rate + (1j * OMEGA * swing / (1 + 1j * OMEGA * LAG)).real
+    return ramp + swing.real, heat_capacity(ramp) * lagging_rate + reaction
+
+
+def sample(time):
+    return lagging_readings(time, 25, RATE, lambda t: MASS * polymer(t), crystallization(time))
+
+
+def standard(time):
+    return lagging_readings(time, 160, -RATE, lambda t: STANDARD_MASS * sapphire(t))
 
 
 # The sample heats from 25 to 175 C, and the standard cools from 160 to 10 C.
-write_run("sample.csv", 300_000, 0.1, 25, RATE, lambda t: MASS * polymer(t), crystallization)
-write_run("standard.csv", 240_000, 0.125, 160, -RATE, lambda t: STANDARD_MASS * sapphire(t), lambda _: 0)
-with open("table.csv", "w") as table:
-    table.write("temperature,specific_heat\n")
-    table.writelines(f"{at / 2500},{sapphire(at / 2500)}\n" for at in range(500_000))
-
-
-def deconvolve(*options):
-    command = [os.environ["PROGRAM"], "sample.csv", "-p", "60", "--exo", "down", *options]
-    output = subprocess.run(command, check=True, stdout=subprocess.PIPE, text=True).stdout
-    return list(csv.DictReader(output.splitlines()))
+write_run("sample.csv", 300_000, 0.1, sample)
+write_run("standard.csv", 240_000, 0.125, standard)
+write_table("table.csv", (at / 2500 for at in range(500_000)), sapphire)
 
 
 def peak_area(rows, column):
     return 0.1 * sum(float(row[column]) for row in rows if abs(float(row["time"]) - 15_000) < 2500)
 
 
-plain = deconvolve()
+plain = printed_rows("sample.csv")
 assert 0.88 < float(plain[0]["heat_capacity"]) / (MASS * polymer(25.3)) < 0.89, plain[0]
 assert abs(peak_area(plain, "non_reversing") - PEAK_AREA) > 30
 
-scaled = deconvolve(
-    "--mass", str(MASS),
-    "--standard-run", "standard.csv",
-    "--standard-table", "table.csv",
-    "--standard-mass", str(STANDARD_MASS),
-)
+calibrating = standard_options("standard.csv", "table.csv", STANDARD_MASS)
+scaled = printed_rows("sample.csv", "--mass", str(MASS), *calibrating)
 assert abs(MASS * peak_area(scaled, "non_reversing_per_g") - PEAK_AREA) < 0.1
 assert len(scaled) == len(plain)
 for row, before in zip(scaled, plain):
