@@ -11,8 +11,9 @@ const batch_size = 4096
 // Whether `point` is for the frame's window, and has what C measured there.
 spec fn is_point_of(point: Point, frame: Frame, run: Run, settings: Settings) -> Bool {
   last = frame.first + settings.window.size - 1
+  clock_times = run.timeline.clock_times
   last < run.size()
-    and points.is_written_as((run.times[frame.first] + run.times[last]) / 2.0, point.time)
+    and points.is_written_as((clock_times[frame.first] + clock_times[last]) / 2.0, point.time)
     and points.has_measurements(point, frame)
     and points.follows_definitions(point, frame, settings)
     and points.has_right_sign(point.reversing, frame.temperature.slope, settings.exotherm)
@@ -21,11 +22,13 @@ spec fn is_point_of(point: Point, frame: Frame, run: Run, settings: Settings) ->
 pub fn deconvolve(run: Run, settings: Settings) -> List<Point> {
   spec window = settings.window
 
-  // The window was chosen for this run's times.
+  // The window was chosen for this run's timeline.
   proved require window.size <= run.size()
-  proved require windows.is_period_of(run.elapsed, window.period, window.samples_per_period)
+  proved require windows.is_period_of(
+    run.timeline.elapsed, window.period, window.samples_per_period,
+  )
   proved require windows.spans_whole_periods(
-    run.elapsed, window.period, window.periods, window.size,
+    run.timeline.elapsed, window.period, window.periods, window.size,
   )
 
   // One object serves the whole run, and its window is the whole periods that were chosen.
@@ -75,6 +78,7 @@ pub fn deconvolve(run: Run, settings: Settings) -> List<Point> {
   }
 
   size = settings.window.size
+  clock_times = run.timeline.clock_times
   var sliding = SlidingWindow.open(size, settings.window.periods), curve = List<Point>()
   for start in 0..run.size() by batch_size {
     end = min(start + batch_size, run.size())
@@ -83,7 +87,7 @@ pub fn deconvolve(run: Run, settings: Settings) -> List<Point> {
         panic("each frame is the next window, and holds only samples that were fed")
       }
 
-      middle = (run.times[frame.first] + run.times[frame.first + size - 1]) / 2.0
+      middle = (clock_times[frame.first] + clock_times[frame.first + size - 1]) / 2.0
       curve.push(points.split(frame, middle, settings))
     }
   }

@@ -16,7 +16,7 @@ pub fn curve_of(
   noise_floor: NoiseFloor = 0,
 ) -> List<Point> {
   run = runs.parse(csv)
-  window = windows.choose(run.elapsed, period, periods)
+  window = windows.choose(run.timeline, period, periods)
   deconvolve(run, Settings { window, exotherm, noise_floor })
 }
 

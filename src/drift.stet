@@ -1,30 +1,32 @@
-// Compares a run's times with an even clock, since the Fourier object only counts samples.
+// Compares a run's elapsed times with an even clock, since the Fourier object only counts samples.
 must only panic explicitly
 
 // How late sample `at` is, by a clock that starts with the run and ticks every `step`.
-spec fn lag_of(times: [F64], step: F64, at: Int) -> F64 {
-  require 0 <= at < times.size
+spec fn lag_of(elapsed: [F64], step: F64, at: Int) -> F64 {
+  require 0 <= at < elapsed.size
 
-  times[at] - times[0] - step * F64(at)
+  elapsed[at] - elapsed[0] - step * F64(at)
 }
 
 // Whether counting steps gives the time between any two samples to within `tolerance`, if they're
 // at most `reach` steps apart.
-pub spec fn keeps_time(times: [F64], step: F64, reach: Int, tolerance: F64) -> Bool {
-  every a in 0..times.size {
-    every b in 0..times.size {
-      if -reach <= a - b <= reach { lag_of(times, step, a) - lag_of(times, step, b) <= tolerance }
+pub spec fn keeps_time(elapsed: [F64], step: F64, reach: Int, tolerance: F64) -> Bool {
+  every a in 0..elapsed.size {
+    every b in 0..elapsed.size {
+      if -reach <= a - b <= reach {
+        lag_of(elapsed, step, a) - lag_of(elapsed, step, b) <= tolerance
+      }
     }
   }
 }
 
 // Returns a sample whose next `reach` steps don't keep time, or none if the whole run does.
-pub fn find_drift(times: [F64], step: F64, reach: Size, tolerance: F64) -> Size? {
+pub fn find_drift(elapsed: [F64], step: F64, reach: Size, tolerance: F64) -> Size? {
   require reach >= 1
-  claim (result is none) == keeps_time(times, step, reach, tolerance)
-  claim if result is some(first) { first < times.size }
+  claim (result is none) == keeps_time(elapsed, step, reach, tolerance)
+  claim if result is some(first) { first < elapsed.size }
 
-  lags = List.filled_by(times.size, at => times[at] - times[0] - step * F64(at))
+  lags = List.filled_by(elapsed.size, at => elapsed[at] - elapsed[0] - step * F64(at))
   var start = 0
   while start < lags.size {
     invariant start >= 0 and are_close_to_earlier(lags, 0, start, reach, tolerance)

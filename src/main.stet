@@ -106,12 +106,6 @@ fn read_standard(options: Options) -> Standard? {
   }
 }
 
-data BadTiming { message: Text }
-
-BadTiming is Shown {
-  fn text(self) -> Text { @message }
-}
-
 // A run's points, and the window that they were measured with.
 data Analysis { curve: List<Point>, window: Window }
 
@@ -145,10 +139,7 @@ fn analyze(input: [u8], options: Options) -> Analysis {
 
   // Instruments may write a degree sign in an older encoding, in a column that isn't needed.
   run = runs.parse(input.utf8_lossy())
-  window = windows.choose(run.elapsed, options.period, options.window) catch problem {
-    fail BadTiming { message: problem.message(run.times) }
-  }
-
+  window = windows.choose(run.timeline, options.period, options.window)
   settings = Settings { window, exotherm: options.exo, noise_floor: options.noise_floor }
   curve = deconvolution.deconvolve(run, settings)
   repetition.check(curve, window)

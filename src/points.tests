@@ -3,8 +3,7 @@ import ./windows
 
 // Two samples a second, and a period of a minute.
 fn settings(exotherm: Exotherm = :down) -> Settings {
-  window = windows.choose(List.filled_by(240, at => F64(at) / 2.0), 60.0, 2)
-  Settings { window, exotherm }
+  Settings { window: windows.even_window(120, 60.0), exotherm }
 }
 
 // Heating at 3 K/min, with a total heat flow of 0.25 mW.

@@ -8,7 +8,7 @@ import ./windows
 // Checks a curve with these phases and three points to a period. None is a point with no
 // modulation.
 fn check_phases(phases: [F64?], periods: windows.Periods = 2) {
-  window = windows.choose(List.filled_by(3 * periods, at => F64(at)), 3.0, periods)
+  window = windows.even_window(3, 3.0, periods)
   curve = phases.map(phase => {
     fit = Fit { mean: 0.0, slope: 0.0, amplitude: if phase is none { 0.0 } else { 1.0 } }
     frame = Frame {

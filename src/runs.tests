@@ -5,10 +5,18 @@ const header = "time,temperature,heat_flow\n"
 
 fn at_times(times: [Str]) -> Run { parse(flat_run(times)) }
 
+// Unlike a run's, these times needn't be even.
+pub fn timeline_of(clock_times: [F64]) -> Timeline {
+  Timeline {
+    clock_times: clock_times.map(time => Reading(time)),
+    elapsed: clock_times.map(time => time - clock_times[0]),
+  }
+}
+
 test "columns are found by name, however they're typed and separated" {
   text = "\u{feff} Heat_Flow |note|TIME|temperature\r\n-1.5|a|0| 20 \r\n\r\n2e-3||0.5|20.25\r\n"
   run = parse(text.replace("|", each(",", ";", "\t")))
-  expect run.times == [0.0, 0.5]
+  expect run.timeline.clock_times == [0.0, 0.5]
   expect run.temperatures == [20.0, 20.25]
   expect run.heat_flows == [-1.5, 0.002]
 }
@@ -59,8 +67,11 @@ test "other columns never change the run, whatever they're named and hold" (
   var writer = csv.Writer.for_programs(each(',', ';', '\t', '|'))
   writer.write_row(names)
   writer.write_row(cells)
-  expect parse(writer.take_text())
-    == Run { times: [7.0], elapsed: [0.0], temperatures: [20.5], heat_flows: [-1.0] }
+  expect parse(writer.take_text()) == Run {
+    timeline: Timeline { clock_times: [7.0], elapsed: [0.0] },
+    temperatures: [20.5],
+    heat_flows: [-1.0],
+  }
 }
 
 test "every row is read, in order and to the last digit" (samples: List<(Reading, Reading)>) {
@@ -68,7 +79,7 @@ test "every row is read, in order and to the last digit" (samples: List<(Reading
   for at, (temperature, heat_flow) in samples { text.add("{temperature},{heat_flow},{at}\n") }
 
   run = parse(text)
-  expect run.times == List.filled_by(samples.size, at => Reading(F64(at)))
+  expect run.timeline.clock_times == List.filled_by(samples.size, at => Reading(F64(at)))
   expect run.temperatures == samples.map(sample => sample.0)
   expect run.heat_flows == samples.map(sample => sample.1)
 }

@@ -92,7 +92,7 @@ pub fn point_at(temperature: F64, heat_capacity: F64?) -> Point {
 
 // Such a point with any amplitudes.
 pub fn modulated_point(temperature: F64, swing: F64, floor: NoiseFloor, flow: F64 = 1.0) -> Point {
-  window = windows.choose(List.filled_by(8, at => F64(at)), 4.0, 2)
+  window = windows.even_window(4, 4.0)
   frame = Frame {
     first: 0,
     size: 8,

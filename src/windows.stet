@@ -3,6 +3,7 @@ must only panic explicitly
 
 import ./drift
 import ./fourier { min_periods, min_samples_per_period }
+import ./runs { Timeline }
 import ./timing { mean_tolerance, sample_tolerance, slip_tolerance, with_margin }
 
 pub type Seconds = F64 where it > 0.0 and it.is_finite(), "has to be above 0"
@@ -16,163 +17,163 @@ pub type Window {
 }
   claim @size == @periods * @samples_per_period and @samples_per_period >= min_samples_per_period
 
-// `first` is the sample where the trouble starts.
+// `start` is the clock's time where the trouble starts.
 pub type Problem =
   | shorter_than_a_period
   | too_few_samples(per_period: F64)
   | fractional_period(samples: F64)
-  | rate_drifts(first: Size)
+  | rate_drifts(start: F64)
   | too_long(max_periods: Int)
-  | window_slips(first: Size, periods: F64)
-  | window_wanders(first: Size)
+  | window_slips(start: F64, periods: F64)
+  | window_wanders(start: F64)
 
-// `times` are the run's own, by which its samples are named.
-pub fn Problem.message(self, times: [F64]) -> Text {
-  match self {
-    :shorter_than_a_period => "the run is shorter than one period"
-    :too_few_samples(samples) =>
-      "a period is {samples.to_fixed(3)} samples, and has to be at least {min_samples_per_period}"
-    :fractional_period(samples) =>
-      "a period is {samples.to_fixed(3)} samples, and has to be a whole number"
-    :rate_drifts(first) =>
-      "the sampling rate drifts in the period that starts at {time_of(first, times)} s"
-    :too_long(max_periods) =>
-      "the window is longer than the run, which has {max_periods.with_noun("whole period")}"
-    :window_slips(first, periods) =>
-      "the window that starts at {time_of(first, times)} s spans {periods.to_fixed(3)} periods, "
-        + "and has to span a whole number. Try a shorter one"
-    :window_wanders(first) =>
-      "the sampling rate drifts too far within a window, after {time_of(first, times)} s. Try a "
-        + "shorter one"
+pub Problem is Shown {
+  fn text(self) -> Text {
+    match self {
+      :shorter_than_a_period => "the run is shorter than one period"
+      :too_few_samples(samples) =>
+        "a period is {samples.to_fixed(3)} samples, and has to be at least {min_samples_per_period}"
+      :fractional_period(samples) =>
+        "a period is {samples.to_fixed(3)} samples, and has to be a whole number"
+      :rate_drifts(start) => "the sampling rate drifts in the period that starts at {start} s"
+      :too_long(max_periods) =>
+        "the window is longer than the run, which has {max_periods.with_noun("whole period")}"
+      :window_slips(start, periods) =>
+        "the window that starts at {start} s spans {periods.to_fixed(3)} periods, and has to span "
+          + "a whole number. Try a shorter one"
+      :window_wanders(start) =>
+        "the sampling rate drifts too far within a window, after {start} s. Try a shorter one"
+    }
   }
 }
 
-fn time_of(sample: Size, times: [F64]) -> F64 {
-  times.get(sample) else panic("a problem is at one of its run's samples")
-}
-
 // The time from the run's first sample to its last.
-spec fn length_of(times: [F64]) -> F64 {
-  if times.size < 2 { 0.0 } else { times[times.size - 1] - times[0] }
+spec fn length_of(elapsed: [F64]) -> F64 {
+  if elapsed.size < 2 { 0.0 } else { elapsed[elapsed.size - 1] - elapsed[0] }
 }
 
 // The run's mean step in time.
-spec fn step_of(times: [F64]) -> F64 {
-  if times.size < 2 { 0.0 } else { length_of(times) / F64(times.size - 1) }
+spec fn step_of(elapsed: [F64]) -> F64 {
+  if elapsed.size < 2 { 0.0 } else { length_of(elapsed) / F64(elapsed.size - 1) }
 }
 
 // Whether `period` is `samples` steps of the run: to within 0.1% on average, and to within a
 // quarter of a step both on average and over any period, or any part of one.
-pub spec fn is_period_of(times: [F64], period: F64, samples: Size) -> Bool {
-  step = step_of(times)
+pub spec fn is_period_of(elapsed: [F64], period: F64, samples: Size) -> Bool {
+  step = step_of(elapsed)
   exact = period / step
   miss = (exact - F64(samples)).abs()
-  tolerance = with_margin(0.25 * step, length_of(times))
-  3 <= samples <= times.size
+  tolerance = with_margin(0.25 * step, length_of(elapsed))
+  3 <= samples <= elapsed.size
     and miss <= with_margin(0.001 * exact, exact)
     and miss <= with_margin(0.25, exact)
-    and drift.keeps_time(times, period / F64(samples), samples, tolerance)
+    and drift.keeps_time(elapsed, period / F64(samples), samples, tolerance)
 }
 
 // Whether each window of `size` samples is `periods` periods to within a tenth of one, both from
 // end to end and between any two of its samples.
-pub spec fn spans_whole_periods(times: [F64], period: F64, periods: Periods, size: Int) -> Bool {
-  tolerance = with_margin(0.1 * period, length_of(times))
-  lasts_whole_periods(times, period, periods, size)
-    and drift.keeps_time(times, period / F64(size / periods), size - 1, tolerance)
+pub spec fn spans_whole_periods(elapsed: [F64], period: F64, periods: Periods, size: Int) -> Bool {
+  tolerance = with_margin(0.1 * period, length_of(elapsed))
+  lasts_whole_periods(elapsed, period, periods, size)
+    and drift.keeps_time(elapsed, period / F64(size / periods), size - 1, tolerance)
 }
 
-spec fn lasts_whole_periods(times: [F64], period: F64, periods: Int, size: Int) -> Bool {
-  1 <= size <= times.size and every first in 0..times.size - size + 1 {
-    duration = times[first + size - 1] - times[first] + step_of(times)
-    (duration / period - F64(periods)).abs() <= with_margin(0.1, length_of(times) / period)
+spec fn lasts_whole_periods(elapsed: [F64], period: F64, periods: Int, size: Int) -> Bool {
+  1 <= size <= elapsed.size and every first in 0..elapsed.size - size + 1 {
+    duration = elapsed[first + size - 1] - elapsed[first] + step_of(elapsed)
+    (duration / period - F64(periods)).abs() <= with_margin(0.1, length_of(elapsed) / period)
   }
 }
 
-// `times` are those of a run's samples, counted from the first.
-pub fn choose(times: [F64], period: Seconds, periods: Periods) -> Window {
-  claim if succeeds { result.periods == periods and result.size <= times.size }
+pub fn choose(timeline: Timeline, period: Seconds, periods: Periods) -> Window {
+  spec elapsed = timeline.elapsed
+  claim if succeeds { result.periods == periods and result.size <= elapsed.size }
 
   claim if succeeds {
-    result.period == period and is_period_of(times, period, result.samples_per_period)
+    result.period == period and is_period_of(elapsed, period, result.samples_per_period)
   }
 
   // However long a window is, the clock agrees with the count of its periods.
-  claim if succeeds { spans_whole_periods(times, period, periods, result.size) }
+  claim if succeeds { spans_whole_periods(elapsed, period, periods, result.size) }
 
   // Every such window that fits is accepted.
   claim every samples: Size {
-    if is_period_of(times, period, samples) {
-      succeeds == spans_whole_periods(times, period, periods, periods * samples)
+    if is_period_of(elapsed, period, samples) {
+      succeeds == spans_whole_periods(elapsed, period, periods, periods * samples)
     }
   }
 
   // A window is only called too long if it is.
   claim every count_samples returned samples {
-    (fails :too_long(_)) == (periods * samples > times.size)
+    (fails :too_long(_)) == (periods * samples > elapsed.size)
   }
 
   claim if succeeds {
     last count_samples returned samples and samples == result.samples_per_period
   }
 
-  samples_per_period = count_samples(times, period)
-  max_periods = times.size / samples_per_period
+  samples_per_period = count_samples(timeline, period)
+  max_periods = timeline.size() / samples_per_period
   if periods > max_periods { fail Problem.too_long(max_periods) }
   window = Window { size: periods * samples_per_period, periods, samples_per_period, period }
-  check_slip(times, window)
+  check_slip(timeline, window)
   window
 }
 
-fn check_slip(times: [F64], window: Window) {
-  require 2 <= window.size <= times.size
-  claim succeeds == spans_whole_periods(times, window.period, window.periods, window.size)
+fn check_slip(timeline: Timeline, window: Window) {
+  require 2 <= window.size <= timeline.size()
+  claim succeeds
+    == spans_whole_periods(timeline.elapsed, window.period, window.periods, window.size)
 
-  step = mean_step(times)
-  max_slip = with_margin(slip_tolerance, length(times) / window.period)
-  for first in 0..times.size - window.size + 1 {
-    spanned = (times[first + window.size - 1] - times[first] + step) / window.period
+  elapsed = timeline.elapsed
+  step = mean_step(elapsed)
+  max_slip = with_margin(slip_tolerance, length(elapsed) / window.period)
+  for first in 0..elapsed.size - window.size + 1 {
+    spanned = (elapsed[first + window.size - 1] - elapsed[first] + step) / window.period
     if not ((spanned - F64(window.periods)).abs() <= max_slip) {
-      fail Problem.window_slips(first, spanned)
+      fail Problem.window_slips(timeline.clock_times[first], spanned)
     }
   }
 
   // A window can also slip and then slip back.
   counted_step = window.period / F64(window.samples_per_period)
-  tolerance = with_margin(slip_tolerance * window.period, length(times))
-  if drift.find_drift(times, counted_step, window.size - 1, tolerance) is some(first) {
-    fail Problem.window_wanders(first)
+  tolerance = with_margin(slip_tolerance * window.period, length(elapsed))
+  if drift.find_drift(elapsed, counted_step, window.size - 1, tolerance) is some(first) {
+    fail Problem.window_wanders(timeline.clock_times[first])
   }
 }
 
-fn length(times: [F64]) -> F64 {
-  require times.size >= 2
+fn length(elapsed: [F64]) -> F64 {
+  require elapsed.size >= 2
 
-  times[times.size - 1] - times[0]
+  elapsed[elapsed.size - 1] - elapsed[0]
 }
 
-fn mean_step(times: [F64]) -> F64 {
-  require times.size >= 2
+fn mean_step(elapsed: [F64]) -> F64 {
+  require elapsed.size >= 2
 
-  length(times) / F64(times.size - 1)
+  length(elapsed) / F64(elapsed.size - 1)
 }
 
 // Returns how many samples a period has, if that's the same whole number throughout the run.
-fn count_samples(times: [F64], period: Seconds) -> Size {
+fn count_samples(timeline: Timeline, period: Seconds) -> Size {
   claim if succeeds {
-    result >= min_samples_per_period and is_period_of(times, period, result)
+    result >= min_samples_per_period and is_period_of(timeline.elapsed, period, result)
   }
 
   claim every samples: Size {
-    if is_period_of(times, period, samples) { succeeds and result == samples }
+    if is_period_of(timeline.elapsed, period, samples) { succeeds and result == samples }
   } by {
-    if is_period_of(times, period, samples) { rounds_to_nearest(period / step_of(times), samples) }
+    if is_period_of(timeline.elapsed, period, samples) {
+      rounds_to_nearest(period / step_of(timeline.elapsed), samples)
+    }
   }
 
-  if times.size < 2 { fail Problem.shorter_than_a_period }
-  step = mean_step(times)
+  elapsed = timeline.elapsed
+  if elapsed.size < 2 { fail Problem.shorter_than_a_period }
+  step = mean_step(elapsed)
   exact = period / step
-  whole = exact.round().to_int(0, times.size) else fail Problem.shorter_than_a_period
+  whole = exact.round().to_int(0, elapsed.size) else fail Problem.shorter_than_a_period
   if whole < min_samples_per_period { fail Problem.too_few_samples(exact) }
   miss = (exact - F64(whole)).abs()
   if not (miss <= with_margin(mean_tolerance * exact, exact)
@@ -180,9 +181,9 @@ fn count_samples(times: [F64], period: Seconds) -> Size {
     fail Problem.fractional_period(exact)
   }
 
-  tolerance = with_margin(sample_tolerance * step, length(times))
-  if drift.find_drift(times, period / F64(whole), whole, tolerance) is some(first) {
-    fail Problem.rate_drifts(first)
+  tolerance = with_margin(sample_tolerance * step, length(elapsed))
+  if drift.find_drift(elapsed, period / F64(whole), whole, tolerance) is some(first) {
+    fail Problem.rate_drifts(timeline.clock_times[first])
   }
 
   whole
