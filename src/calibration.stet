@@ -2,8 +2,13 @@
 must only panic explicitly
 
 import math
-import ./points { Factor, Milligrams, Point, Value }
+import ./points { Point, Value }
 import ./polylines { Knot, Level, Polyline, Temperature }
+
+pub type Milligrams = F64 where it > 0.0 and it.is_finite(), "has to be a finite number above 0"
+
+// What calibration multiplies a heat capacity by.
+pub type Factor = F64 where it >= 0.0
 
 // A whole temperature, with room for the nearest to any Value.
 pub type Degree = Int where -9_300_000_000_000 <= it <= 9_300_000_000_000

@@ -2,9 +2,9 @@
 import cli
 import io
 import system
-import ./calibration { Calibration }
+import ./calibration { Calibration, Milligrams }
 import ./deconvolution
-import ./points { Exotherm, Milligrams, NoiseFloor, Point, Settings }
+import ./points { Exotherm, NoiseFloor, Point, Settings }
 import ./repetition
 import ./report { Layout }
 import ./rounding { Places }

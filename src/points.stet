@@ -13,11 +13,6 @@ pub type Exotherm = up | down
 
 pub type NoiseFloor = Value where it >= 0, "can't be negative"
 
-pub type Milligrams = F64 where it > 0.0 and it.is_finite(), "has to be a finite number above 0"
-
-// What calibration multiplies a heat capacity by.
-pub type Factor = F64 where it >= 0.0
-
 // A temperature amplitude up to `noise_floor` counts as no modulation.
 pub data Settings { window: Window, exotherm: Exotherm, noise_floor: NoiseFloor = 0 }
 
@@ -39,6 +34,35 @@ pub type Point {
   claim @temperature_amplitude >= 0 and @heat_flow_amplitude >= 0
   claim if @temperature_amplitude == 0 { @heat_capacity is none }
   claim if @heat_capacity is none { @reversing == 0 }
+
+// The same window's point with other results, and the rest of the total as its non-reversing part.
+// Returns none if that doesn't fit in a Value.
+pub fn Point.with_results(
+  self,
+  total: Value,
+  reversing: Value,
+  heat_capacity: Value?,
+  heat_flow_amplitude: Value,
+  calibration_factor: Value?,
+) -> Point? {
+  proved require heat_flow_amplitude >= 0
+  proved require if heat_capacity is some(capacity) {
+    capacity >= 0 and @heat_capacity is not none
+  } else {
+    reversing == 0
+  }
+
+  non_reversing = try total.checked_sub(reversing)
+  Point {
+    ..self,
+    total,
+    reversing,
+    non_reversing,
+    heat_capacity,
+    heat_flow_amplitude,
+    calibration_factor,
+  }
+}
 
 // Whether the point only has a heat capacity if its temperature amplitude is above the floor.
 pub spec fn keeps_to_floor(point: Point, noise_floor: NoiseFloor) -> Bool {
@@ -150,134 +174,6 @@ fn point_if_in_range(frame: Frame, time: F64, settings: Settings) -> Point? {
   }
 }
 
-// What calibration does to a point.
-pub type Correction = uncalibrated | out_of_range | factor(Factor)
-
-// Whether `after` is `before * factor / mass`, to the nearest millionth.
-spec fn is_scaled(before: Value, after: Value, factor: F64, mass: F64) -> Bool {
-  F64(after.units) == (F64(before.units) * factor / mass).round()
-}
-
-// Whether only a mass has changed the total and the heat flow's amplitude, and nothing has changed
-// the time, the temperature or its amplitude.
-pub spec fn keeps_measurements(before: Point, after: Point, mass: Milligrams?) -> Bool {
-  after.time == before.time
-    and after.temperature == before.temperature
-    and after.temperature_amplitude == before.temperature_amplitude
-    and if mass is some(milligrams) {
-      is_scaled(before.total, after.total, 1.0, milligrams)
-        and is_scaled(before.heat_flow_amplitude, after.heat_flow_amplitude, 1.0, milligrams)
-    } else {
-      after.total == before.total and after.heat_flow_amplitude == before.heat_flow_amplitude
-    }
-}
-
-// Whether the heat capacity and the reversing part are scaled, and neither is lost, made up or
-// turned around.
-spec fn has_scaled_split(before: Point, after: Point, factor: F64, mass: F64) -> Bool {
-  capacity = before.heat_capacity else return after.heat_capacity is none
-  after.heat_capacity is some(new_capacity)
-    and is_scaled(capacity, new_capacity, factor, mass)
-    and is_scaled(before.reversing, after.reversing, factor, mass)
-    and (before.reversing < 0 or after.reversing >= 0)
-    and (before.reversing > 0 or after.reversing <= 0)
-}
-
-pub spec fn is_corrected(
-  before: Point,
-  after: Point,
-  correction: Correction,
-  mass: Milligrams?,
-) -> Bool {
-  match correction {
-    :uncalibrated => has_scaled_split(before, after, 1.0, mass else 1.0)
-    :out_of_range => after.heat_capacity is none and after.calibration_factor is none
-    :factor(factor) => has_scaled_split(before, after, factor, mass else 1.0)
-      and after.calibration_factor is some(written)
-      and is_written_as(factor, written)
-  }
-}
-
-// Whether a point's numbers and its factor are still within 4e12 once they're scaled.
-spec fn stays_small(point: Point, correction: Correction, mass: F64) -> Bool {
-  factor = if correction is :factor(given) { given } else { 1.0 }
-  factor <= 4e12
-    and is_small(point.total, 1.0, mass)
-    and is_small(point.heat_flow_amplitude, 1.0, mass)
-    and is_small(point.reversing, factor, mass)
-    and is_small(point.heat_capacity else 0, factor, mass)
-}
-
-spec fn is_small(value: Value, factor: F64, mass: F64) -> Bool {
-  (F64(value.units) * factor / mass).abs() <= 4e18
-}
-
-// Calibrates a point, and divides it by the sample's mass if there is one. Each result is rounded
-// once, after both.
-pub fn scale(point: Point, correction: Correction, mass: Milligrams?) -> Point {
-  claim if stays_small(point, correction, mass else 1.0) { succeeds }
-  claim if succeeds { keeps_measurements(point, result, mass) }
-  claim if succeeds { is_corrected(point, result, correction, mass) }
-
-  scaled_if_it_fits(point, correction, mass) else fail TooLarge { time: F64(point.time) }
-}
-
-fn scaled_if_it_fits(point: Point, correction: Correction, mass: Milligrams?) -> Point? {
-  var factor: Factor = 1.0, calibration_factor: Value? = none
-  if correction is :factor(given) {
-    factor = given
-    calibration_factor = try rounded(given)
-  }
-
-  var heat_capacity: Value? = none, reversing: Value = 0
-  if point.heat_capacity is some(capacity) and correction is not :out_of_range {
-    heat_capacity = try scaled(capacity, factor, mass else 1.0)
-    reversing = try scaled(point.reversing, factor, mass else 1.0)
-  }
-
-  var total = point.total, heat_flow_amplitude = point.heat_flow_amplitude
-  if mass is some(milligrams) {
-    total = try scaled(total, 1.0, milligrams)
-    heat_flow_amplitude = try scaled(heat_flow_amplitude, 1.0, milligrams)
-  }
-
-  // So the total leaves room to take the reversing part from it.
-  prove if is_small(point.total, 1.0, mass else 1.0) {
-    -4_100_000_000_000 <= total <= 4_100_000_000_000
-  }
-
-  Point {
-    ..point,
-    total,
-    reversing,
-    non_reversing: try total.checked_sub(reversing),
-    heat_capacity,
-    heat_flow_amplitude,
-    calibration_factor,
-  }
-}
-
-// Returns none if the result doesn't fit in a Value. Working in millionths saves two roundings,
-// which would show in a large value's last places.
-fn scaled(value: Value, factor: Factor, mass: Milligrams) -> Value? {
-  claim if result is some(after) { is_scaled(value, after, factor, mass) }
-  claim if result is some(after) { (value < 0 or after >= 0) and (value > 0 or after <= 0) }
-  claim if is_small(value, factor, mass) {
-    result is some(after) and -4_100_000_000_000 <= after <= 4_100_000_000_000
-  }
-
-  millionths = F64(value.units) * factor / mass
-  prove value < 0 or not (millionths < 0.0) by {
-    prove value < 0 or not (F64(value.units) * factor < 0.0)
-  }
-
-  prove value > 0 or not (millionths > 0.0) by {
-    prove value > 0 or not (F64(value.units) * factor > 0.0)
-  }
-
-  Value.units(try millionths.round().to_int())
-}
-
 // The amplitude of the heat flow, over that of the heating rate.
 fn heat_capacity_of(frame: Frame, window: Window) -> F64 {
   proved require frame.temperature.amplitude > 0.0
@@ -302,7 +198,7 @@ fn reversing_heat_flow(heat_capacity: F64, frame: Frame, settings: Settings) -> 
 }
 
 // Returns none if the number doesn't fit in a Value.
-fn rounded(number: F64) -> Value? {
+pub fn rounded(number: F64) -> Value? {
   claim if result is some(value) and number >= 0.0 { value >= 0 }
   claim if result is some(value) and number <= 0.0 { value <= 0 }
   claim if result is some(value) and number == 0.0 { value == 0 }

@@ -2,7 +2,6 @@ import random
 import server/scenarios
 import ./commands { mdsc, per_gram_header, printed_under, refused, usual_header }
 import ./plain { plain_factors, plain_scaled }
-import ./points { TooLarge, Value }
 import ./specific_heats
 import ./specimens { point_at, run_by_second, wave }
 
