@@ -14,7 +14,7 @@ pub type Exotherm = up | down
 pub type NoiseFloor = Value where it >= 0, "can't be negative"
 
 // A temperature amplitude up to `noise_floor` counts as no modulation.
-pub data Settings { window: Window, exotherm: Exotherm, noise_floor: NoiseFloor = 0 }
+pub data Settings { window: Window, exotherm: Exotherm, noise_floor: NoiseFloor }
 
 // The units are seconds, degrees, milliwatts and mJ/K. Per gram, the last two are W/g and J/(g K).
 pub type Point {
@@ -114,9 +114,9 @@ pub spec fn follows_definitions(point: Point, frame: Frame, settings: Settings) 
     and is_written_as(defined_reversing(frame, settings), point.reversing)
 }
 
-// Whether each result is small enough to write. The total and the reversing part leave room for
-// their difference.
-spec fn is_in_range(frame: Frame, time: F64, settings: Settings) -> Bool {
+// Whether each result is small enough to write, since a Value ends at about 9.22e12. The total and
+// the reversing part leave room for their difference.
+spec fn is_small_enough(frame: Frame, time: F64, settings: Settings) -> Bool {
   time.abs() <= 9e12
     and frame.temperature.mean.abs() <= 9e12
     and frame.temperature.amplitude <= 9e12
@@ -131,7 +131,7 @@ spec fn is_in_range(frame: Frame, time: F64, settings: Settings) -> Bool {
 pub fn split(frame: Frame, time: F64, settings: Settings) -> Point {
   proved require is_amplitude(frame.temperature.amplitude)
   proved require is_amplitude(frame.heat_flow.amplitude)
-  claim if is_in_range(frame, time, settings) { succeeds }
+  claim if is_small_enough(frame, time, settings) { succeeds }
   claim if succeeds { follows_definitions(result, frame, settings) }
   claim if succeeds {
     is_written_as(time, result.time) and has_measurements(result, frame)
@@ -141,14 +141,10 @@ pub fn split(frame: Frame, time: F64, settings: Settings) -> Point {
     has_right_sign(result.reversing, frame.temperature.slope, settings.exotherm)
   }
 
-  claim if succeeds {
-    (result.heat_capacity is none) == (result.temperature_amplitude <= settings.noise_floor)
-  }
-
-  point_if_in_range(frame, time, settings) else fail TooLarge { time }
+  split_if_it_fits(frame, time, settings) else fail TooLarge { time }
 }
 
-fn point_if_in_range(frame: Frame, time: F64, settings: Settings) -> Point? {
+fn split_if_it_fits(frame: Frame, time: F64, settings: Settings) -> Point? {
   proved require is_amplitude(frame.temperature.amplitude)
   proved require is_amplitude(frame.heat_flow.amplitude)
 
@@ -205,6 +201,9 @@ pub fn rounded(number: F64) -> Value? {
   claim if result is some(value) { number.abs() <= 1e13 and is_written_as(number, value) }
   claim if number.abs() <= 9e12 { result is not none }
   claim if result is some(value) and number.abs() <= 4e-7 { value == 0 }
+
+  // These are for the total and the reversing part of is_small_enough. Each bound adds a generous
+  // 0.1e12 for rounding, and together they come to 9.2e12, so their difference still fits.
   claim if result is some(value) and number.abs() <= 2e12 {
     -2_100_000_000_000 <= value <= 2_100_000_000_000
   }

@@ -2,8 +2,8 @@ import ./fourier { Fit }
 import ./windows
 
 // Two samples a second, and a period of a minute.
-fn settings(exotherm: Exotherm = :down) -> Settings {
-  Settings { window: windows.even_window(120, 60.0), exotherm }
+fn settings(exotherm: Exotherm = :down, noise_floor: NoiseFloor = 0) -> Settings {
+  Settings { window: windows.even_window(120, 60.0), exotherm, noise_floor }
 }
 
 // Heating at 3 K/min, with a total heat flow of 0.25 mW.
@@ -55,7 +55,7 @@ test "the smallest amplitude that's written still gives a heat capacity" {
 }
 
 test "an amplitude has to be above the noise floor to give a heat capacity" {
-  noisy = Settings { ..settings(), noise_floor: 0.01 }
+  noisy = settings(noise_floor: 0.01)
   quiet = split(frame(0.01, 1.0), 0.0, noisy)
   expect quiet.heat_capacity is none and quiet.temperature_amplitude == 0.01
   expect split(frame(0.010001, 1.0), 0.0, noisy).heat_capacity is not none

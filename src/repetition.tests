@@ -19,7 +19,7 @@ fn check_phases(phases: [F64?], periods: windows.Periods = 2) {
       phase: phase else 0.25,
     }
 
-    points.split(frame, 0.0, Settings { window, exotherm: :down })
+    points.split(frame, 0.0, Settings { window, exotherm: :down, noise_floor: 0 })
   })
 
   check(curve, window)

@@ -112,7 +112,8 @@ fn correction_of(point: Point, fitted: Calibration?) -> Correction {
   if known.factor_at(point.temperature) is some(factor) { :factor(factor) } else { :out_of_range }
 }
 
-// Whether a point's numbers and its factor are still within 4e12 once they're scaled.
+// Whether a point's numbers and its factor are still within 4e12 once they're scaled. A Value ends
+// at about 9.22e12, so that leaves room to take the reversing part from the total.
 spec fn stays_small(point: Point, correction: Correction, mass: F64) -> Bool {
   factor = if correction is :factor(given) { given } else { 1.0 }
   factor <= 4e12
@@ -122,6 +123,7 @@ spec fn stays_small(point: Point, correction: Correction, mass: F64) -> Bool {
     and is_small(point.heat_capacity else 0, factor, mass)
 }
 
+// This counts in millionths, in which 4e12 is 4e18.
 spec fn is_small(value: Value, factor: F64, mass: F64) -> Bool {
   (F64(value.units) * factor / mass).abs() <= 4e18
 }
@@ -133,10 +135,10 @@ fn scale(point: Point, correction: Correction, mass: Milligrams?) -> Point {
   claim if succeeds { keeps_measurements(point, result, mass) }
   claim if succeeds { is_corrected(point, result, correction, mass) }
 
-  scaled_if_it_fits(point, correction, mass) else fail TooLarge { time: F64(point.time) }
+  scale_if_it_fits(point, correction, mass) else fail TooLarge { time: F64(point.time) }
 }
 
-fn scaled_if_it_fits(point: Point, correction: Correction, mass: Milligrams?) -> Point? {
+fn scale_if_it_fits(point: Point, correction: Correction, mass: Milligrams?) -> Point? {
   var factor: Factor = 1.0, calibration_factor: Value? = none
   if correction is :factor(given) {
     factor = given
@@ -168,6 +170,8 @@ fn scaled_if_it_fits(point: Point, correction: Correction, mass: Milligrams?) ->
 fn scaled(value: Value, factor: Factor, mass: Milligrams) -> Value? {
   claim if result is some(after) { is_scaled(value, after, factor, mass) }
   claim if result is some(after) { (value < 0 or after >= 0) and (value > 0 or after <= 0) }
+
+  // This adds a generous 0.1e12 for rounding, and the difference of two such results still fits.
   claim if is_small(value, factor, mass) {
     result is some(after) and -4_100_000_000_000 <= after <= 4_100_000_000_000
   }
