@@ -6,7 +6,7 @@ import ./plain { plain_is_refused, plain_row }
 import ./points { Value }
 import ./specimens { Specimen, run_by_second, run_csv }
 
-type Period = Int where 3 <= it <= 12
+type SamplesPerPeriod = Int where 3 <= it <= 12
 type FewPeriods = Int where 2 <= it <= 5
 
 test "a run is deconvolved, with a window of two periods unless another is given" with scenarios {
@@ -142,7 +142,7 @@ test "by default, a ramp that's rounded to 0.01 K or finer is accepted with no h
   level: i32,
   rise: i32,
   places: ReadingPlaces,
-  samples: Period,
+  samples: SamplesPerPeriod,
   periods: FewPeriods,
 ) with scenarios {
   expect_no_modulation(F64(level) / 7.0, F64(rise) / 7001.0, places, samples, periods)
@@ -193,7 +193,7 @@ fn with_last_column_first(csv: Str) -> Text {
 }
 
 test "every printed number is the plain version's, on a run of noise" (
-  samples: Period,
+  samples: SamplesPerPeriod,
   periods: FewPeriods,
   is_exo_up: Bool,
   seed: u64,

@@ -4,7 +4,7 @@ import ./fourier { Fit, Frame }
 import ./points { Exotherm, NoiseFloor, Value }
 import ./specimens { Specimen, run_by_second }
 
-type Period = Int where 3 <= it <= 30
+type SamplesPerPeriod = Int where 3 <= it <= 30
 type Periods = Int where 2 <= it <= 4
 
 // A run's points, before the check on its period. There's no noise floor unless one is given.
@@ -29,7 +29,7 @@ fn is_near(value: Value?, expected: F64) -> Bool {
 }
 
 test "a specimen's heat capacity and reaction are recovered, on heating or cooling" (
-  samples: Period,
+  samples: SamplesPerPeriod,
   periods: Periods,
   extra_samples: u8,
   rate: i8,
@@ -105,7 +105,7 @@ fn has_no_modulation(point: Point) -> Bool {
 test "a steady ramp is never mistaken for modulation, whatever its level and rate" (
   level: Level,
   rise: i32,
-  samples: Period,
+  samples: SamplesPerPeriod,
   periods: Periods,
 ) {
   expect ramp_curve(F64(level) + 0.1, F64(rise) / 7.0, samples, periods).all(has_no_modulation)
@@ -126,7 +126,7 @@ fn wandering_times(count: Size, cycle: Int, rate: F64, phase: Int) -> List<F64> 
 }
 
 test "uneven times are refused before a ramp seems to swing by a quarter of a step's rise" (
-  samples: Period,
+  samples: SamplesPerPeriod,
   rate: Thousandths,
   phase: u8,
 ) {
@@ -141,7 +141,7 @@ test "uneven times are refused before a ramp seems to swing by a quarter of a st
 }
 
 test "a window is refused before a wandering clock takes a tenth off its amplitude" (
-  samples: Period,
+  samples: SamplesPerPeriod,
   rate: Thousandths,
   phase: u8,
 ) {
@@ -167,7 +167,7 @@ test "the smallest modulation that can be written still counts, in a furnace at 
 }
 
 test "a sample only affects the points whose windows hold it" (
-  samples: Period,
+  samples: SamplesPerPeriod,
   periods: Periods,
   position: u8,
   spike: Level,
@@ -188,7 +188,7 @@ test "a sample only affects the points whose windows hold it" (
 test "C's rounding never trips the check on its averages" (
   levels: List<Level>,
   scale: u8,
-  samples: Period,
+  samples: SamplesPerPeriod,
   periods: Periods,
 ) {
   pattern = levels.map(level => (F64(level) + 0.1) / F64(1 << (scale % 60))) + [0.0000005]

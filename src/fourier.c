@@ -49,35 +49,35 @@ static void add(SlidingSum *sum, double complex term) {
 }
 
 typedef struct {
-  double *recent;       // a ring of the latest period + 1 samples
-  SlidingSum period;    // of the samples in the latest period
-  SlidingSum window;    // of the samples in the window
-  SlidingSum rises;     // of each sample, less the one a period before it
-  SlidingSum harmonic;  // of each sample, less the average around it, times exp(i omega j)
+  double *recent;            // a ring of the latest period's samples, and one more
+  SlidingSum latest_period;  // of the samples in the latest period
+  SlidingSum window;         // of the samples in the window
+  SlidingSum rises;          // of each sample, less the one a period before it
+  SlidingSum harmonic;       // of each sample, less the average around it, times exp(i omega j)
 } Signal;
 
 struct SlidingWindow {
   int64_t size;           // samples in a window
-  int64_t period;         // samples in a period
+  int64_t samples_per_period;
   int64_t fed;            // samples so far
   double complex *turns;  // exp(i omega j), for one period
   double gain;            // the harmonic's magnitude for a sinusoid of amplitude 1
   Signal temperature, heat_flow;
 };
 
-static Signal new_signal(int64_t size, int64_t period) {
+static Signal new_signal(int64_t size, int64_t samples_per_period) {
   return (Signal){
-      .recent = allocate(period + 1, sizeof(double)),
-      .period = new_sum(period),
+      .recent = allocate(samples_per_period + 1, sizeof(double)),
+      .latest_period = new_sum(samples_per_period),
       .window = new_sum(size),
-      .rises = new_sum(size - period),
-      .harmonic = new_sum(size - period),
+      .rises = new_sum(size - samples_per_period),
+      .harmonic = new_sum(size - samples_per_period),
   };
 }
 
 static void free_signal(Signal *signal) {
   free(signal->recent);
-  free(signal->period.slots);
+  free(signal->latest_period.slots);
   free(signal->window.slots);
   free(signal->rises.slots);
   free(signal->harmonic.slots);
@@ -85,37 +85,38 @@ static void free_signal(Signal *signal) {
 
 // The place of the sample that came `age` samples before the one that's being fed.
 static double *recent(const SlidingWindow *self, Signal *signal, int64_t age) {
-  int64_t ring_size = self->period + 1;
+  int64_t ring_size = self->samples_per_period + 1;
   return &signal->recent[(self->fed + ring_size - age) % ring_size];
 }
 
 // During the run's first period, this looks back at zeros. The terms that it makes from them have
 // left the sums by the time that the first window is full.
 static void push(const SlidingWindow *self, Signal *signal, double sample) {
-  int64_t period = self->period;
+  int64_t samples_per_period = self->samples_per_period;
   *recent(self, signal, 0) = sample;
-  add(&signal->period, sample);
+  add(&signal->latest_period, sample);
   add(&signal->window, sample);
 
-  double rise = sample - *recent(self, signal, period);
+  double rise = sample - *recent(self, signal, samples_per_period);
   add(&signal->rises, rise);
 
-  // This average is of period + 1 samples, with the two at the ends counting half. Its middle is a
-  // sample if the period is even, and is otherwise between two.
-  double average = (creal(total(&signal->period)) - rise / 2) / period;
-  double middle = (*recent(self, signal, period / 2) + *recent(self, signal, (period + 1) / 2)) / 2;
-  add(&signal->harmonic, (middle - average) * self->turns[self->fed % period]);
+  // This average is of a period's samples and one more, with the two at the ends counting half. Its
+  // middle is a sample if a period has an even number of them, and is otherwise between two.
+  double average = (creal(total(&signal->latest_period)) - rise / 2) / samples_per_period;
+  double middle = (*recent(self, signal, samples_per_period / 2) +
+                   *recent(self, signal, (samples_per_period + 1) / 2)) / 2;
+  add(&signal->harmonic, (middle - average) * self->turns[self->fed % samples_per_period]);
 }
 
 static Fit fit(const SlidingWindow *self, const Signal *signal) {
   double mean = creal(total(&signal->window)) / self->size;
-  double slope = creal(total(&signal->rises)) / signal->rises.size / self->period;
+  double slope = creal(total(&signal->rises)) / signal->rises.size / self->samples_per_period;
   double amplitude = cabs(total(&signal->harmonic)) / self->gain;
 
   // Each addition in a period's average may round, which leaves a little of even a steady ramp
   // behind. An amplitude that's no more than that could account for isn't modulation.
   double largest_on_trend = fabs(mean) + fabs(slope) * self->size / 2;
-  double rounding = 2 * (self->period + 4) * DBL_EPSILON * largest_on_trend;
+  double rounding = 2 * (self->samples_per_period + 4) * DBL_EPSILON * largest_on_trend;
   return (Fit){.mean = mean, .slope = slope, .amplitude = amplitude <= rounding ? 0 : amplitude};
 }
 
@@ -124,18 +125,19 @@ static double phase(const Signal *signal) { return carg(-total(&signal->harmonic
 
 static SlidingWindow *fourier_SlidingWindow_open(int64_t size, int64_t periods) {
   SlidingWindow *self = allocate(1, sizeof *self);
-  int64_t period = size / periods;
+  int64_t samples_per_period = size / periods;
   self->size = size;
-  self->period = period;
-  self->temperature = new_signal(size, period);
-  self->heat_flow = new_signal(size, period);
+  self->samples_per_period = samples_per_period;
+  self->temperature = new_signal(size, samples_per_period);
+  self->heat_flow = new_signal(size, samples_per_period);
 
-  double omega = tau / period;
-  self->turns = allocate(period, sizeof *self->turns);
-  for (int64_t j = 0; j < period; j++) self->turns[j] = cexp(I * omega * j);
+  double omega = tau / samples_per_period;
+  self->turns = allocate(samples_per_period, sizeof *self->turns);
+  for (int64_t j = 0; j < samples_per_period; j++) self->turns[j] = cexp(I * omega * j);
 
   // Taking the middle of two samples shrinks a sinusoid.
-  self->gain = (size - period) / 2.0 * (period % 2 == 0 ? 1 : cos(omega / 2));
+  double shrinkage = samples_per_period % 2 == 0 ? 1 : cos(omega / 2);
+  self->gain = (size - samples_per_period) / 2.0 * shrinkage;
   return self;
 }
 

@@ -5,7 +5,7 @@ import sim
 import tasks
 import ./plain { cycles_apart, plain_fit, plain_phase }
 
-type Period = Int where 3 <= it <= 40
+type SamplesPerPeriod = Int where 3 <= it <= 40
 type Periods = Int where 2 <= it <= 5
 
 // Feeds `signal` as the temperatures, and a multiple of it as the heat flows.
@@ -13,8 +13,8 @@ fn feed_both(edit window: SlidingWindow, signal: [F64]) -> List<Frame> {
   window.feed(signal.map(value => Reading(value)), signal.map(value => Reading(-0.5 * value)))
 }
 
-fn analyze(signal: [F64], period: Int, periods: Int) -> List<Frame> {
-  var window = SlidingWindow.open(period * periods, periods)
+fn analyze(signal: [F64], samples_per_period: Int, periods: Int) -> List<Frame> {
+  var window = SlidingWindow.open(samples_per_period * periods, periods)
   feed_both(edit window, signal)
 }
 
@@ -30,18 +30,20 @@ fn Fit.is_near(self, other: Fit) -> Bool {
 }
 
 test "a sinusoid is told from the ramp that it rides on" (
-  period: Period,
+  samples_per_period: SamplesPerPeriod,
   periods: Periods,
   slope: i8,
   amplitude: u8,
   phase: u8,
 ) {
-  size = period * periods
+  size = samples_per_period * periods
   signal = List.filled_by(3 * size, at => {
-    25.0 + F64(slope) * F64(at) + F64(amplitude) * (tau * F64(at) / F64(period) + F64(phase)).sin()
+    25.0
+      + F64(slope) * F64(at)
+      + F64(amplitude) * (tau * F64(at) / F64(samples_per_period) + F64(phase)).sin()
   })
 
-  frames = analyze(signal, period, periods)
+  frames = analyze(signal, samples_per_period, periods)
   expect frames.size == 2 * size + 1
   for first, frame in frames {
     mean = 25.0 + F64(slope) * (F64(first) + F64(size - 1) / 2.0)
@@ -50,50 +52,59 @@ test "a sinusoid is told from the ramp that it rides on" (
 }
 
 test "every window gives the time at which a sinusoid on a ramp peaks" (
-  period: Period,
+  samples_per_period: SamplesPerPeriod,
   periods: Periods,
   slope: i8,
   delay: u8,
 ) {
   peak = F64(delay) / 256.0
-  signal = List.filled_by(2 * period * periods, at => {
-    F64(slope) * F64(at) + (tau * (F64(at) / F64(period) - peak)).cos()
+  signal = List.filled_by(2 * samples_per_period * periods, at => {
+    F64(slope) * F64(at) + (tau * (F64(at) / F64(samples_per_period) - peak)).cos()
   })
 
-  expect analyze(signal, period, periods).all(frame => cycles_apart(frame.phase, peak) < 1e-9)
+  expect analyze(signal, samples_per_period, periods)
+    .all(frame => cycles_apart(frame.phase, peak) < 1e-9)
 }
 
 test "a bend in the trend and an overtone don't change the amplitude" (
-  period: Period,
+  samples_per_period: SamplesPerPeriod,
   periods: Periods,
   bend: i8,
 ) {
-  overtone = if period > 3 { 5.0 } else { 0.0 }  // Three samples can't tell it from the modulation.
-  signal = List.filled_by(2 * period * periods, at => {
-    angle = tau * F64(at) / F64(period)
+  // Three samples can't tell it from the modulation.
+  overtone = if samples_per_period > 3 { 5.0 } else { 0.0 }
+  signal = List.filled_by(2 * samples_per_period * periods, at => {
+    angle = tau * F64(at) / F64(samples_per_period)
     F64(bend) * F64(at * at) / 1000.0 + angle.sin() + overtone * (2.0 * angle + 1.0).sin()
   })
 
-  expect analyze(signal, period, periods)
+  expect analyze(signal, samples_per_period, periods)
     .all(frame => frame.temperature.amplitude.is_near(1.0, 1e-9))
 }
 
 // The rounding in a period's sum grows with its length, and with the readings and not their mean.
 test "a steady ramp has no amplitude at all, if it's level or passes through zero" {
-  period = each(3, 61, 3000, 20_000)
+  samples_per_period = each(3, 61, 3000, 20_000)
   (middle, slope) = each((1e8 + 0.1, 0.0), (298.15, 0.0), (0.0, 1e8 / 7.0), (0.0, -0.001))
-  signal = List.filled_by(3 * period, at => middle + slope * (F64(at - period) + 0.5))
-  expect analyze(signal, period, 2).all(frame => frame.temperature.amplitude == 0.0)
+  signal = List.filled_by(
+    3 * samples_per_period,
+    at => middle + slope * (F64(at - samples_per_period) + 0.5),
+  )
+  expect analyze(signal, samples_per_period, 2).all(frame => frame.temperature.amplitude == 0.0)
 }
 
 // A ramp has no amplitude, and the analysis is linear. So the worst that rounding can do is to move
 // each reading by 0.005 K, in the direction that adds to a sinusoid of some phase.
 test "no rounding to 0.01 K can give a ramp an amplitude above 0.008 K" {
-  period = each(3, 4, 5, 6, 7, 60)
+  samples_per_period = each(3, 4, 5, 6, 7, 60)
   periods = each(2, 3)
-  size = period * periods
+  size = samples_per_period * periods
   effects = List.filled_by(size, moved => {
-    analyze(List.filled_by(size, at => if at == moved { 0.005 } else { 0.0 }), period, periods)[0]
+    analyze(
+      List.filled_by(size, at => if at == moved { 0.005 } else { 0.0 }),
+      samples_per_period,
+      periods,
+    )[0]
   })
 
   for degrees in 0..180 {
@@ -106,21 +117,26 @@ test "no rounding to 0.01 K can give a ramp an amplitude above 0.008 K" {
 }
 
 test "each frame is the plain fit of just the samples that it names" (
-  period: Period,
+  samples_per_period: SamplesPerPeriod,
   periods: Periods,
   count: u8,
   seed: u64,
 ) {
-  size = period * periods
+  size = samples_per_period * periods
   signal = noise(count, seed)
-  frames = analyze(signal, period, periods)
+  frames = analyze(signal, samples_per_period, periods)
   expect frames.size == max(signal.size - size + 1, 0)
   for first, frame in frames {
     expect (frame.first, frame.size) == (first, size)
     samples = signal[first..first + size]
-    expect frame.temperature.is_near(plain_fit(samples, period))
-    expect frame.heat_flow.is_near(plain_fit(samples.map(value => -0.5 * value), period))
-    expect cycles_apart(frame.phase, plain_phase(samples, period) + F64(first) / F64(period)) < 1e-9
+    expect frame.temperature.is_near(plain_fit(samples, samples_per_period))
+    expect frame.heat_flow.is_near(
+      plain_fit(samples.map(value => -0.5 * value), samples_per_period)
+    )
+    expect cycles_apart(
+      frame.phase,
+      plain_phase(samples, samples_per_period) + F64(first) / F64(samples_per_period),
+    ) < 1e-9
   }
 }
 
@@ -149,13 +165,13 @@ test "a spike leaves no trace in the windows that don't hold it" {
 }
 
 test "the largest readings give finite results, in any pattern" (
-  period: Period,
+  samples_per_period: SamplesPerPeriod,
   periods: Periods,
   signs: List<Bool>,
 ) {
   pattern = signs.map(is_high => if is_high { max_reading } else { -max_reading }) + [max_reading]
-  signal = List.filled_by(2 * period * periods, at => pattern[at % pattern.size])
-  for frame in analyze(signal, period, periods) {
+  signal = List.filled_by(2 * samples_per_period * periods, at => pattern[at % pattern.size])
+  for frame in analyze(signal, samples_per_period, periods) {
     fit = frame.temperature
     expect fit.mean.abs() <= max_reading and fit.slope.abs() <= max_reading
     expect 0.0 <= fit.amplitude <= 8.0 * max_reading

@@ -150,10 +150,10 @@ fn calibrate(standard: Standard, options: Options) -> Calibration {
   // The standard's run is analyzed as the sample's is, and its steady points are fitted with its
   // own table and mass.
   claim before analyze(input, used) { input == standard.run and identical(used, options) }
-  claim before steadiness.keep_steady(curve, period) {
+  claim before steadiness.keep_steady(curve, samples_per_period) {
     last analyze returned analyzed
       and identical(analyzed.curve, curve)
-      and period == analyzed.window.samples_per_period
+      and samples_per_period == analyzed.window.samples_per_period
   }
 
   claim before calibration.fit(curve, heats, mass) {

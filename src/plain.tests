@@ -4,18 +4,18 @@ import ./fourier { Fit }
 import ./points { Point, Value }
 
 // The sine and cosine sums of one window, once the moving average is taken away.
-fn plain_sums(samples: [F64], period: Int) -> (F64, F64) {
+fn plain_sums(samples: [F64], samples_per_period: Int) -> (F64, F64) {
   var sine = 0.0, cosine = 0.0
-  for at in 0..samples.size - period {
-    around = samples[at..at + period + 1]
-    average = (around[1..].sum() + around[..period].sum()) / F64(2 * period)
-    middle = if period % 2 == 0 {
-      around[period / 2]
+  for at in 0..samples.size - samples_per_period {
+    around = samples[at..at + samples_per_period + 1]
+    average = (around[1..].sum() + around[..samples_per_period].sum()) / F64(2 * samples_per_period)
+    middle = if samples_per_period % 2 == 0 {
+      around[samples_per_period / 2]
     } else {
-      (around[period / 2] + around[period / 2 + 1]) / 2.0
+      (around[samples_per_period / 2] + around[samples_per_period / 2 + 1]) / 2.0
     }
 
-    angle = tau * (F64(at) + F64(period) / 2.0) / F64(period)
+    angle = tau * (F64(at) + F64(samples_per_period) / 2.0) / F64(samples_per_period)
     sine += (middle - average) * angle.sin()
     cosine += (middle - average) * angle.cos()
   }
@@ -24,8 +24,8 @@ fn plain_sums(samples: [F64], period: Int) -> (F64, F64) {
 }
 
 // When the modulation peaks, in cycles after the window's first sample.
-pub fn plain_phase(samples: [F64], period: Int) -> F64 {
-  (sine, cosine) = plain_sums(samples, period)
+pub fn plain_phase(samples: [F64], samples_per_period: Int) -> F64 {
+  (sine, cosine) = plain_sums(samples, samples_per_period)
   sine.atan2(cosine) / tau
 }
 
@@ -33,13 +33,19 @@ pub fn plain_phase(samples: [F64], period: Int) -> F64 {
 pub fn cycles_apart(a: F64, b: F64) -> F64 { (a - b - (a - b).round()).abs() }
 
 // The C object's analysis of one window, with every sum written out.
-pub fn plain_fit(samples: [F64], period: Int) -> Fit {
-  count = samples.size - period
-  (sine, cosine) = plain_sums(samples, period)
-  shrinkage = if period % 2 == 0 { 1.0 } else { (tau / F64(2 * period)).cos() }
+pub fn plain_fit(samples: [F64], samples_per_period: Int) -> Fit {
+  count = samples.size - samples_per_period
+  (sine, cosine) = plain_sums(samples, samples_per_period)
+  shrinkage = if samples_per_period % 2 == 0 {
+    1.0
+  } else {
+    (tau / F64(2 * samples_per_period)).cos()
+  }
+
   Fit {
     mean: samples.sum() / F64(samples.size),
-    slope: (samples[count..].sum() - samples[..period].sum()) / F64(period * count),
+    slope: (samples[count..].sum() - samples[..samples_per_period].sum())
+      / F64(samples_per_period * count),
     amplitude: 2.0 * sine.hypot(cosine) / F64(count) / shrinkage,
   }
 }
@@ -70,14 +76,19 @@ pub fn plain_row(
 }
 
 // Whether README.md's rule refuses these temperatures for their period, with the default floor.
-pub fn plain_is_refused(temperatures: [F64], period: Int, periods: Int) -> Bool {
-  size = period * periods
+pub fn plain_is_refused(temperatures: [F64], samples_per_period: Int, periods: Int) -> Bool {
+  size = samples_per_period * periods
   var shifts = List<F64>()
-  for first in 0..temperatures.size - size - period + 1 {
+  for first in 0..temperatures.size - size - samples_per_period + 1 {
     early = temperatures[first..first + size]
-    late = temperatures[first + period..first + period + size]
-    if min(plain_fit(early, period).amplitude, plain_fit(late, period).amplitude) >= 0.0100005 {
-      shifts.push(cycles_apart(plain_phase(early, period), plain_phase(late, period)))
+    late = temperatures[first + samples_per_period..first + samples_per_period + size]
+    if min(
+      plain_fit(early, samples_per_period).amplitude,
+      plain_fit(late, samples_per_period).amplitude,
+    ) >= 0.0100005 {
+      shifts.push(
+        cycles_apart(plain_phase(early, samples_per_period), plain_phase(late, samples_per_period))
+      )
     }
   }
 
@@ -124,16 +135,16 @@ pub fn plain_height(corners: [(F64, F64)], x: F64) -> F64? {
   none
 }
 
-// The points of a standard that aren't disturbed, and have no disturbed point within `period`
-// samples.
-pub fn plain_steady(standard: [Point], period: Int) -> List<Point> {
+// The points of a standard that aren't disturbed, and have no disturbed point within a period.
+pub fn plain_steady(standard: [Point], samples_per_period: Int) -> List<Point> {
   counted = standard.filter(point => point.heat_capacity is not none)
   if counted.is_empty() { return [] }
   usual = counted.map(point => point.temperature_amplitude).sorted()[(counted.size - 1) / 2]
 
   var steady = List<Point>()
   for at, point in standard {
-    near = standard[max(at - period, 0)..min(at + period + 1, standard.size)]
+    near =
+      standard[max(at - samples_per_period, 0)..min(at + samples_per_period + 1, standard.size)]
     if near.all(other => (other.temperature_amplitude - usual).abs() * 100 <= usual * 5) {
       steady.push(point)
     }

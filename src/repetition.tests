@@ -70,7 +70,7 @@ test "a result that's too large is reported before a wrong period" with scenario
     == refused("a result at 510.5 s is too large to write")
 }
 
-type LongPeriod = Int where 10 <= it <= 40
+type ManySamples = Int where 10 <= it <= 40
 type FewPeriods = Int where 2 <= it <= 5
 type PercentOff = Int where 3 <= it <= 90
 
@@ -92,7 +92,7 @@ fn expect_no_heat_capacity(samples: Int, periods: Int, percent: Int, rate: i8) {
 }
 
 test "a period that's 3% to 90% too long, or 3% to 45% too short, gives no heat capacity" (
-  samples: LongPeriod,
+  samples: ManySamples,
   periods: FewPeriods,
   error: PercentOff,
   is_too_long: Bool,
@@ -109,7 +109,7 @@ test "a window that cancels a modulation of another period gives no heat capacit
 type Thousandths = Int where -15 <= it <= 15
 
 test "a period that's within 1.5% is accepted, wherever the cycle starts" (
-  samples: LongPeriod,
+  samples: ManySamples,
   periods: FewPeriods,
   error: Thousandths,
   start: u8,

@@ -14,42 +14,51 @@ spec fn is_usual(amplitude: Value, curve: [Point]) -> Bool {
     and 2 * counted.count(other => other <= amplitude) >= counted.size
 }
 
-// Whether every amplitude from `period` samples before `at` to as many after is within 5% of
-// `usual`.
-spec fn is_steady(curve: [Point], at: Int, usual: Value, period: Size) -> Bool {
+// Whether every amplitude from a period before `at` to a period after it is within 5% of `usual`.
+spec fn is_steady(curve: [Point], at: Int, usual: Value, samples_per_period: Size) -> Bool {
   every near in 0..curve.size {
-    if at - period <= near <= at + period {
+    if at - samples_per_period <= near <= at + samples_per_period {
       19 * usual.units <= 20 * curve[near].temperature_amplitude.units <= 21 * usual.units
     }
   }
 }
 
 // The steady points among the first `count`, in order.
-spec fn steady_points(curve: [Point], count: Int, usual: Value, period: Size) -> [Point] {
+spec fn steady_points(
+  curve: [Point],
+  count: Int,
+  usual: Value,
+  samples_per_period: Size,
+) -> [Point] {
   if not (1 <= count <= curve.size) { return [] }
-  earlier = steady_points(curve, count - 1, usual, period)
-  if is_steady(curve, count - 1, usual, period) { earlier + [curve[count - 1]] } else { earlier }
+  earlier = steady_points(curve, count - 1, usual, samples_per_period)
+  if is_steady(curve, count - 1, usual, samples_per_period) {
+    earlier + [curve[count - 1]]
+  } else {
+    earlier
+  }
 }
 
-// Keeps the points that have no disturbed point within `period` samples, themselves included.
+// Keeps the points that have no disturbed point within a period, themselves included.
 // That's done in place, since a long run's curve takes most of the program's memory.
-pub fn keep_steady(take curve: List<Point>, period: Size) -> List<Point> {
+pub fn keep_steady(take curve: List<Point>, samples_per_period: Size) -> List<Point> {
   spec all = old curve
 
   claim if every point in all { point.heat_capacity is none } {
     result.is_empty()
   } else {
     any usual: Value {
-      is_usual(usual, all) and identical(result, steady_points(all, all.size, usual, period))
+      is_usual(usual, all)
+        and identical(result, steady_points(all, all.size, usual, samples_per_period))
     }
   }
 
   usual = usual_amplitude(curve) else return []
-  marks = mark_steady(curve, usual, period)
+  marks = mark_steady(curve, usual, samples_per_period)
   var kept = 0
   for at in 0..curve.size {
     invariant 0 <= kept <= at and curve.size == all.size and identical(curve[at..], all[at..])
-    invariant identical(curve[..kept], steady_points(all, at, usual, period))
+    invariant identical(curve[..kept], steady_points(all, at, usual, samples_per_period))
 
     if marks[at] {
       curve[kept] = curve[at]
@@ -85,28 +94,28 @@ proof fn splits_counts(rising: [Value], at: Int) {
 
 // Says of each point whether it's steady. It looks a period ahead, and remembers only the latest
 // disturbed point, so a long period costs no more than a short one.
-fn mark_steady(curve: [Point], usual: Value, period: Size) -> List<Bool> {
+fn mark_steady(curve: [Point], usual: Value, samples_per_period: Size) -> List<Bool> {
   claim result.size == curve.size
-  claim every at, mark in result { mark == is_steady(curve, at, usual, period) }
+  claim every at, mark in result { mark == is_steady(curve, at, usual, samples_per_period) }
 
   var marks = List<Bool>(), steady_from = 0
-  for ahead in 0..curve.size + period {
-    invariant marks.size == max(ahead - period, 0)
+  for ahead in 0..curve.size + samples_per_period {
+    invariant marks.size == max(ahead - samples_per_period, 0)
 
     // The latest disturbed point sets steady_from.
     invariant every seen in 0..min(ahead, curve.size) {
-      if is_disturbed(curve[seen], usual) { seen + period < steady_from }
+      if is_disturbed(curve[seen], usual) { seen + samples_per_period < steady_from }
     }
 
     invariant steady_from == 0
-      or (0 <= steady_from - period - 1 < min(ahead, curve.size)
-        and is_disturbed(curve[steady_from - period - 1], usual))
+      or (0 <= steady_from - samples_per_period - 1 < min(ahead, curve.size)
+        and is_disturbed(curve[steady_from - samples_per_period - 1], usual))
 
     if curve.get(ahead) is some(point) and is_disturbed(point, usual) {
-      steady_from = ahead + period + 1
+      steady_from = ahead + samples_per_period + 1
     }
 
-    if ahead >= period { marks.push(ahead - period >= steady_from) }
+    if ahead >= samples_per_period { marks.push(ahead - samples_per_period >= steady_from) }
   }
 
   marks

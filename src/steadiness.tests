@@ -11,8 +11,9 @@ fn curve_with(amplitudes: [F64]) -> List<Point> {
   List.filled_by(amplitudes.size, at => modulated_point(F64(at), amplitudes[at], 0.96))
 }
 
-fn steady_positions(amplitudes: [F64], period: Size) -> List<Int> {
-  keep_steady(curve_with(amplitudes), period).map(point => point.temperature.to_int(:floor))
+fn steady_positions(amplitudes: [F64], samples_per_period: Size) -> List<Int> {
+  keep_steady(curve_with(amplitudes), samples_per_period)
+    .map(point => point.temperature.to_int(:floor))
 }
 
 test "exactly 5% from the usual amplitude isn't disturbed, and a millionth more is" {
@@ -40,10 +41,13 @@ test "a point with no heat capacity disturbs others just when its amplitude is o
 
 type FewSamples = Int where 0 <= it <= 4
 
-test "the steady points are the plain version's" (choices: List<u8>, period: FewSamples) {
+test "the steady points are the plain version's" (
+  choices: List<u8>,
+  samples_per_period: FewSamples,
+) {
   amplitudes = [1.0, 1.0, 1.0, 1.0, 1.02, 0.95, 1.05, 0.949999, 1.050001, 0.0, 3.0]
   curve = curve_with(choices.map(choice => amplitudes[Int(choice) % amplitudes.size]))
-  expect keep_steady(curve, period) == plain_steady(curve, period)
+  expect keep_steady(curve, samples_per_period) == plain_steady(curve, samples_per_period)
 }
 
 const flat_table = "temperature,specific_heat\n0,0.8\n2000,0.8\n"

@@ -26,9 +26,9 @@ cat > driver.c <<'END'
 #include "fourier.c"
 
 int main(void) {
-  for (int64_t period = 3; period <= 20; period++) {
+  for (int64_t samples_per_period = 3; samples_per_period <= 20; samples_per_period++) {
     for (int64_t periods = 2; periods <= 5; periods++) {
-      int64_t size = period * periods, fed = 0, frames = 0;
+      int64_t size = samples_per_period * periods, fed = 0, frames = 0;
       SlidingWindow *window = fourier_SlidingWindow_open(size, periods);
       for (size_t batch = 0; fed < 4 * size; fed += batch++) {
         F64List samples = {malloc(batch * sizeof(double)), batch};
