@@ -4,6 +4,7 @@ must only panic explicitly
 import math
 import ./points { Point, Value }
 import ./polylines { Knot, Level, Polyline, Temperature }
+import ./steadiness
 
 pub type Milligrams = F64 where it > 0.0 and it.is_finite(), "has to be a finite number above 0"
 
@@ -35,7 +36,19 @@ pub NoUsablePoint is Shown {
 // A usable point of the standard, with its known specific heat and its measured heat capacity.
 data Comparison { degree: Degree, specific_heat: F64, measured: F64 }
 
-spec fn is_usable(point: Point, specific_heats: Polyline) -> Bool {
+// The standard's points that count toward the factors and the range. Each is steady, has a heat
+// capacity above zero, and is within the table.
+spec fn usable_points(
+  standard: [Point],
+  samples_per_period: Size,
+  specific_heats: Polyline,
+) -> [Point] {
+  steady = steadiness.steady_points(standard, standard.size, samples_per_period)
+  steady.filter(point => is_comparable(point, specific_heats))
+}
+
+// Whether a point has a measured heat capacity, and a known one to compare it with.
+spec fn is_comparable(point: Point, specific_heats: Polyline) -> Bool {
   rows = specific_heats.knots
   point.heat_capacity is some(capacity)
     and capacity > 0
@@ -51,42 +64,49 @@ pub spec fn is_in_range(temperature: Value, range: Range) -> Bool {
   1_000_000 * range.low <= temperature.units <= 1_000_000 * range.high
 }
 
-// `standard` holds only the points where the modulation was steady.
-pub fn fit(standard: [Point], specific_heats: Polyline, standard_mass: Milligrams) -> Calibration {
-  claim succeeds == any point in standard { is_usable(point, specific_heats) }
+// `standard` is the whole of the standard's curve.
+pub fn fit(
+  take standard: List<Point>,
+  samples_per_period: Size,
+  specific_heats: Polyline,
+  standard_mass: Milligrams,
+) -> Calibration {
+  spec usable = usable_points(old standard, samples_per_period, specific_heats)
+  claim fails == usable.is_empty()
   claim if succeeds { result.standard_mass == standard_mass }
 
   // The range ends one degree beyond the lowest and the highest degree that has a usable point.
   claim if succeeds {
-    (any point in standard {
-      is_usable(point, specific_heats) and is_in_degree(point.temperature, result.range.low + 1)
-    })
-      and (any point in standard {
-        is_usable(point, specific_heats) and is_in_degree(point.temperature, result.range.high - 1)
-      })
+    (any point in usable { is_in_degree(point.temperature, result.range.low + 1) })
+      and (any point in usable { is_in_degree(point.temperature, result.range.high - 1) })
   }
 
   claim if succeeds {
-    every point in standard {
-      if is_usable(point, specific_heats) {
-        1_000_000 * result.range.low + 500_000
-          <= point.temperature.units
-          < 1_000_000 * result.range.high - 500_000
-      }
+    every point in usable {
+      1_000_000 * result.range.low + 500_000
+        <= point.temperature.units
+        < 1_000_000 * result.range.high - 500_000
     }
+  }
+
+  // The factors are worked out from all of the usable points, and no others.
+  claim before knots_of(given) {
+    is_permutation(given, usable.filter_map(point => compare(point, specific_heats)))
+  }
+
+  claim if succeeds {
+    last knots_of returned knots and identical(result.per_milligram.knots, knots)
   }
 
   // Only a degree that has a usable point has a factor.
   claim if succeeds {
     every knot in result.per_milligram.knots {
-      any point in standard {
-        is_usable(point, specific_heats)
-          and knot.temperature == F64(nearest_degree(point.temperature))
-      }
+      any point in usable { knot.temperature == F64(nearest_degree(point.temperature)) }
     }
   }
 
-  var comparisons = standard.filter_map(point => compare(point, specific_heats))
+  steady = steadiness.keep_steady(standard, samples_per_period)
+  var comparisons = steady.filter_map(point => compare(point, specific_heats))
   comparisons.sort_by_int(comparison => comparison.degree)
   if comparisons.is_empty() {
     rows = specific_heats.knots
@@ -101,9 +121,8 @@ pub fn fit(standard: [Point], specific_heats: Polyline, standard_mass: Milligram
   Calibration { range, standard_mass, per_milligram: polylines.through(knots_of(comparisons)) }
 }
 
-// Returns none if the point isn't usable.
 fn compare(point: Point, specific_heats: Polyline) -> Comparison? {
-  claim (result is not none) == is_usable(point, specific_heats)
+  claim (result is not none) == is_comparable(point, specific_heats)
   claim if result is some(comparison) { is_in_degree(point.temperature, comparison.degree) }
 
   measured = try point.heat_capacity

@@ -1,9 +1,11 @@
 import ./specific_heats
-import ./specimens { point_at }
+import ./specimens { modulated_point, point_at }
 
 // A standard of 2 mg, whose specific heat is 1 J/(g K) up to 20 degrees, and 3 at 30 degrees.
-fn fitted(standard: [Point]) -> Calibration {
-  fit(standard, specific_heats.parse("temperature,specific_heat\n-10,1\n20,1\n30,3\n"), 2.0)
+// Unless a period is given, a disturbed point takes no neighbors with it.
+fn fitted(standard: [Point], samples_per_period: Size = 0) -> Calibration {
+  heats = specific_heats.parse("temperature,specific_heat\n-10,1\n20,1\n30,3\n")
+  fit(standard, samples_per_period, heats, 2.0)
 }
 
 fn is_near(factor: F64?, expected: F64) -> Bool {
@@ -44,12 +46,19 @@ test "a point outside the table, or without a heat capacity above zero, counts f
     point_at(-10.000001, 5.0),
     point_at(30.000001, 5.0),
     point_at(30.0, none),
+    modulated_point(30.0, 1.0, 1),  // Its amplitude is steady, but within the floor.
     point_at(30.0, 4e-7),
   )
 
   usable = point_at(29.9, 1.0)
   expect fitted([useless]) fails NoUsablePoint { .. }
   expect fitted([useless, usable]) == fitted([usable])
+}
+
+test "a point that isn't steady counts for nothing" {
+  standard = [point_at(1.0, 1.0), point_at(2.0, 1.0), modulated_point(3.0, 2.0, 0)]
+  expect fitted(standard, 1) == fitted(standard[..1])
+  expect fitted(standard, 2) fails NoUsablePoint { .. }
 }
 
 test "a long hold's factor is as exact as one point's" {
@@ -59,7 +68,7 @@ test "a long hold's factor is as exact as one point's" {
 
 test "degrees may be any distance apart" {
   wide = specific_heats.parse("temperature,specific_heat\n-1e12,1e12\n1e12,1e-12\n")
-  calibration = fit([point_at(1e12, 1.0), point_at(-1e12, 1e-6)], wide, 1.0)
+  calibration = fit([point_at(1e12, 1.0), point_at(-1e12, 1e-6)], 0, wide, 1.0)
   expect is_near(calibration.factor_at(-1_000_000_000_001), 1e18)
   expect is_near(calibration.factor_at(0), 5e17)
   expect is_near(calibration.factor_at(1_000_000_000_001), 1e-12)

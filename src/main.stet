@@ -11,7 +11,6 @@ import ./rounding { Places }
 import ./runs
 import ./scaling
 import ./specific_heats
-import ./steadiness
 import ./windows { Periods, Seconds, Window }
 
 // Rounding a steady ramp to 0.01 K can give it an amplitude of up to 0.008 K.
@@ -147,17 +146,13 @@ fn analyze(input: [u8], options: Options) -> Analysis {
 }
 
 fn calibrate(standard: Standard, options: Options) -> Calibration {
-  // The standard's run is analyzed as the sample's is, and its steady points are fitted with its
-  // own table and mass.
+  // The standard's run is analyzed as the sample's is, and its curve is fitted with its own
+  // count of samples in a period, its table and its mass.
   claim before analyze(input, used) { input == standard.run and identical(used, options) }
-  claim before steadiness.keep_steady(curve, samples_per_period) {
-    last analyze returned analyzed
-      and identical(analyzed.curve, curve)
-      and samples_per_period == analyzed.window.samples_per_period
-  }
-
-  claim before calibration.fit(curve, heats, mass) {
-    (last steadiness.keep_steady returned steady and identical(steady, curve))
+  claim before calibration.fit(curve, samples_per_period, heats, mass) {
+    (last analyze returned analyzed
+        and identical(analyzed.curve, curve)
+        and samples_per_period == analyzed.window.samples_per_period)
       and (last specific_heats.parse(text) returned parsed
         and text == standard.specific_heats.utf8_lossy()
         and identical(parsed, heats))
@@ -176,8 +171,9 @@ fn calibrate(standard: Standard, options: Options) -> Calibration {
     fail StandardProblem.bad_run("{e}")
   }
 
-  steady = steadiness.keep_steady(curve, window.samples_per_period)
-  calibration.fit(steady, known, standard.mass) catch e { fail StandardProblem.bad_run("{e}") }
+  calibration.fit(curve, window.samples_per_period, known, standard.mass) catch e {
+    fail StandardProblem.bad_run("{e}")
+  }
 }
 
 // The points to print for the sample's run.

@@ -8,7 +8,7 @@ import ./specimens { point_at, run_by_second, wave }
 // The calibrated range is from 19 to 21.
 fn calibration_by(factor: Milligrams) -> Calibration {
   flat = specific_heats.parse("temperature,specific_heat\n0,1\n50,1\n")
-  calibration.fit([point_at(20.0, 1.0)], flat, factor)
+  calibration.fit([point_at(20.0, 1.0)], 0, flat, factor)
 }
 
 test "in the range, the heat capacity and the reversing part are multiplied by the factor" {
@@ -78,7 +78,9 @@ test "every calibrated number is the plain version's" (seed: u64, is_per_gram: B
   standard = random_points(edit rng)
   standard_mass = 1.0 + 30.0 * rng.float()
   factors = plain_factors(standard, heats, standard_mass)
-  fitted = calibration.fit(standard, known, standard_mass) catch _ {
+
+  // With no samples in a period, the only points that aren't steady are those with no modulation.
+  fitted = calibration.fit(standard, 0, known, standard_mass) catch _ {
     expect factors.is_empty()
     return
   }

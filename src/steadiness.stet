@@ -15,7 +15,7 @@ spec fn is_usual(amplitude: Value, curve: [Point]) -> Bool {
 }
 
 // Whether every amplitude from a period before `at` to a period after it is within 5% of `usual`.
-spec fn is_steady(curve: [Point], at: Int, usual: Value, samples_per_period: Size) -> Bool {
+spec fn stays_near(usual: Value, curve: [Point], at: Int, samples_per_period: Size) -> Bool {
   every near in 0..curve.size {
     if at - samples_per_period <= near <= at + samples_per_period {
       19 * usual.units <= 20 * curve[near].temperature_amplitude.units <= 21 * usual.units
@@ -23,42 +23,36 @@ spec fn is_steady(curve: [Point], at: Int, usual: Value, samples_per_period: Siz
   }
 }
 
+// A curve with no heat capacities has no usual amplitude, and so no steady point.
+spec fn is_steady(curve: [Point], at: Int, samples_per_period: Size) -> Bool {
+  any usual: Value {
+    is_usual(usual, curve) and stays_near(usual, curve, at, samples_per_period)
+  }
+}
+
 // The steady points among the first `count`, in order.
-spec fn steady_points(
-  curve: [Point],
-  count: Int,
-  usual: Value,
-  samples_per_period: Size,
-) -> [Point] {
+pub spec fn steady_points(curve: [Point], count: Int, samples_per_period: Size) -> [Point] {
   if not (1 <= count <= curve.size) { return [] }
-  earlier = steady_points(curve, count - 1, usual, samples_per_period)
-  if is_steady(curve, count - 1, usual, samples_per_period) {
+  earlier = steady_points(curve, count - 1, samples_per_period)
+  if is_steady(curve, count - 1, samples_per_period) {
     earlier + [curve[count - 1]]
   } else {
     earlier
   }
 }
 
-// Keeps the points that have no disturbed point within a period, themselves included.
-// That's done in place, since a long run's curve takes most of the program's memory.
+// Keeps the points that have no disturbed point within a period, themselves included. That's done
+// in place, since a long run's curve takes most of the program's memory.
 pub fn keep_steady(take curve: List<Point>, samples_per_period: Size) -> List<Point> {
   spec all = old curve
-
-  claim if every point in all { point.heat_capacity is none } {
-    result.is_empty()
-  } else {
-    any usual: Value {
-      is_usual(usual, all)
-        and identical(result, steady_points(all, all.size, usual, samples_per_period))
-    }
-  }
+  claim identical(result, steady_points(all, all.size, samples_per_period))
 
   usual = usual_amplitude(curve) else return []
   marks = mark_steady(curve, usual, samples_per_period)
   var kept = 0
   for at in 0..curve.size {
     invariant 0 <= kept <= at and curve.size == all.size and identical(curve[at..], all[at..])
-    invariant identical(curve[..kept], steady_points(all, at, usual, samples_per_period))
+    invariant identical(curve[..kept], steady_points(all, at, samples_per_period))
 
     if marks[at] {
       curve[kept] = curve[at]
@@ -96,7 +90,7 @@ proof fn splits_counts(rising: [Value], at: Int) {
 // disturbed point, so a long period costs no more than a short one.
 fn mark_steady(curve: [Point], usual: Value, samples_per_period: Size) -> List<Bool> {
   claim result.size == curve.size
-  claim every at, mark in result { mark == is_steady(curve, at, usual, samples_per_period) }
+  claim every at, mark in result { mark == stays_near(usual, curve, at, samples_per_period) }
 
   var marks = List<Bool>(), steady_from = 0
   for ahead in 0..curve.size + samples_per_period {
