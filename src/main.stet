@@ -215,22 +215,6 @@ fn layout_of(options: Options) -> Layout {
   }
 }
 
-// The header, and then a line for each point.
-spec fn csv_of(curve: [Point], layout: Layout) -> [u8] {
-  report.header(layout) + curve.flat_map(point => report.line_of(point, layout) + ['\n'])
-}
-
-fn print_curve(curve: [Point], layout: Layout) {
-  // Rounding keeps amplitudes above the layout's floor, so the points have to share that floor.
-  proved require every point in curve { points.keeps_to_floor(point, layout.noise_floor) }
-  claim if succeeds { io.printed() == csv_of(curve, layout) }
-
-  io.with_stdout(add => {
-    add(report.header(layout))
-    for point in curve { add(report.row(point, layout)) }
-  })
-}
-
 fn report_error(exit_code: u8, message: Str) -> u8 {
   io.report(exit_code, "mdsc: {system.unquoted_line(message)}")
 }
@@ -249,7 +233,7 @@ fn main() -> u8 {
   // Success means that the whole curve was printed, and nothing else, unless it was asked for help.
   claim if result == 0 { results_of returned _ or cli.read<Options> failed _ }
   claim every results_of(_, _, used) returned curve {
-    result != 0 or io.printed() == csv_of(curve, layout_of(used))
+    result != 0 or io.printed() == report.csv_of(curve, layout_of(used))
   }
 
   // A run that's refused prints nothing.
@@ -263,7 +247,7 @@ fn main() -> u8 {
 
   // Nothing is printed until the whole run is done, so that a refused run leaves no partial curve.
   curve = results_of(input, standard, options) catch e { return report_error(1, "{e}") }
-  print_curve(curve, layout_of(options)) catch e {
+  report.print_curve(curve, layout_of(options)) catch e {
     return report_error(3, "the output is incomplete: {e}")
   }
 

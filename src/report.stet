@@ -1,15 +1,32 @@
-// Writes points as CSV.
+// Prints a curve as CSV.
 must only panic explicitly
 
 part proofs/report
 
+import io
 import ./points { NoiseFloor, Point }
 import ./rounding { Places }
 
 // Which columns are written, and how their numbers are rounded.
 pub data Layout { is_per_gram: Bool, is_calibrated: Bool, places: Places, noise_floor: NoiseFloor }
 
-pub fn header(layout: Layout) -> Text {
+// The header, and then a line for each point.
+pub spec fn csv_of(curve: [Point], layout: Layout) -> [u8] {
+  header(layout) + curve.flat_map(point => line_of(point, layout) + ['\n'])
+}
+
+pub fn print_curve(curve: [Point], layout: Layout) {
+  // Rounding keeps amplitudes above the layout's floor, so the points have to share that floor.
+  proved require every point in curve { points.keeps_to_floor(point, layout.noise_floor) }
+  claim if succeeds { io.printed() == csv_of(curve, layout) }
+
+  io.with_stdout(add => {
+    add(header(layout))
+    for point in curve { add(row(point, layout)) }
+  })
+}
+
+fn header(layout: Layout) -> Text {
   unit = if layout.is_per_gram { "_per_g" } else { "" }
   last = if layout.is_calibrated { ",calibration_factor" } else { "" }
   "time,temperature,total{unit},reversing{unit},non_reversing{unit},heat_capacity{unit},"
@@ -23,7 +40,7 @@ spec fn text_of(number: Int?, places: Places) -> [u8] {
 spec fn next_cell(number: Int?, places: Places) -> [u8] { [','] + text_of(number, places) }
 
 // A point's rounded values, in the header's order.
-pub spec fn line_of(point: Point, layout: Layout) -> [u8] {
+spec fn line_of(point: Point, layout: Layout) -> [u8] {
   places = layout.places
   rounded = rounding.round(point, places, layout.noise_floor)
   text_of(rounded.time, places)
@@ -37,7 +54,7 @@ pub spec fn line_of(point: Point, layout: Layout) -> [u8] {
     + if layout.is_calibrated { next_cell(rounded.calibration_factor, places) } else { [] }
 }
 
-pub fn row(point: Point, layout: Layout) -> Text {
+fn row(point: Point, layout: Layout) -> Text {
   claim result == line_of(point, layout) + ['\n']
 
   places = layout.places
