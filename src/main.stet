@@ -2,16 +2,14 @@
 import cli
 import io
 import system
+import ./analysis { Analysis, Method, analyze }
 import ./calibration { Calibration, Milligrams }
-import ./deconvolution
-import ./points { Exotherm, NoiseFloor, Point, Settings }
-import ./repetition
+import ./points { Exotherm, NoiseFloor, Point }
 import ./report { Layout }
 import ./rounding { Places }
-import ./runs
 import ./scaling
 import ./specific_heats
-import ./windows { Periods, Seconds, Window }
+import ./windows { Periods, Seconds }
 
 // Rounding a steady ramp to 0.01 K can give it an amplitude of up to 0.008 K.
 const default_noise_floor: NoiseFloor = 0.01
@@ -105,50 +103,10 @@ fn read_standard(options: Options) -> Standard? {
   }
 }
 
-// A run's points, and the window that they were measured with.
-data Analysis { curve: List<Point>, window: Window }
-
-fn analyze(input: [u8], options: Options) -> Analysis {
-  // The curve is that of the input's run, with the options that were given.
-  claim before deconvolution.deconvolve(run, settings) {
-    (any runs.parse(text) returned parsed { text == input.utf8_lossy() and identical(parsed, run) })
-      and settings.window.period == options.period
-      and settings.window.periods == options.window
-      and settings.exotherm == options.exo
-      and settings.noise_floor == options.noise_floor
-  }
-
-  claim if succeeds {
-    last deconvolution.deconvolve(_, settings) returned curve
-      and result.curve == curve
-      and identical(result.window, settings.window)
-  }
-
-  claim if succeeds {
-    every point in result.curve { points.keeps_to_floor(point, options.noise_floor) }
-  }
-
-  // A run that nothing else refuses is refused just when most of its counted pairs have shifted.
-  claim every deconvolution.deconvolve(_, settings) returned curve {
-    fails == repetition.has_mostly_shifted(curve, settings.window.samples_per_period)
-  }
-
-  // Every other refusal comes first.
-  claim (fails repetition.DoesNotRepeat { .. }) == (fails and deconvolution.deconvolve returned _)
-
-  // Instruments may write a degree sign in an older encoding, in a column that isn't needed.
-  run = runs.parse(input.utf8_lossy())
-  window = windows.choose(run.timeline, options.period, options.window)
-  settings = Settings { window, exotherm: options.exo, noise_floor: options.noise_floor }
-  curve = deconvolution.deconvolve(run, settings)
-  repetition.check(curve, window)
-  Analysis { curve, window }
-}
-
-fn calibrate(standard: Standard, options: Options) -> Calibration {
+fn calibrate(standard: Standard, method: Method) -> Calibration {
   // The standard's run is analyzed as the sample's is, and its curve is fitted with its own
   // count of samples in a period, its table and its mass.
-  claim before analyze(input, used) { input == standard.run and identical(used, options) }
+  claim before analyze(input, used) { input == standard.run and identical(used, method) }
   claim before calibration.fit(curve, samples_per_period, heats, mass) {
     (last analyze returned analyzed
         and identical(analyzed.curve, curve)
@@ -167,7 +125,7 @@ fn calibrate(standard: Standard, options: Options) -> Calibration {
     fail StandardProblem.bad_table("{e}")
   }
 
-  Analysis { curve, window } = analyze(standard.run, options) catch e {
+  Analysis { curve, window } = analyze(standard.run, method) catch e {
     fail StandardProblem.bad_run("{e}")
   }
 
@@ -177,18 +135,18 @@ fn calibrate(standard: Standard, options: Options) -> Calibration {
 }
 
 // The points to print for the sample's run.
-fn results_of(input: [u8], standard: Standard?, options: Options) -> List<Point> {
+fn results_of(input: [u8], standard: Standard?, method: Method, mass: Milligrams?) -> List<Point> {
   claim before calibrate(given, used) {
-    identical(some(given), standard) and identical(used, options)
+    identical(some(given), standard) and identical(used, method)
   }
 
-  claim before scaling.apply(curve, fitted, mass) {
+  claim before scaling.apply(curve, fitted, divisor) {
     (any analyze(text, used) returned analyzed {
-      text == input and identical(used, options) and identical(analyzed.curve, curve)
+      text == input and identical(used, method) and identical(analyzed.curve, curve)
     })
       and (fitted is none) == (standard is none)
       and (fitted is none or any calibrate returned found { identical(fitted, some(found)) })
-      and mass == options.mass
+      and divisor == mass
   }
 
   claim if succeeds {
@@ -196,12 +154,21 @@ fn results_of(input: [u8], standard: Standard?, options: Options) -> List<Point>
   }
 
   claim if succeeds {
-    every point in result { points.keeps_to_floor(point, options.noise_floor) }
+    every point in result { points.keeps_to_floor(point, method.noise_floor) }
   }
 
-  curve = analyze(input, options).curve
-  fitted = if standard is some(given) { some(calibrate(given, options)) } else { none }
-  scaling.apply(curve, fitted, options.mass)
+  curve = analyze(input, method).curve
+  fitted = if standard is some(given) { some(calibrate(given, method)) } else { none }
+  scaling.apply(curve, fitted, mass)
+}
+
+fn method_of(options: Options) -> Method {
+  Method {
+    period: options.period,
+    periods: options.window,
+    exotherm: options.exo,
+    noise_floor: options.noise_floor,
+  }
 }
 
 fn layout_of(options: Options) -> Layout {
@@ -220,20 +187,31 @@ fn report_error(exit_code: u8, message: Str) -> u8 {
 }
 
 fn main() -> u8 {
-  claim before analyze(_, used) {
-    any cli.read<Options>(_, _, _, _, _) returned given { identical(given, used) }
-  }
-
-  claim before results_of(_, standard, used) {
-    any read_standard(given) returned found {
-      identical(given, used) and identical(found, standard)
+  // Each run is analyzed as the command line asks.
+  claim before analyze(_, method) {
+    any cli.read<Options>(_, _, _, _, _) returned given {
+      method.period == given.period
+        and method.periods == given.window
+        and method.exotherm == given.exo
+        and method.noise_floor == given.noise_floor
     }
   }
 
+  // The standard and the mass are the command line's too.
+  claim before results_of(_, standard, _, mass) {
+    last cli.read<Options>(_, _, _, _, _) returned given
+      and mass == given.mass
+      and any read_standard(used) returned found {
+        identical(used, given) and identical(found, standard)
+      }
+  }
+
   // Success means that the whole curve was printed, and nothing else, unless it was asked for help.
-  claim if result == 0 { results_of returned _ or cli.read<Options> failed _ }
-  claim every results_of(_, _, used) returned curve {
-    result != 0 or io.printed() == report.csv_of(curve, layout_of(used))
+  claim if result == 0 {
+    cli.read<Options> failed _
+      or (last cli.read<Options>(_, _, _, _, _) returned given
+        and last results_of returned curve
+        and io.printed() == report.csv_of(curve, layout_of(given)))
   }
 
   // A run that's refused prints nothing.
@@ -246,7 +224,10 @@ fn main() -> u8 {
   }
 
   // Nothing is printed until the whole run is done, so that a refused run leaves no partial curve.
-  curve = results_of(input, standard, options) catch e { return report_error(1, "{e}") }
+  curve = results_of(input, standard, method_of(options), options.mass) catch e {
+    return report_error(1, "{e}")
+  }
+
   report.print_curve(curve, layout_of(options)) catch e {
     return report_error(3, "the output is incomplete: {e}")
   }
