@@ -2,13 +2,13 @@
 import cli
 import io
 import system
-import ./analysis { Analysis, Method, analyze }
-import ./calibration { Calibration, Milligrams }
-import ./points { Exotherm, NoiseFloor, Point }
+import ./analysis { Method }
+import ./calibration { Milligrams }
+import ./points { Exotherm, NoiseFloor }
 import ./report { Layout }
+import ./results
 import ./rounding { Places }
-import ./scaling
-import ./specific_heats
+import ./standards { Standard }
 import ./windows { Periods, Seconds }
 
 // Rounding a steady ramp to 0.01 K can give it an amplitude of up to 0.008 K.
@@ -66,21 +66,6 @@ Options is cli.Cli {
   places as "--places N"
 }
 
-// What the three --standard options give, with their files read.
-data Standard { run: List<u8>, specific_heats: List<u8>, mass: Milligrams }
-
-type StandardProblem = missing_options(List<Text>) | bad_table(Text) | bad_run(Text)
-
-StandardProblem is Shown {
-  fn text(self) -> Text {
-    match self {
-      :missing_options(names) => "calibration also needs {names.join(" and ")}"
-      :bad_table(reason) => "--standard-table: {reason}"
-      :bad_run(reason) => "--standard-run: {reason}"
-    }
-  }
-}
-
 // Returns none if no calibration was asked for.
 fn read_standard(options: Options) -> Standard? {
   claim if succeeds { (result is not none) == layout_of(options).is_calibrated }
@@ -98,68 +83,9 @@ fn read_standard(options: Options) -> Standard? {
       if run is none { missing.push("--standard-run") }
       if heats is none { missing.push("--standard-table") }
       if mass is none { missing.push("--standard-mass") }
-      fail StandardProblem.missing_options(missing)
+      fail standards.Problem.missing_options(missing)
     }
   }
-}
-
-fn calibrate(standard: Standard, method: Method) -> Calibration {
-  // The standard's run is analyzed as the sample's is, and its curve is fitted with its own
-  // count of samples in a period, its table and its mass.
-  claim before analyze(input, used) { input == standard.run and identical(used, method) }
-  claim before calibration.fit(curve, samples_per_period, heats, mass) {
-    (last analyze returned analyzed
-        and identical(analyzed.curve, curve)
-        and samples_per_period == analyzed.window.samples_per_period)
-      and (last specific_heats.parse(text) returned parsed
-        and text == standard.specific_heats.utf8_lossy()
-        and identical(parsed, heats))
-      and mass == standard.mass
-  }
-
-  claim if succeeds {
-    last calibration.fit returned fitted and identical(result, fitted)
-  }
-
-  known = specific_heats.parse(standard.specific_heats.utf8_lossy()) catch e {
-    fail StandardProblem.bad_table("{e}")
-  }
-
-  Analysis { curve, window } = analyze(standard.run, method) catch e {
-    fail StandardProblem.bad_run("{e}")
-  }
-
-  calibration.fit(curve, window.samples_per_period, known, standard.mass) catch e {
-    fail StandardProblem.bad_run("{e}")
-  }
-}
-
-// The points to print for the sample's run.
-fn results_of(input: [u8], standard: Standard?, method: Method, mass: Milligrams?) -> List<Point> {
-  claim before calibrate(given, used) {
-    identical(some(given), standard) and identical(used, method)
-  }
-
-  claim before scaling.apply(curve, fitted, divisor) {
-    (any analyze(text, used) returned analyzed {
-      text == input and identical(used, method) and identical(analyzed.curve, curve)
-    })
-      and (fitted is none) == (standard is none)
-      and (fitted is none or any calibrate returned found { identical(fitted, some(found)) })
-      and divisor == mass
-  }
-
-  claim if succeeds {
-    last scaling.apply returned scaled and identical(result, scaled)
-  }
-
-  claim if succeeds {
-    every point in result { points.keeps_to_floor(point, method.noise_floor) }
-  }
-
-  curve = analyze(input, method).curve
-  fitted = if standard is some(given) { some(calibrate(given, method)) } else { none }
-  scaling.apply(curve, fitted, mass)
 }
 
 fn method_of(options: Options) -> Method {
@@ -188,7 +114,7 @@ fn report_error(exit_code: u8, message: Str) -> u8 {
 
 fn main() -> u8 {
   // Each run is analyzed as the command line asks.
-  claim before analyze(_, method) {
+  claim before analysis.analyze(_, method) {
     any cli.read<Options>(_, _, _, _, _) returned given {
       method.period == given.period
         and method.periods == given.window
@@ -198,7 +124,7 @@ fn main() -> u8 {
   }
 
   // The standard and the mass are the command line's too.
-  claim before results_of(_, standard, _, mass) {
+  claim before results.of_sample(_, standard, _, mass) {
     last cli.read<Options>(_, _, _, _, _) returned given
       and mass == given.mass
       and any read_standard(used) returned found {
@@ -210,12 +136,14 @@ fn main() -> u8 {
   claim if result == 0 {
     cli.read<Options> failed _
       or (last cli.read<Options>(_, _, _, _, _) returned given
-        and last results_of returned curve
+        and last results.of_sample returned curve
         and io.printed() == report.csv_of(curve, layout_of(given)))
   }
 
   // A run that's refused prints nothing.
-  claim if analyze failed _ or results_of failed _ { result == 1 and io.printed() == "" }
+  claim if analysis.analyze failed _ or results.of_sample failed _ {
+    result == 1 and io.printed() == ""
+  }
 
   options = cli.read<Options>("mdsc") catch e { return cli.report(e) }
   standard = read_standard(options) catch e { return report_error(2, "{e}") }
@@ -224,7 +152,7 @@ fn main() -> u8 {
   }
 
   // Nothing is printed until the whole run is done, so that a refused run leaves no partial curve.
-  curve = results_of(input, standard, method_of(options), options.mass) catch e {
+  curve = results.of_sample(input, standard, method_of(options), options.mass) catch e {
     return report_error(1, "{e}")
   }
 
