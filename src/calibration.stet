@@ -107,6 +107,7 @@ pub fn fit(
 
   steady = steadiness.keep_steady(standard, samples_per_period)
   var comparisons = steady.filter_map(point => compare(point, specific_heats))
+  proof compares_just_the_comparable(steady, specific_heats)
   comparisons.sort_by_int(comparison => comparison.degree)
   if comparisons.is_empty() {
     rows = specific_heats.knots
@@ -119,6 +120,15 @@ pub fn fit(
   }
 
   Calibration { range, standard_mass, per_milligram: polylines.through(knots_of(comparisons)) }
+}
+
+// Leaving out the points that compare would skip changes nothing.
+proof fn compares_just_the_comparable(curve: [Point], specific_heats: Polyline) {
+  spec comparable = curve.filter(point => is_comparable(point, specific_heats))
+  claim identical(
+    curve.filter_map(point => compare(point, specific_heats)),
+    comparable.filter_map(point => compare(point, specific_heats)),
+  )
 }
 
 fn compare(point: Point, specific_heats: Polyline) -> Comparison? {
