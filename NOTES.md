@@ -32,8 +32,7 @@
 ## Other rules that a user would notice
 - Columns are found by name, in any order or case, and other columns are ignored. But every row has
   to be valid CSV, with as many cells as the header, and a needed column can't be named twice.
-- A number in a run or in a standard's table has to be from -1e12 to 1e12, with a decimal point and not
-  a comma. The table's numbers aren't rounded to six places.
+- A number has a decimal point and not a comma. Those of a standard's table aren't rounded to six places.
 - All three files are read before any is analyzed, so one that can't be read always exits with 2.
 - A row's `time` is worked out in floats, so on a clock beyond about 1e9 s its last places may be off.
 - An amplitude that rounding could explain is 0. That's up to about 4e-16 of the readings for each

@@ -168,8 +168,8 @@ than one in the last place.
   With the default floor, 0.012 K is `0.02` at two places, and 0.3 K is `1` at none.
 
 ## Why a run is refused
-A run is refused if its CSV is broken, a column is missing, or a reading isn't a number or is huge. The
-other reasons follow.
+A run is refused if its CSV is broken, a column is missing, or a reading isn't a number from -1e12 to
+1e12. The other reasons follow.
 
 ### Its timing
 The program counts samples and never resamples, even where several periods together would come to a
